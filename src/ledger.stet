@@ -1,0 +1,113 @@
+// The record of the runs that have ended, and what they show about each pair.
+import ./pairs { Pair, all_pairs, pair_count, pairs_in }
+import ./space { Combination, Space }
+
+// A run is lost if it ended with no verdict on the app.
+pub type Outcome = passed | failed | lost
+
+// `note` is what the farm said about the run, if anything.
+pub data Run { combination: Combination, outcome: Outcome, note: Text = "" }
+
+pub type Ledger {
+  pub readonly runs: List<Run> = [],
+  passed: Set<Pair> = Set(),
+  failed: Set<Pair> = Set(),
+}
+  claim every pair: Pair { @passed.has(pair) == was_in(@runs, pair, :passed) }
+  claim every pair: Pair { @failed.has(pair) == was_in(@runs, pair, :failed) }
+
+spec fn was_in(runs: [Run], pair: Pair, outcome: Outcome) -> Bool {
+  any run in runs { run.outcome == outcome and pair.is_in(run.combination) }
+}
+
+pub fn Ledger.new() -> Ledger {
+  claim result.runs.is_empty()
+
+  Ledger {}
+}
+
+pub fn Ledger.record(edit self, take run: Run) {
+  claim @runs == old @runs + [old run]
+
+  match run.outcome {
+    :passed => @passed.extend(pairs_in(run.combination))
+    :failed => @failed.extend(pairs_in(run.combination))
+    :lost => {}
+  }
+
+  @runs.push(run)
+}
+
+pub fn Ledger.covers(self, pair: Pair) -> Bool { @passed.has(pair) }
+
+pub type Status = covered | failing | untested | forbidden
+
+spec fn Ledger.is_status(self, space: Space, pair: Pair, status: Status) -> Bool {
+  has_passed = was_in(@runs, pair, :passed)
+  has_failed = was_in(@runs, pair, :failed)
+  is_allowed = any combination: Combination {
+    space.allows(combination) and pair.is_in(combination)
+  }
+
+  match status {
+    :covered => has_passed
+    :failing => has_failed and not has_passed
+    :untested => is_allowed and not has_passed and not has_failed
+    :forbidden => not is_allowed and not has_passed and not has_failed
+  }
+}
+
+fn Ledger.status(self, space: Space, pair: Pair) -> Status {
+  claim @is_status(space, pair, result)
+
+  if @passed.has(pair) { return :covered }
+  if @failed.has(pair) { return :failing }
+  if pair.example(space) is none { :forbidden } else { :untested }
+}
+
+// Every pair of a space, under its status.
+pub data Tally {
+  covered: List<Pair> = [],
+  failing: List<Pair> = [],
+  untested: List<Pair> = [],
+  forbidden: List<Pair> = [],
+}
+
+spec fn Tally.total(self) -> Int {
+  @covered.size + @failing.size + @untested.size + @forbidden.size
+}
+
+spec fn Ledger.supports(self, space: Space, tally: Tally) -> Bool {
+  (every pair in tally.covered { @is_status(space, pair, :covered) })
+    and (every pair in tally.failing { @is_status(space, pair, :failing) })
+    and (every pair in tally.untested { @is_status(space, pair, :untested) })
+    and (every pair in tally.forbidden { @is_status(space, pair, :forbidden) })
+}
+
+pub fn Ledger.tally(self, space: Space) -> Tally {
+  claim result.total() == pair_count(space.sizes)
+  claim @supports(space, result)
+
+  // No pair is signed off if every run that contained it failed or was lost.
+  claim every pair in result.covered {
+    any run in @runs {
+      run.outcome == :passed
+        and pair.first.is_in(run.combination)
+        and pair.second.is_in(run.combination)
+    }
+  }
+
+  var tally = Tally {}
+  for at, pair in all_pairs(space.sizes) {
+    invariant tally.total() == at and @supports(space, tally)
+
+    match @status(space, pair) {
+      :covered => tally.covered.push(pair)
+      :failing => tally.failing.push(pair)
+      :untested => tally.untested.push(pair)
+      :forbidden => tally.forbidden.push(pair)
+    }
+  }
+
+  tally
+}
