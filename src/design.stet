@@ -1,0 +1,76 @@
+// Designs one phone's next run. It's greedy: it aims at one wanted pair, and fills in the other
+// settings to take in as many more as it can.
+import ./pairs { Pair }
+import ./plan { phone_setting }
+import ./space { Choice, Combination, Space }
+
+pub type Designer {
+  phone: Size,
+  wanted: Set<Pair>,
+  // For each choice of each setting, how many wanted pairs have it.
+  demand: List<List<Int>>,
+}
+
+pub fn Designer.new(sizes: [Size], phone: Size, take wanted: Set<Pair>) -> Designer {
+  var demand = sizes.map(size => List.filled(size, 0))
+  for pair in wanted {
+    demand[pair.first.setting][pair.first.index] += 1
+    demand[pair.second.setting][pair.second.index] += 1
+  }
+
+  Designer { phone, wanted, demand }
+}
+
+fn Designer.demand_for(self, choice: Choice) -> Int { @demand[choice.setting][choice.index] }
+
+// The wanted pairs that don't name another phone, best first. Those that name this one lead, since
+// no other phone can cover them if it goes.
+pub fn Designer.targets(self) -> List<Pair> {
+  var targets = @wanted.keys()
+  targets.retain(pair => pair.first.setting != phone_setting or pair.first.index == @phone)
+  targets.sort_by(pair => {
+    (pair.first.setting != phone_setting, -@demand_for(pair.first) - @demand_for(pair.second))
+  })
+
+  targets
+}
+
+// Returns a run for the phone that contains the target, if the space allows one.
+pub fn Designer.build(self, space: Space, target: Pair) -> Combination? {
+  fixed =
+    space.draft_of([Choice { setting: phone_setting, index: @phone }, target.first, target.second])
+  if space.complete(fixed) is none { return none }
+
+  var free = List<Size>.filled_by(fixed.size, setting => setting)
+  free.retain(setting => fixed[setting] is none)
+  free.sort_by(setting => -@demand[setting].sum())
+
+  // Each setting is filled in by those before it, and then chosen again in the light of them all.
+  var draft = copy fixed
+  for setting in free + free { @choose(space, edit draft, setting) }
+  space.complete(draft)
+}
+
+// Gives the setting its best choice among those with which the draft can still be completed.
+fn Designer.choose(self, space: Space, edit draft: [Size?], setting: Size) {
+  choices = List.filled_by(space.sizes[setting], index => Choice { setting, index })
+  ranks = choices.map(choice => (-@gain(draft, choice), -@demand_for(choice)))
+  for choice in choices.sorted_by(choice => ranks[choice.index]) {
+    draft[setting] = choice.index
+    if space.complete(draft) is not none { return }
+  }
+
+  panic("a draft that can be completed has a choice for each setting")
+}
+
+// How many wanted pairs the choice makes with the rest of the draft.
+fn Designer.gain(self, draft: [Size?], choice: Choice) -> Int {
+  var gain = 0
+  for setting, chosen in draft {
+    if chosen is some(index) and @wanted.has(Pair.of(choice, Choice { setting, index })) {
+      gain += 1
+    }
+  }
+
+  gain
+}
