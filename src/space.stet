@@ -24,7 +24,7 @@ pub fn Rule.forbids(self, combination: [Size]) -> Bool {
 }
 
 // Whether the draft breaks the rule, however its open settings are filled in.
-fn Rule.forbids_draft(self, draft: [Size?]) -> Bool {
+pub fn Rule.forbids_draft(self, draft: [Size?]) -> Bool {
   @terms.all(term => {
     term.setting < draft.size and draft[term.setting] is some(index) and term.indexes.has(index)
   })

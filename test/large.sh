@@ -1,0 +1,18 @@
+#!/bin/sh
+# Runs the built program, $PROGRAM, on a plan far larger than a team is likely to write: 30 phones,
+# 30 languages and 18 more settings of 4 choices, with a restriction between each neighboring two.
+set -eu
+
+choices() { seq -f '"c%g"' -s , "$1"; }
+
+{
+  printf '{"settings": {"phone": [%s], "language": [%s]' "$(choices 30)" "$(choices 30)"
+  for n in $(seq 18); do printf ', "s%s": [%s]' "$n" "$(choices 4)"; done
+  printf '}, "forbidden": [{"phone": ["c1"], "language": ["c1"]}'
+  for n in $(seq 17); do printf ', {"s%s": ["c1"], "s%s": ["c2"]}' "$n" $((n + 1)); done
+  printf ']}'
+} > plan.json
+
+# There are 30 * 30 + 2 * 30 * 72 + 153 * 16 pairs, and no design has fewer than 899 runs.
+"$PROGRAM" plan plan.json > out
+tail -n 1 out | grep -x '7668 pairs: 18 forbidden, 7650 to cover in 899 runs'
