@@ -1,0 +1,67 @@
+// The device farm, and the provider that reaches it through a program of the team's own.
+import exec
+import printf
+import system
+import ./ledger { Outcome }
+import ./plan { Plan }
+
+// `gone` means that the run is lost, and that the phone won't be back.
+pub table Verdict | outcome: Outcome {
+  passed          | :passed
+  failed          | :failed
+  lost            | :lost
+  gone            | :lost
+}
+
+pub data Answer { verdict: Verdict, note: Text = "" }
+
+pub port Farm {
+  // Runs the app with these choices, on the phone that they name.
+  run(combination: [Size]) within forever -> Answer
+}
+
+pub data ProgramFarm { program: Setting, plan: Plan }
+
+pub ProgramFarm is Farm {
+  fn run(self, combination: [Size]) -> Farm.run {
+    command: Command = "{@program} {exec.any_argument(@plan.labels(combination))}"
+    var tail = List<u8>()
+    ended = exec.run_streaming(
+      command,
+      exec.Start { error: :inherit },
+      stop: exec.StopOptions { read_after: 1s },
+      on_output: chunk => keep_last_line(edit tail, chunk),
+    ) catch e {
+      return match e.reason {
+        :canceled => :canceled
+        :timed_out => :timed_out
+        :not_runnable | :file(:missing | :denied) => :ok(Answer { verdict: :gone, note: "{e}" })
+        else => :ok(Answer { verdict: :lost, note: "{e}" })
+      }
+    }
+
+    :ok(read_answer(tail, ended.code()))
+  }
+}
+
+// Adds a chunk of output, and drops what comes before the last line that isn't blank.
+fn keep_last_line(edit tail: List<u8>, chunk: [u8]) {
+  tail.extend(chunk)
+  if tail.trim_end().find_last('\n') is some(at) { tail.remove_range(0, at + 1) }
+}
+
+// An exit code alone is never a verdict, since a script that breaks has one too.
+fn read_answer(last_line: [u8], exit_code: Int) -> Answer {
+  // A program that didn't finish cleanly never counts as a pass.
+  claim if result.verdict == :passed { exit_code == 0 }
+
+  text = last_line.trim().utf8_lossy()
+  (word, note) = text.cut(':')
+  verdict = Verdict.from_name(word)
+    else return Answer { verdict: :lost, note: "no verdict, and exit code {exit_code}" }
+  if verdict == :passed and exit_code != 0 {
+    return Answer { verdict: :lost, note: "said passed, but had exit code {exit_code}" }
+  }
+
+  Answer { verdict, note: printf.replace_control_chars((note else "").trim()) }
+}
