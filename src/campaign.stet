@@ -6,7 +6,7 @@ import ./pairs { Pair, all_pairs, pairs_in }
 import ./plan { phone_setting }
 import ./space { Combination, Space }
 
-pub type Phone = free | running(Combination)
+pub type Phone = free | running(Combination) | gone(reason: Text)
 
 pub type Campaign {
   pub readonly space: Space,
@@ -24,6 +24,11 @@ pub fn Campaign.new(take space: Space) -> Campaign {
 
 // Gives a free phone its next run, if there's anything for it to do now.
 pub fn Campaign.start(edit self, phone: Size) -> Combination? {
+  claim if result is some(run) { @space.allows(run) and run.get(phone_setting) == phone }
+  claim if result is some(run) {
+    (old @phones)[phone] is :free and @phones[phone] == :running(run)
+  }
+
   if @phones[phone] is not :free { return none }
   combination = try @covering_run(phone)
   @phones[phone] = :running(combination)
@@ -58,6 +63,13 @@ pub fn Campaign.finish(edit self, phone: Size, outcome: Outcome, note: Str = "")
   :running(combination) = replace(edit @phones[phone], :free) else panic("the phone has no run")
   if outcome != :lost { remove_pairs(edit @open, combination) }
   @ledger.record(Run { combination, outcome, note })
+}
+
+// Gives the phone no more runs.
+pub fn Campaign.retire(edit self, phone: Size, reason: Str) {
+  require @phones[phone] is :free
+
+  @phones[phone] = :gone(reason)
 }
 
 // The runs that would be made if the phones took turns, and every run passed.

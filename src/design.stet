@@ -23,11 +23,15 @@ pub fn Designer.new(sizes: [Size], phone: Size, take wanted: Set<Pair>) -> Desig
 
 fn Designer.demand_for(self, choice: Choice) -> Int { @demand[choice.setting][choice.index] }
 
+fn Designer.can_aim_at(self, pair: Pair) -> Bool {
+  pair.first.setting != phone_setting or pair.first.index == @phone
+}
+
 // The wanted pairs that don't name another phone, best first. Those that name this one lead, since
 // no other phone can cover them if it goes.
 pub fn Designer.targets(self) -> List<Pair> {
   var targets = @wanted.keys()
-  targets.retain(pair => pair.first.setting != phone_setting or pair.first.index == @phone)
+  targets.retain(pair => @can_aim_at(pair))
   targets.sort_by(pair => {
     (pair.first.setting != phone_setting, -@demand_for(pair.first) - @demand_for(pair.second))
   })
@@ -37,8 +41,11 @@ pub fn Designer.targets(self) -> List<Pair> {
 
 // Returns a run for the phone that contains the target, if the space allows one.
 pub fn Designer.build(self, space: Space, target: Pair) -> Combination? {
-  fixed =
-    space.draft_of([Choice { setting: phone_setting, index: @phone }, target.first, target.second])
+  require @can_aim_at(target)
+  claim if result is some(run) { space.allows(run) and run.get(phone_setting) == @phone }
+
+  var fixed = space.draft_of([target.first, target.second])
+  fixed[phone_setting] = @phone
   if space.complete(fixed) is none { return none }
 
   var free = List<Size>.filled_by(fixed.size, setting => setting)
@@ -47,17 +54,23 @@ pub fn Designer.build(self, space: Space, target: Pair) -> Combination? {
 
   // Each setting is filled in by those before it, and then chosen again in the light of them all.
   var draft = copy fixed
-  for setting in free + free { @choose(space, edit draft, setting) }
+  for setting in free + free {
+    invariant draft.size == fixed.size and draft[phone_setting] == @phone
+
+    draft[setting] = @best_choice(space, draft, setting)
+  }
+
   space.complete(draft)
 }
 
-// Gives the setting its best choice among those with which the draft can still be completed.
-fn Designer.choose(self, space: Space, edit draft: [Size?], setting: Size) {
+// The setting's best choice, among those with which the draft can still be completed.
+fn Designer.best_choice(self, space: Space, draft: [Size?], setting: Size) -> Size {
   choices = List.filled_by(space.sizes[setting], index => Choice { setting, index })
   ranks = choices.map(choice => (-@gain(draft, choice), -@demand_for(choice)))
+  var trial = copy draft
   for choice in choices.sorted_by(choice => ranks[choice.index]) {
-    draft[setting] = choice.index
-    if space.complete(draft) is not none { return }
+    trial[setting] = choice.index
+    if space.complete(trial) is not none { return choice.index }
   }
 
   panic("a draft that can be completed has a choice for each setting")

@@ -1,5 +1,7 @@
 // What the commands print. The summary comes last, where it stays on the screen.
-import ./ledger { Ledger }
+import io
+import ./farm { Answer }
+import ./ledger { Ledger, Run }
 import ./pairs { Pair }
 import ./plan { Plan }
 
@@ -16,7 +18,17 @@ pub fn preview(plan: Plan, ledger: Ledger) -> Text {
     + "{tally.covered.size} to cover in {counted(runs.size, "run")}\n"
 }
 
-fn counted(count: Int, noun: Str) -> Text {
+pub fn print_progress(plan: Plan, number: Int, combination: [Size], answer: Answer) {
+  run = Run { combination, outcome: answer.verdict.outcome, note: answer.note }
+  io.print_error(run_line(plan, number, run))
+}
+
+fn run_line(plan: Plan, number: Int, run: Run) -> Text {
+  note = if run.note.is_empty() { "" } else { " ({run.note})" }
+  "{number}. {run.outcome.name}: {describe(plan, run.combination)}{note}"
+}
+
+pub fn counted(count: Int, noun: Str) -> Text {
   if count == 1 { "1 {noun}" } else { "{count} {noun}s" }
 }
 

@@ -1,0 +1,111 @@
+// Keeps every phone busy at once, with a task for each, until there's nothing left to run.
+import tasks
+import ./campaign { Campaign }
+import ./farm { Answer, Farm }
+import ./plan { Plan }
+import ./report
+import ./space { Combination, Space }
+
+pub data Patience {
+  // How long a run may take before it's lost.
+  timeout: Duration,
+  // How long a phone rests after a lost run.
+  rest: Duration,
+  // How many runs in a row a phone may lose before it's taken to have gone.
+  max_losses: Int,
+}
+
+const changed = tasks.Notify.new()
+
+shared port Desk = Dispatcher { next_order, finish, retire, campaign_so_far }
+
+// `idle` has the phones that have found nothing to do since the campaign last changed. They can't
+// leave yet, since a run that's lost on another phone may give them more.
+type Dispatcher { campaign: Campaign, idle: Set<Size> = Set() }
+
+type Order = run(Combination) | leave
+
+// Returns none if the phone has to wait.
+fn Dispatcher.next_order(edit self, phone: Size) -> Order? {
+  if not @idle.has(phone) {
+    if @campaign.start(phone) is some(combination) { return :run(combination) }
+    @idle.add(phone)
+    if @is_over() { changed.wake_all() }
+  }
+
+  if @is_over() { :leave } else { none }
+}
+
+fn Dispatcher.is_over(self) -> Bool {
+  @idle.size == @campaign.phones.count(phone => phone is not :gone(_))
+}
+
+// Returns the run's number.
+fn Dispatcher.finish(edit self, phone: Size, answer: Answer) -> Int {
+  @campaign.finish(phone, answer.verdict.outcome, answer.note)
+  @rouse()
+  @campaign.ledger.runs.size
+}
+
+fn Dispatcher.retire(edit self, phone: Size, reason: Text) {
+  @campaign.retire(phone, reason)
+  @rouse()
+}
+
+fn Dispatcher.rouse(edit self) {
+  @idle.clear()
+  changed.wake_all()
+}
+
+fn Dispatcher.campaign_so_far(self) -> Campaign { @campaign }
+
+// If it's canceled, the runs in progress are lost, and it returns what's known by then.
+pub fn run_campaign(plan: Plan, patience: Patience) -> Campaign {
+  with Desk = Dispatcher { campaign: Campaign.new(plan.space) } {
+    tasks.each_index(plan.phones().size, phone => work(plan, patience, phone))
+    Desk.campaign_so_far()
+  }
+}
+
+fn work(plan: Plan, patience: Patience, phone: Size) {
+  var losses = 0
+  while not tasks.is_canceled() {
+    :ok(:run(combination)) = changed.wait_for_item(() => Desk.next_order(phone)) else return
+    answer = send(plan.space, combination, patience.timeout)
+    number = Desk.finish(phone, answer)
+    report.print_progress(plan, number, combination, answer)
+    if tasks.is_canceled() { return }
+
+    losses = if answer.verdict.outcome == :lost { losses + 1 } else { 0 }
+    if answer.verdict == :gone {
+      return Desk.retire(phone, "the farm said so in run {number}")
+    }
+
+    if losses >= patience.max_losses {
+      return Desk.retire(phone, "it lost {report.counted(losses, "run")} in a row")
+    }
+
+    if losses > 0 and tasks.sleep(patience.rest) is not :woke { return }
+  }
+}
+
+// This is the only way to a phone. The campaign is proved to give out only allowed runs, and the
+// `require` covers their way here through the desk.
+pub fn send(space: Space, combination: [Size], timeout: Duration) -> Answer {
+  require space.allows(combination)
+  claim before Farm.run(sent) { space.allows(sent) }
+  claim if result.verdict == :passed {
+    any Farm.run(sent) returned reply {
+      sent == combination and reply is :ok(answer) and answer.verdict == :passed
+    }
+  }
+
+  match tasks.limit_waits(timeout, () => Farm.run(combination)) {
+    :ok(answer) => answer
+    :malformed => Answer { verdict: :lost, note: "the call to the farm broke" }
+    :timed_out | :canceled => {
+      note = if tasks.is_canceled() { "interrupted" } else { "no answer in {timeout}" }
+      Answer { verdict: :lost, note }
+    }
+  }
+}
