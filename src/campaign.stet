@@ -4,7 +4,7 @@ import ./design { Designer }
 import ./ledger { Ledger, Outcome, Run }
 import ./pairs { Pair, all_pairs, pairs_in }
 import ./plan { phone_setting }
-import ./space { Combination, Space }
+import ./space { Combination, Rule, Space, Term }
 
 pub type Phone = free | running(Combination) | gone(reason: Text)
 
@@ -70,6 +70,16 @@ pub fn Campaign.retire(edit self, phone: Size, reason: Str) {
   require @phones[phone] is :free
 
   @phones[phone] = :gone(reason)
+}
+
+// What's allowed on the phones that haven't gone.
+pub fn Campaign.reachable(self) -> Space {
+  var gone = List<Size>()
+  for at, phone in @phones {
+    if phone is :gone(_) { gone.push(at) }
+  }
+
+  @space.with_rules([Rule { terms: [Term { setting: phone_setting, indexes: gone }] }])
 }
 
 // The runs that would be made if the phones took turns, and every run passed.

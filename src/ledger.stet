@@ -40,7 +40,9 @@ pub fn Ledger.record(edit self, take run: Run) {
 
 pub fn Ledger.covers(self, pair: Pair) -> Bool { @passed.has(pair) }
 
-pub type Status = covered | failing | untested | forbidden
+pub fn Ledger.count(self, outcome: Outcome) -> Int { @runs.count(run => run.outcome == outcome) }
+
+type Status = covered | failing | untested | forbidden
 
 spec fn Ledger.is_status(self, space: Space, pair: Pair, status: Status) -> Bool {
   has_passed = was_in(@runs, pair, :passed)
@@ -73,7 +75,7 @@ pub data Tally {
   forbidden: List<Pair> = [],
 }
 
-spec fn Tally.total(self) -> Int {
+pub fn Tally.total(self) -> Int {
   @covered.size + @failing.size + @untested.size + @forbidden.size
 }
 

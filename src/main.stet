@@ -1,19 +1,41 @@
 import cli
 import io
+import sockets
 import system
 import ./campaign
+import ./farm { Farm, ProgramFarm }
+import ./ledger { Ledger, Tally }
 import ./plan { Plan }
 import ./report
+import ./runner { Patience }
+
+// Nothing reaches a phone except through `send`, which refuses a forbidden combination.
+claim never uses farm.Farm except [runner.send]
 
 // Tests an app on a farm of phones, until every pair of settings has been covered.
 type Command =
-  | plan(plan: cli.File)  // show the runs that would be made if all went well
+  | plan(plan: cli.File)             // show the runs that would be made if all went well
+  | run(plan: cli.File, RunOptions)  // make the runs, and report on every pair
+
+data RunOptions {
+  farm: cli.Setting,       // the program that makes one run on one phone
+  timeout: Timeout = 15m,  // a run that takes longer is lost
+  rest: Rest = 30s,        // how long a phone rests after a lost run
+  max_losses: Losses = 3,  // give up on a phone that loses this many runs in a row
+}
+
+type Timeout = Duration where it > 0s, "has to be more than 0s"
+type Rest = Duration where it >= 0s, "can't be negative"
+type Losses = Int where it >= 1
 
 Command is cli.Cli
+RunOptions is cli.Cli { farm as "--farm PROGRAM" }
 
-table Exit | code: u8 {
-  success  | 0
-  trouble  | 2
+table Exit   | code: u8 {
+  success    | 0
+  failures   | 1
+  trouble    | 2
+  incomplete | 3
 }
 
 data Trouble { message: Text }
@@ -34,10 +56,34 @@ fn preview(plan: Plan) -> Exit {
   :success
 }
 
+// A signal stops the runs, but what they've shown so far is still reported.
+fn run(plan: Plan, options: RunOptions) -> Exit {
+  patience = Patience {
+    timeout: options.timeout,
+    rest: options.rest,
+    max_losses: options.max_losses,
+  }
+
+  (done, received) = with Farm = ProgramFarm { program: options.farm.setting(), plan } {
+    sockets.until_signal([:int, :term, :hup], 30s, () => runner.run_campaign(plan, patience))
+  }
+
+  tally = done.ledger.tally(plan.space)
+  print(report.results(plan, done, tally))
+  if received is some(signal) { Signals.exit_with_signal(signal) }
+  exit_for(done.ledger, tally)
+}
+
+fn exit_for(ledger: Ledger, tally: Tally) -> Exit {
+  if ledger.count(:failed) > 0 { return :failures }
+  if tally.untested.is_empty() { :success } else { :incomplete }
+}
+
 fn main() -> u8 {
   command = cli.read<Command>("pairs") catch e { return cli.report(e) }
   exit = match command {
     :plan(file) => preview(read_plan(file))
+    :run(file, options) => run(read_plan(file), options)
   } catch e {
     return io.report(Exit.trouble.code, "pairs: {system.unquoted_line(e.message)}")
   }

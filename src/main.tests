@@ -1,4 +1,5 @@
 // These tests run the real main on a simulated machine.
+import exec { Script }
 import server/scenarios { CommandResult, run_command, start_command }
 
 const small_plan = `
@@ -51,4 +52,87 @@ test "a report that can't be written isn't taken for success" with scenarios {
     process.close_output()
     expect process.wait_for_exit(1m) == 2
   })
+}
+
+// A farm program that prints this line after so many seconds.
+fn saying(line: Str, seconds: Int = 60) -> Script {
+  Script { steps: [:sleep(Duration.from_seconds(seconds)), :stdout("{line}\n")] }
+}
+
+test "a farm on which all passes covers every allowed pair" with scenarios {
+  with_tool(() => {
+    Exec.register("farm", saying("passed"))
+    result = run_command("run plan.json --farm farm")
+    expect result.exit_code == 0
+    expect result.stdout.ends_with("12 pairs: 9 covered, 0 failing, 0 untested, 3 forbidden\n")
+  })
+}
+
+test "the pairs that need a phone that has gone are reported as unreachable" with scenarios {
+  stdout = """
+    Runs
+      1. lost: phone=b, size=small, sign_in=face (returned to its owner)
+      2. passed: phone=a, size=small, sign_in=pin
+
+    Covered pairs
+      phone=a, size=small (run 2)
+      phone=a, sign_in=pin (run 2)
+      size=small, sign_in=pin (run 2)
+
+    Forbidden pairs
+      phone=a, size=big (no allowed combination has both)
+      phone=a, sign_in=face (restriction 1)
+      size=big, sign_in=pin (restriction 2)
+
+    Untested pairs
+      phone=b, size=small (unreachable: no phone that can run it is left; lost in run 1)
+      phone=b, size=big (unreachable: no phone that can run it is left)
+      phone=b, sign_in=pin (unreachable: no phone that can run it is left)
+      phone=b, sign_in=face (unreachable: no phone that can run it is left; lost in run 1)
+      size=small, sign_in=face (unreachable: no phone that can run it is left; lost in run 1)
+      size=big, sign_in=face (unreachable: no phone that can run it is left)
+
+    Phones that have gone
+      b: the farm said so in run 1
+
+    2 runs: 1 passed, 0 failed, 1 lost
+    12 pairs: 3 covered, 0 failing, 6 untested, 3 forbidden
+
+    """
+  stderr = """
+    1. lost: phone=b, size=small, sign_in=face (returned to its owner)
+    2. passed: phone=a, size=small, sign_in=pin
+
+    """
+  with_tool(() => {
+    Exec.register("farm", saying("passed"), ["phone=a"])
+    Exec.register("farm", saying("gone: returned to its owner", 1), ["phone=b"])
+    expect run_command("run plan.json --farm farm")
+      == CommandResult { exit_code: 3, stdout, stderr }
+  })
+}
+
+test "runs that take too long are lost, even if they would have passed" with scenarios {
+  with_tool(() => {
+    Exec.register("farm", saying("passed"))
+    result = run_command("run plan.json --farm farm --timeout 10s --rest 1s --max-losses 2")
+    expect result.exit_code == 3
+    expect result.stdout.contains(
+      "4 runs: 0 passed, 0 failed, 4 lost\n12 pairs: 0 covered, 0 failing"
+    )
+  })
+}
+
+test "a failed run decides the exit code" with scenarios {
+  with_tool(() => {
+    Exec.register("farm", saying("failed"))
+    result = run_command("run plan.json --farm farm")
+    expect result.exit_code == 1
+    expect result.stdout.ends_with("12 pairs: 0 covered, 9 failing, 0 untested, 3 forbidden\n")
+  })
+}
+
+test "options that make no sense are refused" with scenarios {
+  options = each("", "--farm farm --timeout 0s", "--farm farm --max-losses 0")
+  with_tool(() => { expect run_command("run plan.json {options}").exit_code == 2 })
 }

@@ -42,6 +42,10 @@ pub fn Space.allows(self, combination: [Size]) -> Bool {
   not @rules.any(rule => rule.forbids(combination))
 }
 
+pub fn Space.with_rules(self, more: [Rule]) -> Space {
+  Space { sizes: @sizes, rules: @rules + more }
+}
+
 pub fn Space.draft_of(self, choices: [Choice]) -> Draft {
   var draft = List<Size?>.filled(@sizes.size, none)
   for choice in choices { draft[choice.setting] = choice.index }
