@@ -36,7 +36,7 @@ pub fn Campaign.start(edit self, phone: Size) -> Combination? {
 }
 
 fn Campaign.covering_run(self, phone: Size) -> Combination? {
-  designer = Designer.new(@space.sizes, phone, @wanted())
+  designer = Designer.new(@space.sizes, phone, @wanted(), @ledger.losing_streak(phone))
   for target in designer.targets() {
     if designer.build(@space, target) is some(combination) { return combination }
   }

@@ -9,31 +9,46 @@ pub type Designer {
   wanted: Set<Pair>,
   // For each choice of each setting, how many wanted pairs have it.
   demand: List<List<Int>>,
+  // The runs that the phone has lost since it last completed one.
+  lost: List<Combination>,
 }
 
-pub fn Designer.new(sizes: [Size], phone: Size, take wanted: Set<Pair>) -> Designer {
+pub fn Designer.new(
+  sizes: [Size],
+  phone: Size,
+  take wanted: Set<Pair>,
+  take lost: List<Combination>,
+) -> Designer {
   var demand = sizes.map(size => List.filled(size, 0))
   for pair in wanted {
     demand[pair.first.setting][pair.first.index] += 1
     demand[pair.second.setting][pair.second.index] += 1
   }
 
-  Designer { phone, wanted, demand }
+  Designer { phone, wanted, demand, lost }
 }
 
 fn Designer.demand_for(self, choice: Choice) -> Int { @demand[choice.setting][choice.index] }
+
+// A run may have been lost because one of its choices hangs the app. So the next steers away from
+// them, or a sound phone would be given up with its other pairs untested.
+fn Designer.risk(self, choice: Choice) -> Int {
+  if choice.setting == phone_setting { 0 } else { @lost.count(run => choice.is_in(run)) }
+}
 
 fn Designer.can_aim_at(self, pair: Pair) -> Bool {
   pair.first.setting != phone_setting or pair.first.index == @phone
 }
 
-// The wanted pairs that don't name another phone, best first. Those that name this one lead, since
-// no other phone can cover them if it goes.
+// The wanted pairs that don't name another phone, best first. Those that name this one go early,
+// since no other phone can cover them if it goes.
 pub fn Designer.targets(self) -> List<Pair> {
   var targets = @wanted.keys()
   targets.retain(pair => @can_aim_at(pair))
   targets.sort_by(pair => {
-    (pair.first.setting != phone_setting, -@demand_for(pair.first) - @demand_for(pair.second))
+    risk = max(@risk(pair.first), @risk(pair.second))
+    demand = @demand_for(pair.first) + @demand_for(pair.second)
+    (risk, pair.first.setting != phone_setting, -demand)
   })
 
   targets
@@ -66,7 +81,7 @@ pub fn Designer.build(self, space: Space, target: Pair) -> Combination? {
 // The setting's best choice, among those with which the draft can still be completed.
 fn Designer.best_choice(self, space: Space, draft: [Size?], setting: Size) -> Size {
   choices = List.filled_by(space.sizes[setting], index => Choice { setting, index })
-  ranks = choices.map(choice => (-@gain(draft, choice), -@demand_for(choice)))
+  ranks = choices.map(choice => (@risk(choice), -@gain(draft, choice), -@demand_for(choice)))
   var trial = copy draft
   for choice in choices.sorted_by(choice => ranks[choice.index]) {
     trial[setting] = choice.index

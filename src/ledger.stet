@@ -1,5 +1,6 @@
 // The record of the runs that have ended, and what they show about each pair.
 import ./pairs { Pair, all_pairs, pair_count, pairs_in }
+import ./plan { phone_setting }
 import ./space { Combination, Space }
 
 // A run is lost if it ended with no verdict on the app.
@@ -41,6 +42,18 @@ pub fn Ledger.record(edit self, take run: Run) {
 pub fn Ledger.covers(self, pair: Pair) -> Bool { @passed.has(pair) }
 
 pub fn Ledger.count(self, outcome: Outcome) -> Int { @runs.count(run => run.outcome == outcome) }
+
+// The runs that the phone has lost since it last completed one.
+pub fn Ledger.losing_streak(self, phone: Size) -> List<Combination> {
+  var lost = List<Combination>()
+  for run in reverse @runs {
+    if run.combination[phone_setting] != phone { continue }
+    if run.outcome != :lost { break }
+    lost.push(run.combination)
+  }
+
+  lost
+}
 
 type Status = covered | failing | untested | forbidden
 

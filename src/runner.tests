@@ -1,6 +1,7 @@
 import sim
 import ./pairs { Pair, pairs_in }
 import ./samples { all_combinations }
+import ./space { Choice }
 
 const plan_source = `
   {
@@ -34,12 +35,13 @@ fn Rack.end(edit self, combination: [Size], answer: Answer?) {
 fn Rack.passes(self) -> Set<Pair> { @passed }
 
 // Each run takes a minute, unless it hangs.
-type FakeFarm = steady | loses_phone(Size) | hangs_on_phone(Size) | erratic
+type FakeFarm = steady | loses_phone(Size) | hangs_on(List<Choice>) | erratic
 
 FakeFarm is Farm {
   fn run(self, combination: [Size]) -> Farm.run {
     Witness.begin(combination)
-    duration = if self == :hangs_on_phone(combination[0]) { 24h } else { 1m }
+    hangs = self is :hangs_on(choices) and choices.all(choice => choice.is_in(combination))
+    duration = if hangs { 24h } else { 1m }
     if tasks.sleep(duration) is not :woke {
       Witness.end(combination, none)
       return :timed_out
@@ -67,9 +69,9 @@ fn run_on(farm: FakeFarm) -> Campaign {
   with Farm = farm { run_campaign(Plan.parse(plan_source), patience) }
 }
 
-// The allowed pairs that the phones other than this one can run.
-fn pairs_without(space: Space, phone: Size) -> Set<Pair> {
-  usable = all_combinations(space).filter(each => space.allows(each) and each[0] != phone)
+// The allowed pairs that can be run without this choice.
+fn pairs_without(space: Space, setting: Size, index: Size) -> Set<Pair> {
+  usable = all_combinations(space).filter(each => space.allows(each) and each[setting] != index)
   Set.of(usable.flat_map(each => pairs_in(each)))
 }
 
@@ -83,17 +85,23 @@ test "the phones work at the same time" {
 test "when a phone goes, the others take over all that they can" {
   phone: Size = each(0..3)
   done = run_on(:loses_phone(phone))
-  expect Set.of(done.ledger.tally(done.space).covered) == pairs_without(done.space, phone)
+  expect Set.of(done.ledger.tally(done.space).covered) == pairs_without(done.space, 0, phone)
   expect done.ledger.runs.count(run => run.outcome == :lost) == 1
 }
 
 test "a phone that never answers is given up, after its rests" {
   started = Clock.now()
-  done = run_on(:hangs_on_phone(1))
-  expect Set.of(done.ledger.tally(done.space).covered) == pairs_without(done.space, 1)
+  done = run_on(:hangs_on([Choice { setting: 0, index: 1 }]))
+  expect Set.of(done.ledger.tally(done.space).covered) == pairs_without(done.space, 0, 1)
   expect done.phones[1] == :gone("it lost 3 runs in a row")
   expect done.ledger.runs.count(run => run.note == "no answer in 600s") == 3
   expect Clock.now() - started >= 31m
+}
+
+test "a choice that hangs the app doesn't use up the phones before the other pairs are covered" {
+  (setting, index): (Size, Size) = each((1, 0), (1, 1), (1, 2), (2, 0), (2, 1), (3, 1))
+  done = run_on(:hangs_on([Choice { setting, index }]))
+  expect Set.of(done.ledger.tally(done.space).covered) == pairs_without(done.space, setting, index)
 }
 
 test "whatever the farm does, only real passes count, and no testable pair is left untested" {
