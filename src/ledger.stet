@@ -43,6 +43,11 @@ pub fn Ledger.covers(self, pair: Pair) -> Bool { @passed.has(pair) }
 
 pub fn Ledger.count(self, outcome: Outcome) -> Int { @runs.count(run => run.outcome == outcome) }
 
+// How many runs of this very combination have had this outcome.
+pub fn Ledger.times(self, combination: [Size], outcome: Outcome) -> Int {
+  @runs.count(run => run.outcome == outcome and run.combination == combination)
+}
+
 // The runs that the phone has lost since it last completed one.
 pub fn Ledger.losing_streak(self, phone: Size) -> List<Combination> {
   var lost = List<Combination>()

@@ -1,0 +1,93 @@
+// Follows up one failure with probes: runs that repeat it, or that change one of its choices.
+import ./ledger { Ledger, Run }
+import ./pairs { pairs_in }
+import ./space { Combination, Space }
+
+// A probe that's lost this often may be what hangs the phone, so another is tried, or none.
+const max_probe_losses = 2
+
+type Step =
+  | repeat               // Run the subject again, to see whether it's flaky.
+  | move(setting: Size)  // Change one choice. If that fails too, it becomes the subject.
+  | vary(setting: Size)  // Change one choice, and keep the subject.
+
+// `subject` is the failed combination that the probes start from.
+pub type Inquiry {
+  pub readonly subject: Combination,
+  steps: Deque<Step>,
+  sent: Combination? = none,
+}
+
+// No one change can make a run with two faults pass. So a first round moves on to each variation
+// that still fails, which leaves a subject with just one, and a second finds that one's choices.
+// The phone is varied first, so that the inquiry can leave a phone that has gone.
+pub fn Inquiry.new(take subject: Combination, may_move: Bool) -> Inquiry {
+  var steps = Deque<Step>()
+  if may_move {
+    steps.push_back(:repeat)
+    for setting in 0..subject.size { steps.push_back(:move(setting)) }
+  }
+
+  steps.push_back(:repeat)
+  for setting in 0..subject.size { steps.push_back(:vary(setting)) }
+  Inquiry { subject, steps }
+}
+
+// Drops the steps that need no run, or that the space has no run for. Returns whether any are left.
+pub fn Inquiry.advance(edit self, ledger: Ledger, space: Space) -> Bool {
+  while @sent is none and not @steps.is_empty() and @next_probe(ledger, space) is none {
+    _ = @steps.pop_front()
+  }
+
+  not @steps.is_empty()
+}
+
+// Returns none while a probe is out.
+pub fn Inquiry.next_probe(self, ledger: Ledger, space: Space) -> Combination? {
+  claim if result is some(probe) { space.allows(probe) }
+
+  if @sent is not none or ledger.times(@subject, :passed) > 0 { return none }
+  candidates = match try @steps.first() {
+    :repeat => if ledger.times(@subject, :failed) < 2 { [@subject] } else { [] }
+    :move(setting) => @variations(ledger, space, setting)
+    :vary(setting) =>
+      @variations(ledger, space, setting).filter(each => ledger.times(each, :failed) == 0)
+  }
+
+  usable =
+    candidates.filter(each => space.allows(each) and ledger.times(each, :lost) < max_probe_losses)
+
+  // The more of a probe's pairs are covered, the less likely it is to bring in a fault of its own.
+  usable.min_by(each => {
+    covered = pairs_in(each).count(pair => ledger.covers(pair))
+    (ledger.times(each, :failed), ledger.times(each, :lost), -covered)
+  })
+}
+
+// The subject with each other choice for the setting, or nothing if one of those has passed
+// already.
+fn Inquiry.variations(self, ledger: Ledger, space: Space, setting: Size) -> List<Combination> {
+  var variations = List<Combination>()
+  for index in 0..space.sizes[setting] {
+    if index == @subject[setting] { continue }
+    var variation = copy @subject
+    variation[setting] = index
+    if ledger.times(variation, :passed) > 0 { return [] }
+    variations.push(variation)
+  }
+
+  variations
+}
+
+pub fn Inquiry.mark_sent(edit self, take probe: Combination) { @sent = probe }
+
+// Returns false if the run wasn't this inquiry's probe. If it was lost, the step is tried again.
+pub fn Inquiry.receive(edit self, run: Run) -> Bool {
+  if @sent != run.combination { return false }
+  @sent = none
+  if run.outcome == :lost { return true }
+
+  step = @steps.pop_front() else panic("a probe is sent for a step")
+  if step is :move(_) and run.outcome == :failed { @subject = run.combination }
+  true
+}
