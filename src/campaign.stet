@@ -1,6 +1,7 @@
 // Decides what each phone runs next. There's no fixed schedule: a run is designed at the moment
 // that a phone is free, from the pairs that are still wanted then.
 import ./design { Designer }
+import ./diagnosis { Diagnosis }
 import ./ledger { Ledger, Outcome, Run }
 import ./pairs { Pair, all_pairs, pairs_in }
 import ./plan { phone_setting }
@@ -12,8 +13,11 @@ pub type Campaign {
   pub readonly space: Space,
   pub readonly ledger: Ledger,
   pub readonly phones: List<Phone>,
-  // The allowed pairs that still need a run.
+  pub readonly diagnosis: Diagnosis = Diagnosis.new(),
+  // The allowed pairs that aren't covered yet.
   open: Set<Pair>,
+  // The pairs that couldn't be kept clear of a known cause, and failed when they were run anyway.
+  confirmed: Set<Pair> = Set(),
 }
 
 pub fn Campaign.new(take space: Space) -> Campaign {
@@ -30,27 +34,52 @@ pub fn Campaign.start(edit self, phone: Size) -> Combination? {
   }
 
   if @phones[phone] is not :free { return none }
-  combination = try @covering_run(phone)
+  reachable = @reachable()
+  combination = try (@diagnosis.send_probe(@ledger, reachable, phone)
+    else @covering_run(reachable, phone)
+    else @doubtful_run(reachable, phone))
   @phones[phone] = :running(combination)
   combination
 }
 
-fn Campaign.covering_run(self, phone: Size) -> Combination? {
+// A run that keeps clear of the known causes, and so should pass.
+fn Campaign.covering_run(self, reachable: Space, phone: Size) -> Combination? {
+  claim if result is some(run) { reachable.allows(run) and run.get(phone_setting) == phone }
+
+  clear = @diagnosis.clear_part(reachable)
   designer = Designer.new(@space.sizes, phone, @wanted(), @ledger.losing_streak(phone))
   for target in designer.targets() {
-    if designer.build(@space, target) is some(combination) { return combination }
+    if designer.build(clear, target) is some(combination) { return combination }
   }
 
   none
 }
 
-// The open pairs, apart from those that are being run now.
+// A run for pairs that can't be kept clear of the known causes. A cause is only a guess, so each
+// such pair is tried once before it's left as failing.
+fn Campaign.doubtful_run(self, reachable: Space, phone: Size) -> Combination? {
+  claim if result is some(run) { reachable.allows(run) and run.get(phone_setting) == phone }
+
+  if @diagnosis.causes.is_empty() { return none }
+  clear = @diagnosis.clear_part(reachable)
+  blocked = @wanted().filter(pair => not @confirmed.has(pair) and pair.example(clear) is none)
+  designer = Designer.new(@space.sizes, phone, blocked, @ledger.losing_streak(phone))
+  for target in designer.targets() {
+    space = @diagnosis.clearest_part(reachable, target)
+    if designer.build(space, target) is some(combination) { return combination }
+  }
+
+  none
+}
+
+// The open pairs, apart from those that are being run now, or whose failure is being looked into.
 fn Campaign.wanted(self) -> Set<Pair> {
   var wanted = copy @open
   for phone in @phones {
     if phone is :running(combination) { remove_pairs(edit wanted, combination) }
   }
 
+  for failure in @diagnosis.unexplained { remove_pairs(edit wanted, failure) }
   wanted
 }
 
@@ -61,8 +90,24 @@ fn remove_pairs(edit pairs: Set<Pair>, combination: [Size]) {
 // Records how the phone's run ended.
 pub fn Campaign.finish(edit self, phone: Size, outcome: Outcome, note: Str = "") {
   :running(combination) = replace(edit @phones[phone], :free) else panic("the phone has no run")
-  if outcome != :lost { remove_pairs(edit @open, combination) }
-  @ledger.record(Run { combination, outcome, note })
+  match outcome {
+    :passed => remove_pairs(edit @open, combination)
+    :failed => @confirm_blocked_pairs(combination)
+    :lost => {}  // Its pairs are still open, so later runs take them in.
+  }
+
+  run = Run { combination, outcome, note }
+  @ledger.record(run)
+  @diagnosis.receive(run)
+  @diagnosis.update(@ledger, @reachable())
+}
+
+fn Campaign.confirm_blocked_pairs(edit self, failed: [Size]) {
+  if not @diagnosis.explains(failed) { return }
+  clear = @diagnosis.clear_part(@reachable())
+  for pair in pairs_in(failed) {
+    if @open.has(pair) and pair.example(clear) is none { @confirmed.add(pair) }
+  }
 }
 
 // Gives the phone no more runs.
@@ -70,10 +115,16 @@ pub fn Campaign.retire(edit self, phone: Size, reason: Str) {
   require @phones[phone] is :free
 
   @phones[phone] = :gone(reason)
+  @diagnosis.leave_phone(phone)
+  @diagnosis.update(@ledger, @reachable())
 }
 
 // What's allowed on the phones that haven't gone.
 pub fn Campaign.reachable(self) -> Space {
+  claim every run: Combination {
+    if result.allows(run) { @space.allows(run) }
+  }
+
   var gone = List<Size>()
   for at, phone in @phones {
     if phone is :gone(_) { gone.push(at) }

@@ -1,4 +1,6 @@
+import random
 import ./samples { Sample, all_combinations }
+import ./space { Choice }
 
 // The pairs of the allowed combinations that pass the test, found by trying every one.
 fn pairs_where(space: Space, is_included: fn(Combination) -> Bool) -> Set<Pair> {
@@ -25,4 +27,103 @@ test "phones that run at the same time aren't given the same pairs" {
   runs = [0, 1, 2].filter_map(phone => campaign.start(phone))
   expect Set.of(runs.flat_map(run => pairs_in(run))).size == 9
   expect campaign.start(0) is none
+}
+
+// Plays a campaign to its end, with the phones starting and finishing in a random order.
+// `outcome_of` returns none for a phone that goes.
+fn play(space: Space, seed: u32, outcome_of: fn(Combination) -> Outcome?) -> Campaign {
+  var campaign = Campaign.new(space), rng = random.new(seed)
+  var phones = List<Size>.filled_by(campaign.phones.size, phone => phone)
+  loop {
+    rng.shuffle(edit phones)
+    for phone in phones {
+      if campaign.start(phone) is some(run) { expect space.allows(run) and run[0] == phone }
+    }
+
+    phone = phones.first_where(each => campaign.phones[each] is :running(_)) else return campaign
+    :running(combination) = campaign.phones[phone] else panic("it was just found running")
+    outcome = outcome_of(combination)
+    campaign.finish(phone, outcome else :lost)
+    if outcome is none { campaign.retire(phone, "gone") }
+    expect campaign.ledger.runs.size < 2000
+  }
+}
+
+// A fault makes each run fail that has all of its choices.
+type Fault = List<Choice>
+
+fn fault(choices: [(Size, Size)]) -> Fault {
+  choices.map(((setting, index)) => Choice { setting, index })
+}
+
+fn outcome_with(faults: [Fault], run: [Size]) -> Outcome {
+  if faults.any(each => each.all(choice => choice.is_in(run))) { :failed } else { :passed }
+}
+
+fn causes_of(campaign: Campaign) -> Set<Fault> {
+  Set.of(campaign.diagnosis.causes.map(cause => cause.choices.sorted_by(choice => choice.setting)))
+}
+
+const bank = Space { sizes: [4, 4, 3, 3], rules: [] }
+
+// Expects that exactly these faults are blamed, and that every pair that can pass is covered.
+fn check_diagnosis(space: Space, faults: [Fault], seed: u32) {
+  done = play(space, seed, run => outcome_with(faults, run))
+  tally = done.ledger.tally(space)
+  expect causes_of(done) == Set.of(faults)
+  expect Set.of(tally.covered) == pairs_where(space, run => outcome_with(faults, run) == :passed)
+  expect tally.untested.is_empty()
+}
+
+test "any one faulty pair or choice is found, and spoils no other pair" {
+  for at, pair in all_pairs(bank.sizes) {
+    check_diagnosis(bank, [[pair.first, pair.second]], u32(at))
+    check_diagnosis(bank, [[pair.first]], u32(at))
+    check_diagnosis(bank, [[pair.second]], u32(at))
+  }
+}
+
+test "two faults in the same run are told apart" (seed: u32) {
+  check_diagnosis(bank, [fault([(1, 0)]), fault([(2, 0), (3, 0)])], seed)
+}
+
+test "a fault that two languages share gives a cause for each" (seed: u32) {
+  check_diagnosis(bank, [fault([(1, 0), (2, 0)]), fault([(1, 1), (2, 0)])], seed)
+}
+
+test "a failure is followed up on other phones when its own has gone" (seed: u32) {
+  faults = [fault([(1, 0), (2, 0)])]
+  var doomed: Size? = none
+  done = play(bank, seed, run => {
+    if doomed == run[0] { return none }
+    outcome = outcome_with(faults, run)
+    if outcome == :failed and doomed is none { doomed = run[0] }
+    outcome
+  })
+
+  expect causes_of(done) == Set.of(faults)
+}
+
+test "a run that fails only once is blamed on nothing" (seed: u32) {
+  var is_first = true
+  done = play(bank, seed, _ => if replace(edit is_first, false) { :failed } else { :passed })
+  expect done.diagnosis.causes.is_empty() and done.open.is_empty()
+}
+
+test "whatever the runs do, it ends, and each pair that a phone can still run has been tried" (
+  sample: Sample,
+  seed: u32,
+  failure_rate: u8,
+) {
+  space = sample.space()
+  var rng = random.new(seed)
+  done = play(space, seed, _ => match rng.below(30) {
+    0 => none
+    1..=6 => :lost
+    else => if rng.below(255) < failure_rate { :failed } else { :passed }
+  })
+
+  runnable = pairs_where(space, run => done.phones[run[0]] is :free)
+  expect not done.ledger.tally(space).untested.any(pair => runnable.has(pair))
+  expect done.diagnosis.unexplained.is_empty()
 }

@@ -14,6 +14,7 @@ type Step =
 // `subject` is the failed combination that the probes start from.
 pub type Inquiry {
   pub readonly subject: Combination,
+  may_move: Bool,
   steps: Deque<Step>,
   sent: Combination? = none,
 }
@@ -30,8 +31,11 @@ pub fn Inquiry.new(take subject: Combination, may_move: Bool) -> Inquiry {
 
   steps.push_back(:repeat)
   for setting in 0..subject.size { steps.push_back(:vary(setting)) }
-  Inquiry { subject, steps }
+  Inquiry { subject, may_move, steps }
 }
+
+// Starts again from the present subject. A probe that's out then ends as an ordinary run.
+pub fn Inquiry.restart(edit self) { self = Inquiry.new(@subject, @may_move) }
 
 // Drops the steps that need no run, or that the space has no run for. Returns whether any are left.
 pub fn Inquiry.advance(edit self, ledger: Ledger, space: Space) -> Bool {

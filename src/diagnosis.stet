@@ -1,0 +1,116 @@
+// Sees that each failure is explained. It holds one inquiry at a time, since failures that come
+// together often share a cause, and the first inquiry then explains the rest.
+import ./causes { Cause, likely_causes }
+import ./inquiry { Inquiry }
+import ./ledger { Ledger, Run }
+import ./pairs { Pair }
+import ./plan { phone_setting }
+import ./space { Combination, Space }
+
+pub type Diagnosis {
+  // The combinations that failed, other than as probes.
+  failures: Set<Combination> = Set(),
+  // The failures that have had an inquiry.
+  inquired: Set<Combination> = Set(),
+  inquiry: Inquiry? = none,
+  // The subjects that inquiries ended with.
+  pub readonly examples: List<Combination> = [],
+  pub readonly causes: List<Cause> = [],
+  // The failures that have no cause yet, and haven't been seen to pass either.
+  pub readonly unexplained: List<Combination> = [],
+}
+
+pub fn Diagnosis.new() -> Diagnosis { Diagnosis {} }
+
+pub fn Diagnosis.explains(self, combination: [Size]) -> Bool {
+  @causes.any(cause => cause.is_in(combination))
+}
+
+// The part of the space that has no known cause in it.
+pub fn Diagnosis.clear_part(self, space: Space) -> Space {
+  claim every run: Combination {
+    if result.allows(run) { space.allows(run) }
+  }
+
+  space.with_rules(@causes.map(cause => cause.rule()))
+}
+
+// The part of the space that's clear of each cause that the pair can do without.
+pub fn Diagnosis.clearest_part(self, space: Space, pair: Pair) -> Space {
+  claim every run: Combination {
+    if result.allows(run) { space.allows(run) }
+  }
+
+  var part = copy space
+  for cause in @causes {
+    invariant every run: Combination {
+      if part.allows(run) { space.allows(run) }
+    }
+
+    narrower = part.with_rules([cause.rule()])
+    if pair.example(narrower) is not none { part = narrower }
+  }
+
+  part
+}
+
+pub fn Diagnosis.receive(edit self, run: Run) {
+  // A combination that has passed is flaky at worst, and has no cause to find.
+  if run.outcome == :passed {
+    @failures.retain(failure => failure != run.combination)
+    @examples.retain(example => example != run.combination)
+  }
+
+  if edit @inquiry is some(inquiry) and inquiry.receive(run) { return }
+  if run.outcome == :failed { @failures.add(run.combination) }
+}
+
+// Has an inquiry that's on this phone start again, so that it looks for the failure on another.
+pub fn Diagnosis.leave_phone(edit self, phone: Size) {
+  if edit @inquiry is some(inquiry) and inquiry.subject[phone_setting] == phone {
+    inquiry.restart()
+  }
+}
+
+// Catches up with the ledger, and leaves an inquiry open only if it needs a run.
+pub fn Diagnosis.update(edit self, ledger: Ledger, reachable: Space) {
+  loop {
+    @causes = likely_causes(ledger.runs, @examples)
+    @unexplained =
+      @failures.keys().filter(each => { not @explains(each) and ledger.times(each, :passed) == 0 })
+
+    var inquiry = @inquiry.take() else @next_inquiry() else return
+    if inquiry.advance(ledger, @clear_part(reachable)) {
+      @inquiry = inquiry
+      return
+    }
+
+    @examples.push(inquiry.subject)
+  }
+}
+
+// An inquiry that moves may end at some other fault. The failure then gets a second, which stays
+// put.
+fn Diagnosis.next_inquiry(edit self) -> Inquiry? {
+  failure = try @unexplained.first()
+  Inquiry.new(failure, may_move: @inquired.add(failure))
+}
+
+// Returns the open inquiry's next probe, if it's for this phone.
+pub fn Diagnosis.send_probe(
+  edit self,
+  ledger: Ledger,
+  reachable: Space,
+  phone: Size,
+) -> Combination? {
+  claim if result is some(probe) {
+    reachable.allows(probe) and probe.get(phone_setting) == phone
+  }
+
+  space = @clear_part(reachable)
+  edit inquiry = @inquiry else return none
+  probe = try inquiry.next_probe(ledger, space)
+  if probe[phone_setting] != phone { return none }
+  inquiry.mark_sent(probe)
+  probe
+}
