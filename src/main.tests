@@ -128,6 +128,7 @@ test "a failed run decides the exit code" with scenarios {
     Exec.register("farm", saying("failed"))
     result = run_command("run plan.json --farm farm")
     expect result.exit_code == 1
+    expect result.stdout.contains("  no choice in particular, since no run has passed\n")
     expect result.stdout.ends_with("12 pairs: 0 covered, 9 failing, 0 untested, 3 forbidden\n")
   })
 }

@@ -1,6 +1,7 @@
 // What the commands print. The summary comes last, where it stays on the screen.
 import io
 import ./campaign { Campaign }
+import ./causes { Cause, likely_causes, varied_settings }
 import ./farm { Answer }
 import ./ledger { Ledger, Outcome, Run, Tally }
 import ./pairs { Pair, pairs_in }
@@ -27,12 +28,15 @@ pub fn results(plan: Plan, campaign: Campaign, tally: Tally) -> Text {
   lost_in = first_runs(runs, :lost)
   reachable = campaign.reachable()
   untested = tally.untested.map(pair => untested_line(plan, pair, reachable, lost_in.get(pair)))
+  likely = likely_causes(runs, campaign.diagnosis.examples)
   section("Runs", List.filled_by(runs.size, at => run_line(plan, at + 1, runs[at])))
     + section("Covered pairs", tally.covered.map(pair => tested_line(plan, pair, passed_in)))
     + section("Forbidden pairs", tally.forbidden.map(pair => forbidden_line(plan, pair)))
     + section("Untested pairs", untested)
     + section("Failing pairs", tally.failing.map(pair => tested_line(plan, pair, failed_in)))
     + section("Phones that have gone", gone_lines(plan, campaign))
+    + section("Likely causes of failure", likely.map(cause => cause_line(plan, runs, cause)))
+    + section("Failed runs with no likely cause", unexplained_lines(plan, campaign.ledger, likely))
     + summary(campaign.ledger, tally)
 }
 
@@ -67,6 +71,44 @@ fn gone_lines(plan: Plan, campaign: Campaign) -> List<Text> {
   var lines = List<Text>()
   for at, phone in campaign.phones {
     if phone is :gone(reason) { lines.push("{plan.phones()[at]}: {reason}") }
+  }
+
+  lines
+}
+
+fn cause_line(plan: Plan, runs: [Run], cause: Cause) -> Text {
+  if cause.choices.is_empty() { return "no choice in particular, since no run has passed" }
+
+  choices = cause.choices.sorted_by(choice => choice.setting).map(choice => plan.label(choice))
+  var numbers = List<Text>()
+  for at, run in runs {
+    if run.outcome == :failed and cause.is_in(run.combination) { numbers.push("{at + 1}") }
+  }
+
+  evidence = "failed in {if numbers.size == 1 { "run" } else { "runs" }} {numbers.join(", ")}"
+  unvaried = unvaried_names(plan, runs, cause)
+  caveat = if unvaried.is_empty() { "" } else { "; couldn't vary alone: {unvaried.join(", ")}" }
+  "{choices.join(", ")} ({evidence}{caveat})"
+}
+
+// The settings that no probe could blame or clear, which makes the cause less certain.
+fn unvaried_names(plan: Plan, runs: [Run], cause: Cause) -> List<Text> {
+  varied = varied_settings(runs, cause.example)
+  var names = List<Text>()
+  for at, setting in plan.settings {
+    if setting.choices.size > 1 and not varied.has(at) { names.push(setting.name) }
+  }
+
+  names
+}
+
+fn unexplained_lines(plan: Plan, ledger: Ledger, likely: [Cause]) -> List<Text> {
+  var lines = List<Text>()
+  for at, run in ledger.runs {
+    if run.outcome != :failed or likely.any(cause => cause.is_in(run.combination)) { continue }
+    is_flaky = ledger.times(run.combination, :passed) > 0
+    reason = if is_flaky { "flaky: it has also passed" } else { "not looked into" }
+    lines.push("{at + 1}. {describe(plan, run.combination)} ({reason})")
   }
 
   lines

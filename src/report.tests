@@ -1,0 +1,49 @@
+import ./space { Combination }
+
+const plan_source = `
+  {
+    "settings": {"phone": ["a", "b"], "size": ["small", "big"], "sign_in": ["pin", "face"]},
+    "forbidden": [{"phone": ["a"], "sign_in": ["face"]}]
+  }
+  `
+
+// The report after the phones have taken this many turns each.
+fn report_after(turns: Int, outcome_of: fn(Combination) -> Outcome) -> Text {
+  plan = Plan.parse(plan_source)
+  var campaign = Campaign.new(plan.space)
+  for _ in 0..turns {
+    for phone in 0..2 {
+      if campaign.start(phone) is some(run) { campaign.finish(phone, outcome_of(run)) }
+    }
+  }
+
+  results(plan, campaign, campaign.ledger.tally(plan.space))
+}
+
+test "a cause is shown with its runs, and with what couldn't be varied" {
+  report = report_after(50, run => if run[1] == 1 and run[2] == 1 { :failed } else { :passed })
+  expect report.cut_text("Failing pairs\n").1 == """
+      size=big, sign_in=face (run 2)
+
+    Likely causes of failure
+      size=big, sign_in=face (failed in runs 2, 4, 7; couldn't vary alone: phone)
+
+    7 runs: 4 passed, 3 failed, 0 lost
+    12 pairs: 10 covered, 1 failing, 0 untested, 1 forbidden
+
+    """
+}
+
+test "a flaky run is still reported, though its pairs are covered" {
+  var is_first = true
+  report = report_after(50, _ => if replace(edit is_first, false) { :failed } else { :passed })
+  expect report.contains("1. phone=a, size=small, sign_in=pin (flaky: it has also passed)\n")
+  expect report.ends_with("12 pairs: 11 covered, 0 failing, 0 untested, 1 forbidden\n")
+}
+
+test "a campaign that's stopped early says what it didn't get to" {
+  report = report_after(1, _ => :failed)
+  expect report.contains("  1. phone=a, size=small, sign_in=pin (not looked into)\n")
+  expect report.contains("  phone=a, size=big (stopped early)\n")
+  expect report.ends_with("12 pairs: 0 covered, 6 failing, 5 untested, 1 forbidden\n")
+}
