@@ -16,3 +16,20 @@ choices() { seq -f '"c%g"' -s , "$1"; }
 # There are 30 * 30 + 2 * 30 * 72 + 153 * 16 pairs, and no design has fewer than 899 runs.
 "$PROGRAM" plan plan.json > out
 tail -n 1 out | grep -x '7668 pairs: 18 forbidden, 7650 to cover in 899 runs'
+
+cat > farm <<'END'
+#!/bin/sh
+case "$*" in
+  phone=c7\ *) echo gone ;;
+  *\ language=c3\ *\ s9=c4\ *) echo failed ;;
+  *) echo passed ;;
+esac
+END
+chmod +x farm
+
+# The phone that has gone has 30 + 72 pairs.
+code=0
+"$PROGRAM" run plan.json --farm ./farm > out 2> err || code=$?
+[ "$code" = 1 ]
+grep '^  language=c3, s9=c4 (failed in runs' out
+tail -n 1 out | grep -x '7668 pairs: 7547 covered, 1 failing, 102 untested, 18 forbidden'

@@ -1,0 +1,78 @@
+#!/bin/sh
+# Runs the built program, $PROGRAM, against real farm programs. It starts in an empty folder.
+set -eu
+
+cat > plan.json <<'END'
+{
+  "settings": {"phone": ["Pixel 8", "b", "c"], "language": ["en", "de", "ar"], "size": ["s", "xl"]},
+  "forbidden": [{"phone": ["b"], "language": ["de"]}]
+}
+END
+
+# Makes the farm's program from standard input.
+write_farm() {
+  { echo '#!/bin/sh'; cat; } > farm
+  chmod +x farm
+}
+
+expect_exit() {
+  expected=$1
+  shift
+  code=0
+  "$PROGRAM" run plan.json --rest 0s "$@" > out 2> err || code=$?
+  [ "$code" = "$expected" ] || { echo "expected exit code $expected, not $code"; cat err; exit 1; }
+}
+
+expect_line() { grep -q -- "$1" out || { echo "expected '$1' in:"; cat out; exit 1; }; }
+
+expect_no_sleeper() {
+  for pid in $(cat sleepers); do
+    case $(cut -d ' ' -f 3 "/proc/$pid/stat" 2> /dev/null) in
+      '' | Z) ;;
+      *) echo "process $pid outlived its run"; exit 1 ;;
+    esac
+  done
+}
+
+# No run ends until all three phones have begun one, and a phone that's given two says so.
+write_farm <<'END'
+mkdir "busy $1" || touch clash
+touch "begun $1"
+echo "$*" >> sent
+while [ "$(ls -d begun* | wc -l)" != 3 ]; do sleep 0.05; done
+rmdir "busy $1"
+if [ "$2 $3" = 'language=ar size=xl' ]; then echo failed; else echo passed; fi
+END
+expect_exit 1 --farm ./farm --timeout 30s
+expect_line '^  language=ar, size=xl (failed in runs'
+expect_line '^21 pairs: 19 covered, 1 failing, 0 untested, 1 forbidden$'
+[ ! -e clash ]
+if grep 'phone=b language=de' sent; then exit 1; fi
+
+# A run that hangs is stopped, along with what it started, and the other phones cover the rest.
+write_farm <<'END'
+if [ "$1" = phone=c ]; then sleep 100 & echo $! >> sleepers; wait; fi
+echo passed
+END
+expect_exit 3 --farm ./farm --timeout 3s --max-losses 1
+expect_line '^21 pairs: 15 covered, 0 failing, 5 untested, 1 forbidden$'
+expect_no_sleeper
+
+# A signal ends the runs, and the report still comes.
+rm sleepers
+"$PROGRAM" run plan.json --farm ./farm > out 2> err &
+tool=$!
+for _ in $(seq 300); do
+  if [ -s sleepers ] && grep -q passed err; then break; fi
+  sleep 0.1
+done
+kill -TERM "$tool"
+code=0
+wait "$tool" || code=$?
+[ "$code" = 143 ]
+expect_line 'lost: phone=c, .* (interrupted)$'
+expect_line '^  phone=c, .* (stopped early)$'
+expect_no_sleeper
+
+expect_exit 3 --farm ./missing
+expect_line '^3 runs: 0 passed, 0 failed, 3 lost$'
