@@ -97,7 +97,7 @@ fn Space.search(self, draft: [Size?]) -> Search {
     return :stuck(Set.of(broken.terms.map(term => term.setting)))
   }
 
-  open = draft.find_where(choice => choice is none)
+  open = @tightest_setting(draft)
     else return :found(draft.map(choice => choice else panic("no setting is open")))
 
   var next = copy draft, culprits = Set<Size>()
@@ -109,6 +109,8 @@ fn Space.search(self, draft: [Size?]) -> Search {
     }
 
     next[open] = index
+
+    // allow(deep-input): it's one level for each setting, and the plan is the operator's own.
     match @search(next) {
       :found(combination) => return :found(combination)
       :stuck(more) if more.has(open) => culprits.add_all(more)
@@ -117,6 +119,43 @@ fn Space.search(self, draft: [Size?]) -> Search {
   }
 
   :stuck(culprits)
+}
+
+// The open setting with the fewest choices left. Filling it in first finds dead ends soonest.
+fn Space.tightest_setting(self, draft: [Size?]) -> Size? {
+  claim if result is some(setting) { setting < draft.size and draft[setting] is none }
+  claim if result is none {
+    every choice in draft { choice is not none }
+  }
+
+  // This is only an estimate, since two rules may rule out the same choice.
+  var left = @sizes.map(size => Int(size))
+  for rule in @rules {
+    if rule.last_open_term(draft) is some(term) { left[term.setting] -= term.indexes.size }
+  }
+
+  var tightest: Size? = none
+  for setting, choice in draft {
+    if choice is not none { continue }
+    if tightest is some(best) and left[best] <= left[setting] { continue }
+    tightest = setting
+  }
+
+  tightest
+}
+
+// The one term that keeps the draft from breaking the rule, if that term's setting is open.
+fn Rule.last_open_term(self, draft: [Size?]) -> read Term? {
+  var open: Size? = none
+  for at, term in @terms {
+    match draft[term.setting] {
+      some(index) => if not term.indexes.has(index) { return none }
+      none if open is none => open = at
+      none => return none
+    }
+  }
+
+  @terms[try open]
 }
 
 spec fn keeps_all(combination: [Size], draft: [Size?], settings: Set<Size>) -> Bool {
