@@ -104,9 +104,15 @@ test "a failure is followed up on other phones when its own has gone" (seed: u32
   expect causes_of(done) == Set.of(faults)
 }
 
-test "a run that fails only once is blamed on nothing" (seed: u32) {
-  var is_first = true
-  done = play(bank, seed, _ => if replace(edit is_first, false) { :failed } else { :passed })
+test "a run that fails a few times by chance is blamed on nothing" (seed: u32) {
+  var unlucky: Combination? = none, failures_left = each(1..=3)
+  done = play(bank, seed, run => {
+    if unlucky is none { unlucky = run }
+    if unlucky != run or failures_left == 0 { return :passed }
+    failures_left -= 1
+    :failed
+  })
+
   expect done.diagnosis.causes.is_empty() and done.open.is_empty()
 }
 

@@ -1,4 +1,5 @@
 // Follows up one failure with probes: runs that repeat it, or that change one of its choices.
+import ./causes { varied_settings }
 import ./ledger { Ledger, Run }
 import ./pairs { pairs_in }
 import ./space { Combination, Space }
@@ -6,10 +7,15 @@ import ./space { Combination, Space }
 // A probe that's lost this often may be what hangs the phone, so another is tried, or none.
 const max_probe_losses = 2
 
+// A flaky run that fails twice by chance passes with any change, so most of its choices look
+// guilty. A subject for which more than two do has to fail this often.
+const failures_for_wide_cause = 4
+
 type Step =
   | repeat               // Run the subject again, to see whether it's flaky.
   | move(setting: Size)  // Change one choice. If that fails too, it becomes the subject.
   | vary(setting: Size)  // Change one choice, and keep the subject.
+  | recheck              // Run the subject again, if many of its choices look guilty.
 
 // `subject` is the failed combination that the probes start from.
 pub type Inquiry {
@@ -31,6 +37,7 @@ pub fn Inquiry.new(take subject: Combination, may_move: Bool) -> Inquiry {
 
   steps.push_back(:repeat)
   for setting in 0..subject.size { steps.push_back(:vary(setting)) }
+  for _ in 2..failures_for_wide_cause { steps.push_back(:recheck) }
   Inquiry { subject, may_move, steps }
 }
 
@@ -53,6 +60,7 @@ pub fn Inquiry.next_probe(self, ledger: Ledger, space: Space) -> Combination? {
   if @sent is not none or ledger.times(@subject, :passed) > 0 { return none }
   candidates = match try @steps.first() {
     :repeat => if ledger.times(@subject, :failed) < 2 { [@subject] } else { [] }
+    :recheck => if @looks_flaky(ledger) { [@subject] } else { [] }
     :move(setting) => @variations(ledger, space, setting)
     :vary(setting) =>
       @variations(ledger, space, setting).filter(each => ledger.times(each, :failed) == 0)
@@ -66,6 +74,12 @@ pub fn Inquiry.next_probe(self, ledger: Ledger, space: Space) -> Combination? {
     covered = pairs_in(each).count(pair => ledger.covers(pair))
     (ledger.times(each, :failed), ledger.times(each, :lost), -covered)
   })
+}
+
+fn Inquiry.looks_flaky(self, ledger: Ledger) -> Bool {
+  passes = ledger.runs.filter(run => run.outcome == :passed)
+  varied_settings(passes, @subject).size > 2
+    and ledger.times(@subject, :failed) < failures_for_wide_cause
 }
 
 // The subject with each other choice for the setting, or nothing if one of those has passed

@@ -22,9 +22,9 @@ fn fails_if(is_faulty: Bool) -> Outcome {
   if is_faulty { :failed } else { :passed }
 }
 
-test "a failure is repeated, and then varied one choice at a time" {
+test "a failure is repeated, varied one choice at a time, and rechecked if every change passes" {
   expect probes(any_mix, run => fails_if(run == [0, 0, 0]))
-    == [[0, 0, 0], [1, 0, 0], [0, 1, 0], [0, 0, 1]]
+    == [[0, 0, 0], [1, 0, 0], [0, 1, 0], [0, 0, 1], [0, 0, 0], [0, 0, 0]]
 }
 
 test "a failure that passes when it's repeated needs no more probes" {
