@@ -89,6 +89,10 @@ fn remove_pairs(edit pairs: Set<Pair>, combination: [Size]) {
 
 // Records how the phone's run ended.
 pub fn Campaign.finish(edit self, phone: Size, outcome: Outcome, note: Str = "") {
+  // The ledger gains just this run, with the combination that the phone was given.
+  claim (old @phones)[phone] is :running(given)
+    and @ledger.runs == old @ledger.runs + [Run { combination: given, outcome, note }]
+
   :running(combination) = replace(edit @phones[phone], :free) else panic("the phone has no run")
   match outcome {
     :passed => remove_pairs(edit @open, combination)

@@ -97,6 +97,10 @@ pub fn Tally.total(self) -> Int {
   @covered.size + @failing.size + @untested.size + @forbidden.size
 }
 
+spec fn Tally.has(self, pair: Pair) -> Bool {
+  @covered.has(pair) or @failing.has(pair) or @untested.has(pair) or @forbidden.has(pair)
+}
+
 spec fn Ledger.supports(self, space: Space, tally: Tally) -> Bool {
   (every pair in tally.covered { @is_status(space, pair, :covered) })
     and (every pair in tally.failing { @is_status(space, pair, :failing) })
@@ -106,6 +110,7 @@ spec fn Ledger.supports(self, space: Space, tally: Tally) -> Bool {
 
 pub fn Ledger.tally(self, space: Space) -> Tally {
   claim result.total() == pair_count(space.sizes)
+  claim every pair: Pair { result.has(pair) == pair.belongs_to(space.sizes) }
   claim @supports(space, result)
 
   // No pair is signed off if every run that contained it failed or was lost.
@@ -118,7 +123,9 @@ pub fn Ledger.tally(self, space: Space) -> Tally {
   }
 
   var tally = Tally {}
-  for at, pair in all_pairs(space.sizes) {
+  pairs = all_pairs(space.sizes)
+  for at, pair in pairs {
+    invariant every other: Pair { tally.has(other) == pairs[..at].has(other) }
     invariant tally.total() == at and @supports(space, tally)
 
     match @status(space, pair) {

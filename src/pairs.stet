@@ -70,13 +70,23 @@ pub spec fn pair_count(sizes: [Size]) -> Int {
 
 pub fn all_pairs(sizes: [Size]) -> List<Pair> {
   claim result.size == pair_count(sizes)
+  claim every pair: Pair { result.has(pair) == pair.belongs_to(sizes) }
 
   var pairs = List<Pair>()
   for later in 0..sizes.size {
     invariant pairs.size == pair_count(sizes[..later])
+    invariant every pair: Pair {
+      pairs.has(pair) == (pair.belongs_to(sizes) and pair.second.setting < later)
+    }
 
     for earlier in 0..later {
       invariant pairs.size == pair_count(sizes[..later]) + sizes[..earlier].sum() * sizes[later]
+      invariant every pair: Pair {
+        pairs.has(pair)
+          == (pair.belongs_to(sizes)
+            and (pair.second.setting < later
+              or (pair.second.setting == later and pair.first.setting < earlier)))
+      }
 
       pairs.append(pairs_between(sizes, earlier, later))
     }
@@ -85,17 +95,31 @@ pub fn all_pairs(sizes: [Size]) -> List<Pair> {
   pairs
 }
 
+spec fn Pair.is_between(self, sizes: [Size], earlier: Size, later: Size) -> Bool {
+  @belongs_to(sizes) and @first.setting == earlier and @second.setting == later
+}
+
 fn pairs_between(sizes: [Size], earlier: Size, later: Size) -> List<Pair> {
   require earlier < later < sizes.size
   claim result.size == sizes[earlier] * sizes[later]
+  claim every pair: Pair { result.has(pair) == pair.is_between(sizes, earlier, later) }
 
   var pairs = List<Pair>()
   for first_index in 0..sizes[earlier] {
     invariant pairs.size == first_index * sizes[later]
+    invariant every pair: Pair {
+      pairs.has(pair) == (pair.is_between(sizes, earlier, later) and pair.first.index < first_index)
+    }
 
     first = Choice { setting: earlier, index: first_index }
     for index in 0..sizes[later] {
       invariant pairs.size == first_index * sizes[later] + index
+      invariant every pair: Pair {
+        pairs.has(pair)
+          == (pair.is_between(sizes, earlier, later)
+            and (pair.first.index < first_index
+              or (pair.first == first and pair.second.index < index)))
+      }
 
       pairs.push(Pair { first, second: Choice { setting: later, index } })
     }
