@@ -35,7 +35,8 @@ pub ProgramFarm is Farm {
       return match e.reason {
         :canceled => :canceled
         :timed_out => :timed_out
-        :not_runnable | :file(:missing | :denied) => :ok(Answer { verdict: :gone, note: "{e}" })
+        :not_runnable | :file(:missing | :denied) =>
+          :ok(Answer { verdict: :gone, note: "can't start {e}" })
         else => :ok(Answer { verdict: :lost, note: "{e}" })
       }
     }

@@ -93,7 +93,7 @@ test "the pairs that need a phone that has gone are reported as unreachable" wit
       size=big, sign_in=face (unreachable: no phone that can run it is left)
 
     Phones that have gone
-      b: the farm said so in run 1
+      b: returned to its owner (run 1)
 
     2 runs: 1 passed, 0 failed, 1 lost
     12 pairs: 3 covered, 0 failing, 6 untested, 3 forbidden

@@ -78,7 +78,8 @@ fn work(plan: Plan, patience: Patience, phone: Size) {
 
     losses = if answer.verdict.outcome == :lost { losses + 1 } else { 0 }
     if answer.verdict == :gone {
-      return Desk.retire(phone, "the farm said so in run {number}")
+      reason = if answer.note.is_empty() { "the farm says so" } else { answer.note }
+      return Desk.retire(phone, "{reason} (run {number})")
     }
 
     if losses >= patience.max_losses {

@@ -76,3 +76,4 @@ expect_no_sleeper
 
 expect_exit 3 --farm ./missing
 expect_line '^3 runs: 0 passed, 0 failed, 3 lost$'
+expect_line "^  b: can't start .*missing"
