@@ -17,3 +17,24 @@
 5. A lost run loses no pair: it's tested later, as long as a phone that can test it is left.
 6. A phone gets one run at a time, and none once it has gone.
 7. Choices are never blamed for a failure if a passing run contained them all.
+
+## Other rules
+- A plan is refused if it has an unknown or repeated name, a setting with no choices, fewer than two
+  settings, or no allowed combination. Names have to be printable, and a setting's can't have `=` or
+  begin with `-` or `+`.
+- The phone is always the first setting, in the report and in the farm's arguments.
+- Runs are numbered in the order in which they end.
+- A phone that has gone is never asked again. If the farm's program can't be started, its phone has gone.
+- After a lost run, that phone's next run steers away from its choices, in case one hangs the app.
+- Failures are looked into one at a time, while the other phones carry on. A failure that a known
+  cause explains isn't looked into.
+- A failure is repeated before it's varied. If it ever passes, it's reported as flaky, with no cause.
+- Each setting is varied in up to two rounds. The first moves on to any variation that also fails,
+  which separates two faults in one run. If more than two choices then look guilty, the combination
+  is repeated until it has failed four times.
+- A probe that has been lost twice, is forbidden or has a known cause in it isn't made. The cause
+  then names the settings that couldn't be varied alone.
+- Later runs keep clear of known causes. A pair that can't is run anyway, and is left as failing
+  once such a run has failed.
+- After SIGINT, SIGTERM or SIGHUP, the runs in progress are lost, the report is printed, and the
+  program ends by that signal. Nothing is saved, so the next `run` starts afresh.
