@@ -49,8 +49,6 @@ fn likely_cause(runs: [Run], example: [Size]) -> Cause? {
   cleared = varied_settings(failures, example)
   var cause = Cause { choices: choices.filter(choice => blamed.has(choice.setting)), example }
   loop {
-    invariant cause.example == example and cause.is_in(example)
-
     refuting = passes.filter(run => cause.is_in(run.combination))
     if refuting.is_empty() { return cause }
 

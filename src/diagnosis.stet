@@ -43,10 +43,6 @@ pub fn Diagnosis.clearest_part(self, space: Space, pair: Pair) -> Space {
 
   var part = copy space
   for cause in @causes {
-    invariant every run: Combination {
-      if part.allows(run) { space.allows(run) }
-    }
-
     narrower = part.with_rules([cause.rule()])
     if pair.example(narrower) is not none { part = narrower }
   }

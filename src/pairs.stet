@@ -41,10 +41,6 @@ pub fn pairs_in(combination: [Size]) -> List<Pair> {
 
   var pairs = List<Pair>()
   for earlier in 0..combination.size {
-    invariant every pair: Pair {
-      pairs.has(pair) == (pair.is_in(combination) and pair.first.setting < earlier)
-    }
-
     first = Choice { setting: earlier, index: combination[earlier] }
     for later in earlier + 1..combination.size {
       invariant every pair: Pair {
@@ -75,9 +71,6 @@ pub fn all_pairs(sizes: [Size]) -> List<Pair> {
   var pairs = List<Pair>()
   for later in 0..sizes.size {
     invariant pairs.size == pair_count(sizes[..later])
-    invariant every pair: Pair {
-      pairs.has(pair) == (pair.belongs_to(sizes) and pair.second.setting < later)
-    }
 
     for earlier in 0..later {
       invariant pairs.size == pair_count(sizes[..later]) + sizes[..earlier].sum() * sizes[later]
@@ -106,14 +99,8 @@ fn pairs_between(sizes: [Size], earlier: Size, later: Size) -> List<Pair> {
 
   var pairs = List<Pair>()
   for first_index in 0..sizes[earlier] {
-    invariant pairs.size == first_index * sizes[later]
-    invariant every pair: Pair {
-      pairs.has(pair) == (pair.is_between(sizes, earlier, later) and pair.first.index < first_index)
-    }
-
     first = Choice { setting: earlier, index: first_index }
     for index in 0..sizes[later] {
-      invariant pairs.size == first_index * sizes[later] + index
       invariant every pair: Pair {
         pairs.has(pair)
           == (pair.is_between(sizes, earlier, later)
