@@ -65,6 +65,7 @@ Anything else is a lost run. So is one that leaves a process behind with its sta
 ## What's only tested
 
 - Reading the plan and the farm's verdict, taking the verdict to the record, and printing the report.
+- The definitions that the proofs start from: what a restriction forbids, and what a run contains.
 - That a campaign ends, that lost runs are made up for wherever a phone is left that can, and that
   phones that hang or go are given up. These run against fake farms, simulated faults and real programs.
 - That the likely causes are the real ones. They're inferred, and restrictions or a flaky app can
