@@ -19,8 +19,21 @@ pub type Campaign {
   // The pairs that couldn't be kept clear of a known cause, and failed when they were run anyway.
   confirmed: Set<Pair> = Set(),
 }
+  // A phone only ever has a run that's allowed and names it, and only such runs are recorded.
+  claim every at, phone in @phones {
+    if phone is :running(run) { @space.allows(run) and run.get(phone_setting) == at }
+  }
+  claim every run in @ledger.runs { @space.allows(run.combination) }
+  claim every method { @space == old @space and @phones.size == old @phones.size }
+  // A phone that has gone stays gone.
+  claim every method {
+    every at, phone in old @phones { phone is not :gone(_) or @phones.get(at) == phone }
+  }
 
 pub fn Campaign.new(take space: Space) -> Campaign {
+  claim result.space == old space and result.ledger.runs.is_empty()
+  claim every phone in result.phones { phone is :free }
+
   open = Set.of(all_pairs(space.sizes).filter(pair => pair.example(space) is not none))
   phones = List.filled(space.sizes[phone_setting], Phone.free)
   Campaign { space, ledger: Ledger.new(), phones, open }
@@ -30,8 +43,11 @@ pub fn Campaign.new(take space: Space) -> Campaign {
 pub fn Campaign.start(edit self, phone: Size) -> Combination? {
   claim if result is some(run) { @space.allows(run) and run.get(phone_setting) == phone }
   claim if result is some(run) {
-    (old @phones)[phone] is :free and @phones[phone] == :running(run)
+    (old @phones)[phone] is :free and @phones == (old @phones).with_item_at(phone, :running(run))
   }
+
+  claim if result is none { @phones == old @phones }
+  claim @ledger.runs == old @ledger.runs
 
   if @phones[phone] is not :free { return none }
   reachable = @reachable()
@@ -93,6 +109,9 @@ pub fn Campaign.finish(edit self, phone: Size, outcome: Outcome, note: Str = "")
   claim (old @phones)[phone] is :running(given)
     and @ledger.runs == old @ledger.runs + [Run { combination: given, outcome, note }]
 
+  // The other phones are left as they were.
+  claim @phones == (old @phones).with_item_at(phone, :free)
+
   :running(combination) = replace(edit @phones[phone], :free) else panic("the phone has no run")
   match outcome {
     :passed => remove_pairs(edit @open, combination)
@@ -117,6 +136,8 @@ fn Campaign.confirm_blocked_pairs(edit self, failed: [Size]) {
 // Gives the phone no more runs.
 pub fn Campaign.retire(edit self, phone: Size, reason: Str) {
   require @phones[phone] is :free
+  claim @phones == (old @phones).with_item_at(phone, :gone(reason))
+  claim @ledger.runs == old @ledger.runs
 
   @phones[phone] = :gone(reason)
   @diagnosis.leave_phone(phone)

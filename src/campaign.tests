@@ -29,6 +29,16 @@ test "phones that run at the same time aren't given the same pairs" {
   expect campaign.start(0) is none
 }
 
+test "the end of one phone's run frees no other, and brings none back" {
+  var campaign = Campaign.new(Space { sizes: [3, 3, 3], rules: [] })
+  campaign.retire(0, "withdrawn")
+  busy = campaign.start(1) else panic("nothing has been run yet")
+  expect campaign.start(2) is not none
+  campaign.finish(2, each(Outcome.all))
+  expect campaign.phones == [:gone("withdrawn"), :running(busy), :free]
+  expect campaign.start(0) is none and campaign.start(1) is none
+}
+
 // Plays a campaign to its end, with the phones starting and finishing in a random order.
 // `outcome_of` returns none for a phone that goes.
 fn play(space: Space, seed: u32, outcome_of: fn(Combination) -> Outcome?) -> Campaign {
