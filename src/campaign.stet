@@ -2,7 +2,7 @@
 // that a phone is free, from the pairs that are still wanted then.
 import ./design { Designer }
 import ./diagnosis { Diagnosis }
-import ./ledger { Ledger, Outcome, Run }
+import ./ledger { Ledger, Outcome, Run, was_in }
 import ./pairs { Pair, all_pairs, pairs_in }
 import ./plan { phone_setting }
 import ./space { Combination, Rule, Space, Term }
@@ -14,7 +14,6 @@ pub type Campaign {
   pub readonly ledger: Ledger,
   pub readonly phones: List<Phone>,
   pub readonly diagnosis: Diagnosis = Diagnosis.new(),
-  // The allowed pairs that aren't covered yet.
   open: Set<Pair>,
   // The pairs that couldn't be kept clear of a known cause, and failed when they were run anyway.
   confirmed: Set<Pair> = Set(),
@@ -24,6 +23,12 @@ pub type Campaign {
     if phone is :running(run) { @space.allows(run) and run.get(phone_setting) == at }
   }
   claim every run in @ledger.runs { @space.allows(run.combination) }
+  // A pair stays open until a run with it has passed, however many are lost.
+  claim every pair: Pair {
+    @open.has(pair) == (pair.is_allowed(@space) and not was_in(@ledger.runs, pair, :passed))
+  }
+  // A pair is never given up unless a run with it has failed.
+  claim every pair in @confirmed { was_in(@ledger.runs, pair, :failed) }
   claim every method { @space == old @space and @phones.size == old @phones.size }
   // A phone that has gone stays gone.
   claim every method {
@@ -88,8 +93,18 @@ fn Campaign.doubtful_run(self, reachable: Space, phone: Size) -> Combination? {
   none
 }
 
-// The open pairs, apart from those that are being run now, or whose failure is being looked into.
+// The allowed pairs that aren't covered are wanted, apart from those that are being run now, or
+// whose failure is being looked into.
+spec fn Campaign.wants(self, pair: Pair) -> Bool {
+  pair.is_allowed(@space)
+    and not was_in(@ledger.runs, pair, :passed)
+    and (every phone in @phones { not (phone is :running(run) and pair.is_in(run)) })
+    and (every failure in @diagnosis.unexplained { not pair.is_in(failure) })
+}
+
 fn Campaign.wanted(self) -> Set<Pair> {
+  claim every pair: Pair { result.has(pair) == @wants(pair) }
+
   var wanted = copy @open
   for phone in @phones {
     if phone is :running(combination) { remove_pairs(edit wanted, combination) }
@@ -100,6 +115,10 @@ fn Campaign.wanted(self) -> Set<Pair> {
 }
 
 fn remove_pairs(edit pairs: Set<Pair>, combination: [Size]) {
+  claim every pair: Pair {
+    pairs.has(pair) == ((old pairs).has(pair) and not pair.is_in(combination))
+  }
+
   for pair in pairs_in(combination) { pairs.swap_remove(pair) }
 }
 
@@ -113,24 +132,25 @@ pub fn Campaign.finish(edit self, phone: Size, outcome: Outcome, note: Str = "")
   claim @phones == (old @phones).with_item_at(phone, :free)
 
   :running(combination) = replace(edit @phones[phone], :free) else panic("the phone has no run")
+  run = Run { combination, outcome, note }
+  @ledger.record(run)
   match outcome {
     :passed => remove_pairs(edit @open, combination)
-    :failed => @confirm_blocked_pairs(combination)
+    :failed => @confirmed.extend(@blocked_pairs(combination))
     :lost => {}  // Its pairs are still open, so later runs take them in.
   }
 
-  run = Run { combination, outcome, note }
-  @ledger.record(run)
   @diagnosis.receive(run)
   @diagnosis.update(@ledger, @reachable())
 }
 
-fn Campaign.confirm_blocked_pairs(edit self, failed: [Size]) {
-  if not @diagnosis.explains(failed) { return }
+// The open pairs of a run that a known cause made fail, and that can't be kept clear of the causes.
+fn Campaign.blocked_pairs(self, failed: [Size]) -> List<Pair> {
+  claim every pair in result { pair.is_in(failed) }
+
+  if not @diagnosis.explains(failed) { return [] }
   clear = @diagnosis.clear_part(@reachable())
-  for pair in pairs_in(failed) {
-    if @open.has(pair) and pair.example(clear) is none { @confirmed.add(pair) }
-  }
+  pairs_in(failed).filter(pair => @open.has(pair) and pair.example(clear) is none)
 }
 
 // Gives the phone no more runs.

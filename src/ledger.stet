@@ -17,7 +17,7 @@ pub type Ledger {
   claim every pair: Pair { @passed.has(pair) == was_in(@runs, pair, :passed) }
   claim every pair: Pair { @failed.has(pair) == was_in(@runs, pair, :failed) }
 
-spec fn was_in(runs: [Run], pair: Pair, outcome: Outcome) -> Bool {
+pub spec fn was_in(runs: [Run], pair: Pair, outcome: Outcome) -> Bool {
   any run in runs { run.outcome == outcome and pair.is_in(run.combination) }
 }
 
@@ -65,10 +65,7 @@ type Status = covered | failing | untested | forbidden
 spec fn Ledger.is_status(self, space: Space, pair: Pair, status: Status) -> Bool {
   has_passed = was_in(@runs, pair, :passed)
   has_failed = was_in(@runs, pair, :failed)
-  is_allowed = any combination: Combination {
-    space.allows(combination) and pair.is_in(combination)
-  }
-
+  is_allowed = pair.is_allowed(space)
   match status {
     :covered => has_passed
     :failing => has_failed and not has_passed

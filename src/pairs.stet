@@ -22,6 +22,10 @@ pub fn Pair.belongs_to(self, sizes: [Size]) -> Bool {
     and @second.index < sizes[@second.setting]
 }
 
+pub spec fn Pair.is_allowed(self, space: Space) -> Bool {
+  any combination: Combination { space.allows(combination) and @is_in(combination) }
+}
+
 // Returns an allowed combination that contains the pair, if there is one.
 pub fn Pair.example(self, space: Space) -> Combination? {
   require @belongs_to(space.sizes)
