@@ -11,6 +11,8 @@ pub type Phone = free | running(Combination) | gone(reason: Text)
 
 pub type Campaign {
   pub readonly space: Space,
+  // What's allowed on the phones that haven't gone.
+  pub readonly reachable: Space,
   pub readonly ledger: Ledger,
   pub readonly phones: List<Phone>,
   pub readonly diagnosis: Diagnosis = Diagnosis.new(),
@@ -18,6 +20,10 @@ pub type Campaign {
   // The pairs that couldn't be kept clear of a known cause, and failed when they were run anyway.
   confirmed: Set<Pair> = Set(),
 }
+  claim @space.sizes.get(phone_setting) == @phones.size and @reachable.sizes == @space.sizes
+  claim every run: Combination {
+    @reachable.allows(run) == (@space.allows(run) and @phones[run[phone_setting]] is not :gone(_))
+  }
   // A phone only ever has a run that's allowed and names it, and only such runs are recorded.
   claim every at, phone in @phones {
     if phone is :running(run) { @space.allows(run) and run.get(phone_setting) == at }
@@ -41,7 +47,7 @@ pub fn Campaign.new(take space: Space) -> Campaign {
 
   open = Set.of(all_pairs(space.sizes).filter(pair => pair.example(space) is not none))
   phones = List.filled(space.sizes[phone_setting], Phone.free)
-  Campaign { space, ledger: Ledger.new(), phones, open }
+  Campaign { space, reachable: space, ledger: Ledger.new(), phones, open }
 }
 
 // Gives a free phone its next run, if there's anything for it to do now.
@@ -54,20 +60,35 @@ pub fn Campaign.start(edit self, phone: Size) -> Combination? {
   claim if result is none { @phones == old @phones }
   claim @ledger.runs == old @ledger.runs
 
+  // A free phone is refused only if it can't run a wanted pair without a known cause of failure.
+  claim if result is none and @phones[phone] is :free { @has_no_clear_run_for(phone) }
+
   if @phones[phone] is not :free { return none }
-  reachable = @reachable()
-  combination = try (@diagnosis.send_probe(@ledger, reachable, phone)
-    else @covering_run(reachable, phone)
-    else @doubtful_run(reachable, phone))
+  combination = try (@diagnosis.send_probe(@ledger, @reachable, phone)
+    else @covering_run(phone)
+    else @doubtful_run(phone))
   @phones[phone] = :running(combination)
   combination
 }
 
-// A run that keeps clear of the known causes, and so should pass.
-fn Campaign.covering_run(self, reachable: Space, phone: Size) -> Combination? {
-  claim if result is some(run) { reachable.allows(run) and run.get(phone_setting) == phone }
+spec fn Campaign.has_no_clear_run_for(self, phone: Size) -> Bool {
+  every run: Combination {
+    if @reachable.allows(run) and run.get(phone_setting) == phone and not @diagnosis.explains(run) {
+      every pair: Pair { not (@wants(pair) and pair.is_in(run)) }
+    }
+  }
+}
 
-  clear = @diagnosis.clear_part(reachable)
+// A run that keeps clear of the known causes, and so should pass.
+fn Campaign.covering_run(self, phone: Size) -> Combination? {
+  claim if result is some(run) { @reachable.allows(run) and run.get(phone_setting) == phone }
+  claim if result is some(run) {
+    not @diagnosis.explains(run) and any pair: Pair { @wants(pair) and pair.is_in(run) }
+  }
+
+  claim if result is none { @has_no_clear_run_for(phone) }
+
+  clear = @diagnosis.clear_part(@reachable)
   designer = Designer.new(@space.sizes, phone, @wanted(), @ledger.losing_streak(phone))
   for target in designer.targets() {
     if designer.build(clear, target) is some(combination) { return combination }
@@ -78,15 +99,15 @@ fn Campaign.covering_run(self, reachable: Space, phone: Size) -> Combination? {
 
 // A run for pairs that can't be kept clear of the known causes. A cause is only a guess, so each
 // such pair is tried once before it's left as failing.
-fn Campaign.doubtful_run(self, reachable: Space, phone: Size) -> Combination? {
-  claim if result is some(run) { reachable.allows(run) and run.get(phone_setting) == phone }
+fn Campaign.doubtful_run(self, phone: Size) -> Combination? {
+  claim if result is some(run) { @reachable.allows(run) and run.get(phone_setting) == phone }
 
   if @diagnosis.causes.is_empty() { return none }
-  clear = @diagnosis.clear_part(reachable)
+  clear = @diagnosis.clear_part(@reachable)
   blocked = @wanted().filter(pair => not @confirmed.has(pair) and pair.example(clear) is none)
   designer = Designer.new(@space.sizes, phone, blocked, @ledger.losing_streak(phone))
   for target in designer.targets() {
-    space = @diagnosis.clearest_part(reachable, target)
+    space = @diagnosis.clearest_part(@reachable, target)
     if designer.build(space, target) is some(combination) { return combination }
   }
 
@@ -141,7 +162,7 @@ pub fn Campaign.finish(edit self, phone: Size, outcome: Outcome, note: Str = "")
   }
 
   @diagnosis.receive(run)
-  @diagnosis.update(@ledger, @reachable())
+  @diagnosis.update(@ledger, @reachable)
 }
 
 // The open pairs of a run that a known cause made fail, and that can't be kept clear of the causes.
@@ -149,7 +170,7 @@ fn Campaign.blocked_pairs(self, failed: [Size]) -> List<Pair> {
   claim every pair in result { pair.is_in(failed) }
 
   if not @diagnosis.explains(failed) { return [] }
-  clear = @diagnosis.clear_part(@reachable())
+  clear = @diagnosis.clear_part(@reachable)
   pairs_in(failed).filter(pair => @open.has(pair) and pair.example(clear) is none)
 }
 
@@ -160,22 +181,9 @@ pub fn Campaign.retire(edit self, phone: Size, reason: Str) {
   claim @ledger.runs == old @ledger.runs
 
   @phones[phone] = :gone(reason)
+  @reachable.rules.push(Rule { terms: [Term { setting: phone_setting, indexes: [phone] }] })
   @diagnosis.leave_phone(phone)
-  @diagnosis.update(@ledger, @reachable())
-}
-
-// What's allowed on the phones that haven't gone.
-pub fn Campaign.reachable(self) -> Space {
-  claim every run: Combination {
-    if result.allows(run) { @space.allows(run) }
-  }
-
-  var gone = List<Size>()
-  for at, phone in @phones {
-    if phone is :gone(_) { gone.push(at) }
-  }
-
-  @space.with_rules([Rule { terms: [Term { setting: phone_setting, indexes: gone }] }])
+  @diagnosis.update(@ledger, @reachable)
 }
 
 // The runs that would be made if the phones took turns, and every run passed.

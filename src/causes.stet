@@ -11,6 +11,8 @@ pub fn Cause.is_in(self, combination: [Size]) -> Bool {
 
 // A rule that keeps runs clear of this cause.
 pub fn Cause.rule(self) -> Rule {
+  claim every run: Combination { result.forbids(run) == @is_in(run) }
+
   Rule { terms: @choices.map(choice => Term { setting: choice.setting, indexes: [choice.index] }) }
 }
 

@@ -2,11 +2,11 @@
 // settings to take in as many more as it can.
 import ./pairs { Pair }
 import ./plan { phone_setting }
-import ./space { Choice, Combination, Space }
+import ./space { Choice, Combination, Space, completes }
 
 pub type Designer {
-  phone: Size,
-  wanted: Set<Pair>,
+  pub readonly phone: Size,
+  pub readonly wanted: Set<Pair>,
   // For each choice of each setting, how many wanted pairs have it.
   demand: List<List<Int>>,
   // The runs that the phone has lost since it last completed one.
@@ -19,6 +19,8 @@ pub fn Designer.new(
   take wanted: Set<Pair>,
   take lost: List<Combination>,
 ) -> Designer {
+  claim result.phone == phone and result.wanted == old wanted
+
   var demand = sizes.map(size => List.filled(size, 0))
   for pair in wanted {
     demand[pair.first.setting][pair.first.index] += 1
@@ -43,6 +45,10 @@ fn Designer.can_aim_at(self, pair: Pair) -> Bool {
 // The wanted pairs that don't name another phone, best first. Those that name this one go early,
 // since no other phone can cover them if it goes.
 pub fn Designer.targets(self) -> List<Pair> {
+  claim every pair: Pair {
+    result.has(pair) == (@wanted.has(pair) and @can_aim_at(pair))
+  }
+
   var targets = @wanted.keys()
   targets.retain(pair => @can_aim_at(pair))
   targets.sort_by(pair => {
@@ -58,6 +64,12 @@ pub fn Designer.targets(self) -> List<Pair> {
 pub fn Designer.build(self, space: Space, target: Pair) -> Combination? {
   require @can_aim_at(target)
   claim if result is some(run) { space.allows(run) and run.get(phone_setting) == @phone }
+  claim if result is some(run) and target.belongs_to(space.sizes) { target.is_in(run) }
+  claim if result is none {
+    every run: Combination {
+      not (space.allows(run) and run.get(phone_setting) == @phone and target.is_in(run))
+    }
+  }
 
   var fixed = space.draft_of([target.first, target.second])
   fixed[phone_setting] = @phone
@@ -71,6 +83,8 @@ pub fn Designer.build(self, space: Space, target: Pair) -> Combination? {
   var draft = copy fixed
   for setting in free + free {
     invariant draft.size == fixed.size and draft[phone_setting] == @phone
+    invariant every at in 0..fixed.size { fixed[at] is none or draft[at] == fixed[at] }
+    invariant any run: Combination { space.allows(run) and completes(run, draft) }
 
     draft[setting] = @best_choice(space, draft, setting)
   }
@@ -80,6 +94,10 @@ pub fn Designer.build(self, space: Space, target: Pair) -> Combination? {
 
 // The setting's best choice, among those with which the draft can still be completed.
 fn Designer.best_choice(self, space: Space, draft: [Size?], setting: Size) -> Size {
+  claim any run: Combination {
+    space.allows(run) and completes(run, draft.with_item_at(setting, result))
+  }
+
   choices = List.filled_by(space.sizes[setting], index => Choice { setting, index })
   ranks = choices.map(choice => (@risk(choice), -@gain(draft, choice), -@demand_for(choice)))
   var trial = copy draft

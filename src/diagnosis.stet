@@ -28,8 +28,9 @@ pub fn Diagnosis.explains(self, combination: [Size]) -> Bool {
 
 // The part of the space that has no known cause in it.
 pub fn Diagnosis.clear_part(self, space: Space) -> Space {
+  claim result.sizes == space.sizes
   claim every run: Combination {
-    if result.allows(run) { space.allows(run) }
+    result.allows(run) == (space.allows(run) and not @explains(run))
   }
 
   space.with_rules(@causes.map(cause => cause.rule()))

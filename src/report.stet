@@ -26,7 +26,7 @@ pub fn results(plan: Plan, campaign: Campaign, tally: Tally) -> Text {
   passed_in = first_runs(runs, :passed)
   failed_in = first_runs(runs, :failed)
   lost_in = first_runs(runs, :lost)
-  reachable = campaign.reachable()
+  reachable = campaign.reachable
   untested = tally.untested.map(pair => untested_line(plan, pair, reachable, lost_in.get(pair)))
   likely = likely_causes(runs, campaign.diagnosis.examples)
   section("Runs", List.filled_by(runs.size, at => run_line(plan, at + 1, runs[at])))

@@ -43,6 +43,11 @@ pub fn Space.allows(self, combination: [Size]) -> Bool {
 }
 
 pub fn Space.with_rules(self, more: [Rule]) -> Space {
+  claim result.sizes == @sizes
+  claim every run: Combination {
+    result.allows(run) == (@allows(run) and every rule in more { not rule.forbids(run) })
+  }
+
   Space { sizes: @sizes, rules: @rules + more }
 }
 
