@@ -1,7 +1,7 @@
 // Decides what each phone runs next. There's no fixed schedule: a run is designed at the moment
 // that a phone is free, from the pairs that are still wanted then.
 import ./design { Designer }
-import ./diagnosis { Diagnosis }
+import ./diagnosis { Diagnosis, is_clearest }
 import ./ledger { Ledger, Outcome, Run, was_in }
 import ./pairs { Pair, all_pairs, pairs_in }
 import ./plan { phone_setting }
@@ -63,6 +63,9 @@ pub fn Campaign.start(edit self, phone: Size) -> Combination? {
   // A free phone is refused only if it can't run a wanted pair without a known cause of failure.
   claim if result is none and @phones[phone] is :free { @has_no_clear_run_for(phone) }
 
+  // Even then, it's given the clearest run for a pair that has no clear one, until that has failed.
+  claim if result is none and @phones[phone] is :free { @has_no_doubtful_run_for(phone) }
+
   if @phones[phone] is not :free { return none }
   combination = try (@diagnosis.send_probe(@ledger, @reachable, phone)
     else @covering_run(phone)
@@ -75,6 +78,24 @@ spec fn Campaign.has_no_clear_run_for(self, phone: Size) -> Bool {
   every run: Combination {
     if @reachable.allows(run) and run.get(phone_setting) == phone and not @diagnosis.explains(run) {
       every pair: Pair { not (@wants(pair) and pair.is_in(run)) }
+    }
+  }
+}
+
+// Whether each run for the pair on the phones that are left has a known cause in it.
+spec fn Campaign.is_blocked(self, pair: Pair) -> Bool {
+  every run: Combination {
+    if @reachable.allows(run) and pair.is_in(run) { @diagnosis.explains(run) }
+  }
+}
+
+spec fn Campaign.has_no_doubtful_run_for(self, phone: Size) -> Bool {
+  every pair: Pair {
+    if @wants(pair) and @is_blocked(pair) and not @confirmed.has(pair) {
+      every run: Combination {
+        not (run.get(phone_setting) == phone
+          and is_clearest(run, pair, @reachable, @diagnosis.causes))
+      }
     }
   }
 }
@@ -101,6 +122,7 @@ fn Campaign.covering_run(self, phone: Size) -> Combination? {
 // such pair is tried once before it's left as failing.
 fn Campaign.doubtful_run(self, phone: Size) -> Combination? {
   claim if result is some(run) { @reachable.allows(run) and run.get(phone_setting) == phone }
+  claim if result is none { @has_no_doubtful_run_for(phone) }
 
   if @diagnosis.causes.is_empty() { return none }
   clear = @diagnosis.clear_part(@reachable)

@@ -36,14 +36,43 @@ pub fn Diagnosis.clear_part(self, space: Space) -> Space {
   space.with_rules(@causes.map(cause => cause.rule()))
 }
 
+// Whether the run has the pair, and keeps clear of each cause that such a run can, earliest first.
+pub spec fn is_clearest(run: Combination, pair: Pair, space: Space, causes: [Cause]) -> Bool {
+  claim if result { space.allows(run) and pair.is_in(run) }
+
+  last = causes.last() else return space.allows(run) and pair.is_in(run)
+  earlier = causes[..causes.size - 1]
+  is_avoidable = any other: Combination {
+    is_clearest(other, pair, space, earlier) and not last.is_in(other)
+  }
+
+  is_clearest(run, pair, space, earlier) and not (is_avoidable and last.is_in(run))
+}
+
+// However many causes are known, they never rule out the last run for a pair.
+pub proof fn has_clearest_run(pair: Pair, space: Space, causes: [Cause]) {
+  require pair.is_allowed(space)
+  claim any run: Combination { is_clearest(run, pair, space, causes) }
+
+  if not causes.is_empty() { has_clearest_run(pair, space, causes[..causes.size - 1]) }
+}
+
 // The part of the space that's clear of each cause that the pair can do without.
 pub fn Diagnosis.clearest_part(self, space: Space, pair: Pair) -> Space {
   claim every run: Combination {
     if result.allows(run) { space.allows(run) }
   }
 
+  claim every run: Combination {
+    (result.allows(run) and pair.is_in(run)) == is_clearest(run, pair, space, @causes)
+  }
+
   var part = copy space
-  for cause in @causes {
+  for at, cause in @causes {
+    invariant every run: Combination {
+      (part.allows(run) and pair.is_in(run)) == is_clearest(run, pair, space, @causes[..at])
+    }
+
     narrower = part.with_rules([cause.rule()])
     if pair.example(narrower) is not none { part = narrower }
   }
