@@ -1,7 +1,7 @@
 // Decides what each phone runs next. There's no fixed schedule: a run is designed at the moment
 // that a phone is free, from the pairs that are still wanted then.
 import ./design { Designer }
-import ./diagnosis { Diagnosis, is_clearest }
+import ./diagnosis { Diagnosis, has_clearest_run, is_clearest }
 import ./ledger { Ledger, Outcome, Run, was_in }
 import ./pairs { Pair, all_pairs, pairs_in }
 import ./plan { phone_setting }
@@ -33,8 +33,10 @@ pub type Campaign {
   claim every pair: Pair {
     @open.has(pair) == (pair.is_allowed(@space) and not was_in(@ledger.runs, pair, :passed))
   }
-  // A pair is never given up unless a run with it has failed.
+  // A pair is never given up or put off unless a run with it has failed.
   claim every pair in @confirmed { was_in(@ledger.runs, pair, :failed) }
+  claim every failure in @diagnosis.failures { @ledger.has_failed(failure) }
+  claim every failure in @diagnosis.unexplained { @diagnosis.failures.has(failure) }
   claim every method { @space == old @space and @phones.size == old @phones.size }
   // A phone that has gone stays gone.
   claim every method {
@@ -60,11 +62,11 @@ pub fn Campaign.start(edit self, phone: Size) -> Combination? {
   claim if result is none { @phones == old @phones }
   claim @ledger.runs == old @ledger.runs
 
-  // A free phone is refused only if it can't run a wanted pair without a known cause of failure.
-  claim if result is none and @phones[phone] is :free { @has_no_clear_run_for(phone) }
-
-  // Even then, it's given the clearest run for a pair that has no clear one, until that has failed.
-  claim if result is none and @phones[phone] is :free { @has_no_doubtful_run_for(phone) }
+  // A free phone is refused only if there's nothing for it, and no start makes work for another.
+  claim if result is none and @phones[phone] is :free { @has_nothing_for(phone) }
+  claim every other: Size {
+    if (old self).has_nothing_for(other) { @has_nothing_for(other) }
+  }
 
   if @phones[phone] is not :free { return none }
   combination = try (@diagnosis.send_probe(@ledger, @reachable, phone)
@@ -72,6 +74,36 @@ pub fn Campaign.start(edit self, phone: Size) -> Combination? {
     else @doubtful_run(phone))
   @phones[phone] = :running(combination)
   combination
+}
+
+pub spec fn Campaign.has_nothing_for(self, phone: Size) -> Bool {
+  @has_no_clear_run_for(phone) and @has_no_doubtful_run_for(phone)
+}
+
+// Whether each pair that a phone that's left can run has been in a run that passed or failed.
+pub spec fn Campaign.is_complete(self) -> Bool {
+  every pair: Pair {
+    if pair.is_allowed(@reachable) {
+      was_in(@ledger.runs, pair, :passed) or was_in(@ledger.runs, pair, :failed)
+    }
+  }
+}
+
+// The phones can't all leave a pair to each other.
+pub proof fn idle_means_complete(campaign: Campaign) {
+  require every at, phone in campaign.phones {
+    phone is :gone(_) or (phone is :free and campaign.has_nothing_for(at))
+  }
+
+  claim campaign.is_complete()
+
+  prove every pair: Pair {
+    if pair.is_allowed(campaign.reachable) {
+      was_in(campaign.ledger.runs, pair, :passed) or was_in(campaign.ledger.runs, pair, :failed)
+    }
+  } by {
+    has_clearest_run(pair, campaign.reachable, campaign.diagnosis.causes)
+  }
 }
 
 spec fn Campaign.has_no_clear_run_for(self, phone: Size) -> Bool {

@@ -9,7 +9,7 @@ import ./space { Combination, Space }
 
 pub type Diagnosis {
   // The combinations that failed, other than as probes.
-  failures: Set<Combination> = Set(),
+  pub readonly failures: Set<Combination> = Set(),
   // The failures that have had an inquiry.
   inquired: Set<Combination> = Set(),
   inquiry: Inquiry? = none,
@@ -81,6 +81,10 @@ pub fn Diagnosis.clearest_part(self, space: Space, pair: Pair) -> Space {
 }
 
 pub fn Diagnosis.receive(edit self, run: Run) {
+  claim every failure in @failures {
+    (old @failures).has(failure) or (run.outcome == :failed and failure == run.combination)
+  }
+
   // A combination that has passed is flaky at worst, and has no cause to find.
   if run.outcome == :passed {
     @failures.retain(failure => failure != run.combination)
@@ -100,6 +104,9 @@ pub fn Diagnosis.leave_phone(edit self, phone: Size) {
 
 // Catches up with the ledger, and leaves an inquiry open only if it needs a run.
 pub fn Diagnosis.update(edit self, ledger: Ledger, reachable: Space) {
+  claim identical(@failures, old @failures)
+  claim every failure in @unexplained { @failures.has(failure) }
+
   loop {
     @causes = likely_causes(ledger.runs, @examples)
     @unexplained =

@@ -60,6 +60,10 @@ pub fn Ledger.losing_streak(self, phone: Size) -> List<Combination> {
   lost
 }
 
+pub spec fn Ledger.has_failed(self, combination: Combination) -> Bool {
+  any run in @runs { run.outcome == :failed and run.combination == combination }
+}
+
 type Status = covered | failing | untested | forbidden
 
 spec fn Ledger.is_status(self, space: Space, pair: Pair, status: Status) -> Bool {

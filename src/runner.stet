@@ -1,6 +1,6 @@
 // Keeps every phone busy at once, with a task for each, until there's nothing left to run.
 import tasks
-import ./campaign { Campaign }
+import ./campaign { Campaign, idle_means_complete }
 import ./farm { Answer, Farm }
 import ./plan { Plan }
 import ./report
@@ -22,11 +22,24 @@ shared port Desk = Dispatcher { next_order, finish, retire, campaign_so_far }
 // `idle` has the phones that have found nothing to do since the campaign last changed. They can't
 // leave yet, since a run that's lost on another phone may give them more.
 type Dispatcher { campaign: Campaign, idle: Set<Size> = Set() }
+  claim every phone in @idle {
+    @campaign.phones.get(phone) is some(:free) and @campaign.has_nothing_for(phone)
+  }
 
 type Order = run(Combination) | leave
 
 // Returns none if the phone has to wait.
 fn Dispatcher.next_order(edit self, phone: Size) -> Order? {
+  require @campaign.phones[phone] is :free
+
+  // No phone is sent away while a run is out, or while a pair that could be run is untested.
+  claim if result is some(:leave) {
+    @campaign.is_complete() and every state in @campaign.phones { state is not :running(_) }
+  }
+
+  // A phone is kept waiting only if there's nothing for it.
+  claim if result is none { @campaign.has_nothing_for(phone) }
+
   if not @idle.has(phone) {
     if @campaign.start(phone) is some(combination) { return :run(combination) }
     @idle.add(phone)
@@ -37,21 +50,24 @@ fn Dispatcher.next_order(edit self, phone: Size) -> Order? {
 }
 
 fn Dispatcher.is_over(self) -> Bool {
-  @idle.size == @campaign.phones.count(phone => phone is not :gone(_))
+  claim if result { @campaign.is_complete() } by { idle_means_complete(@campaign) }
+
+  every phone, state in @campaign.phones { state is :gone(_) or @idle.has(phone) }
 }
 
 // Returns the run's number.
 fn Dispatcher.finish(edit self, phone: Size, answer: Answer) -> Int {
-  @campaign.finish(phone, answer.verdict.outcome, answer.note)
   @rouse()
+  @campaign.finish(phone, answer.verdict.outcome, answer.note)
   @campaign.ledger.runs.size
 }
 
 fn Dispatcher.retire(edit self, phone: Size, reason: Text) {
-  @campaign.retire(phone, reason)
   @rouse()
+  @campaign.retire(phone, reason)
 }
 
+// The phones that this wakes look again once the calling method has made its change.
 fn Dispatcher.rouse(edit self) {
   @idle.clear()
   changed.wake_all()
