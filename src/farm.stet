@@ -24,6 +24,15 @@ pub data ProgramFarm { program: Setting, plan: Plan }
 
 pub ProgramFarm is Farm {
   fn run(self, combination: [Size]) -> Farm.run {
+    // A program that was stopped, or left its output open, neither passes nor fails the app.
+    claim if result is :ok(answer) and answer.verdict is :passed | :failed {
+      exec.run_streaming returned _ and read_answer returned answer
+    }
+
+    claim before read_answer(_, code) {
+      any exec.run_streaming returned ended { ended.code() == code }
+    }
+
     command: Command = "{@program} {exec.any_argument(@plan.labels(combination))}"
     var tail = List<u8>()
     ended = exec.run_streaming(
@@ -51,10 +60,19 @@ fn keep_last_line(edit tail: List<u8>, chunk: [u8]) {
   if tail.trim_end().find_last('\n') is some(at) { tail.remove_range(0, at + 1) }
 }
 
+// Whether the line is the word alone, or the word with a colon and a note.
+spec fn says(line: [u8], word: [u8]) -> Bool {
+  text = line.trim().utf8_lossy().bytes
+  text == word or text.starts_with(word + [':'])
+}
+
 // An exit code alone is never a verdict, since a script that breaks has one too.
 fn read_answer(last_line: [u8], exit_code: Int) -> Answer {
   // A program that didn't finish cleanly never counts as a pass.
   claim if result.verdict == :passed { exit_code == 0 }
+  claim (result.verdict == :passed) == (says(last_line, "passed") and exit_code == 0)
+  claim (result.verdict == :failed) == says(last_line, "failed")
+  claim (result.verdict == :gone) == says(last_line, "gone")
 
   text = last_line.trim().utf8_lossy()
   (word, note) = text.cut(':')

@@ -23,6 +23,31 @@ test "a pass that isn't the last word is no pass" {
     == Answer { verdict: :lost, note: "no verdict, and exit code 0" }
 }
 
+// Output is built from these, and arrives in a new chunk after each `pause`.
+table Piece | text: Str {
+  passed    | "passed"
+  failed    | "failed"
+  other     | "x"
+  blank     | " "
+  newline   | "\n"
+  crlf      | "\r\n"
+  pause     | ""
+}
+
+test "the verdict is the last line that isn't blank, however the output is split up" (
+  pieces: List<Piece>,
+) {
+  var tail = List<u8>(), output = ""
+  for chunk in pieces.split_where(piece => piece == :pause) {
+    text = chunk.map(piece => piece.text).join("")
+    keep_last_line(edit tail, text)
+    output.add(text)
+  }
+
+  last_line = output.lines().last_where(line => not line.is_blank()) else ""
+  expect tail.trim() == last_line.trim().bytes
+}
+
 test "a pass needs a clean exit" {
   expect answer_to(Script { code: 137, steps: [:stdout("passed\n")] })
     == Answer { verdict: :lost, note: "said passed, but had exit code 137" }

@@ -1,8 +1,9 @@
 // Keeps every phone busy at once, with a task for each, until there's nothing left to run.
 import tasks
 import ./campaign { Campaign, idle_means_complete }
-import ./farm { Answer, Farm }
-import ./plan { Plan }
+import ./farm { Answer, Farm, Verdict }
+import ./ledger { Ledger }
+import ./plan { Plan, phone_setting }
 import ./report
 import ./space { Combination, Space }
 
@@ -56,9 +57,18 @@ fn Dispatcher.is_over(self) -> Bool {
 }
 
 // Returns the run's number.
-fn Dispatcher.finish(edit self, phone: Size, answer: Answer) -> Int {
+fn Dispatcher.finish(edit self, combination: Combination, answer: Answer) -> Int {
+  require @campaign.phones[combination[phone_setting]] == :running(combination)
+
+  // The ledger gains just this run, and it passed or failed only if that was the verdict.
+  claim @campaign.ledger.runs.last() is some(run)
+    and @campaign.ledger.runs == old @campaign.ledger.runs + [run]
+    and run.combination == combination
+    and (run.outcome == :passed) == (answer.verdict == :passed)
+    and (run.outcome == :failed) == (answer.verdict == :failed)
+
   @rouse()
-  @campaign.finish(phone, answer.verdict.outcome, answer.note)
+  @campaign.finish(combination[phone_setting], answer.verdict.outcome, answer.note)
   @campaign.ledger.runs.size
 }
 
@@ -75,8 +85,23 @@ fn Dispatcher.rouse(edit self) {
 
 fn Dispatcher.campaign_so_far(self) -> Campaign { @campaign }
 
+spec fn farm_said(combination: [Size], verdict: Verdict) -> Bool {
+  any Farm.run(sent) returned reply {
+    sent == combination and reply is :ok(answer) and answer.verdict == verdict
+  }
+}
+
 // If it's canceled, the runs in progress are lost, and it returns what's known by then.
 pub fn run_campaign(plan: Plan, patience: Patience) -> Campaign {
+  // No run is recorded as passed or failed unless the farm has said so of that very combination.
+  claim before Ledger.record(_, run) {
+    match run.outcome {
+      :passed => farm_said(run.combination, :passed)
+      :failed => farm_said(run.combination, :failed)
+      :lost => true
+    }
+  }
+
   with Desk = Dispatcher { campaign: Campaign.new(plan.space) } {
     tasks.each_index(plan.phones().size, phone => work(plan, patience, phone))
     Desk.campaign_so_far()
@@ -84,11 +109,17 @@ pub fn run_campaign(plan: Plan, patience: Patience) -> Campaign {
 }
 
 fn work(plan: Plan, patience: Patience, phone: Size) {
+  // Each run that's sent is recorded once, with its own answer, before the next is sent.
+  claim before Desk.finish(combination, answer) { last send(_, combination, _) returned answer }
+  claim before Desk.finish(_, _) { Desk.finish.calls.size + 1 == send.calls.size }
+  claim before send(_, _, _) { Desk.finish.calls.size == send.calls.size }
+  claim Desk.finish.calls.size == send.calls.size
+
   var losses = 0
   while not tasks.is_canceled() {
     :ok(:run(combination)) = changed.wait_for_item(() => Desk.next_order(phone)) else return
     answer = send(plan.space, combination, patience.timeout)
-    number = Desk.finish(phone, answer)
+    number = Desk.finish(combination, answer)
     report.print_progress(plan, number, combination, answer)
     if tasks.is_canceled() { return }
 
@@ -111,10 +142,12 @@ fn work(plan: Plan, patience: Patience, phone: Size) {
 pub fn send(space: Space, combination: [Size], timeout: Duration) -> Answer {
   require space.allows(combination)
   claim before Farm.run(sent) { space.allows(sent) }
-  claim if result.verdict == :passed {
-    any Farm.run(sent) returned reply {
-      sent == combination and reply is :ok(answer) and answer.verdict == :passed
-    }
+  claim Farm.run.calls.size <= 1
+
+  // A run is lost unless the farm answered, and an answer is passed on as it is.
+  claim result.verdict == :lost or farm_said(combination, result.verdict)
+  claim every Farm.run(_) returned reply {
+    if reply is :ok(answer) { result == answer }
   }
 
   match tasks.limit_waits(timeout, () => Farm.run(combination)) {

@@ -74,6 +74,18 @@ expect_line 'lost: phone=c, .* (interrupted)$'
 expect_line '^  phone=c, .* (stopped early)$'
 expect_no_sleeper
 
+# None of these is a pass, though each ends with that word. The first says it when it's told to
+# stop, the second is then killed, and the third leaves its output open.
+for script in \
+  "trap 'echo passed; exit 0' TERM; sleep 100 & wait" \
+  'echo passed; kill -KILL $$' \
+  'sleep 4 2> /dev/null & echo passed'
+do
+  echo "$script" | write_farm
+  expect_exit 3 --farm ./farm --timeout 2s --max-losses 1
+  expect_line '^3 runs: 0 passed, 0 failed, 3 lost$'
+done
+
 expect_exit 3 --farm ./missing
 expect_line '^3 runs: 0 passed, 0 failed, 3 lost$'
 expect_line "^  b: can't start .*missing"
