@@ -50,6 +50,8 @@ The last line that it prints is its verdict, which a colon and a note may follow
 | `gone` | The run didn't finish, and the phone won't be back |
 
 Anything else is a lost run. So is one that leaves a process behind with its standard output open.
+When a run ends, whatever is left in its process group is killed, so that it can't disturb the phone's
+next run. Start a helper that has to outlive the run with `setsid`, and send its output elsewhere.
 
 ## What's proved
 

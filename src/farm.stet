@@ -38,7 +38,8 @@ pub ProgramFarm is Farm {
     ended = exec.run_streaming(
       command,
       exec.Start { error: :inherit },
-      stop: exec.StopOptions { read_after: 1s },
+      // What's left of a run could otherwise still be using the phone when the next one starts.
+      stop: exec.StopOptions { read_after: 1s, kill_group_after_exit: true },
       on_output: chunk => keep_last_line(edit tail, chunk),
     ) catch e {
       return match e.reason {

@@ -86,6 +86,16 @@ do
   expect_line '^3 runs: 0 passed, 0 failed, 3 lost$'
 done
 
+# What a run leaves behind is stopped, or it could still be using the phone during the next run.
+# It only spoils the verdict if it has the output open.
+rm sleepers
+echo 'sleep 20 & echo $! >> sleepers; echo passed' | write_farm
+expect_exit 3 --farm ./farm --max-losses 1
+expect_no_sleeper
+echo 'sleep 20 > /dev/null & echo $! >> sleepers; echo passed' | write_farm
+expect_exit 0 --farm ./farm
+expect_no_sleeper
+
 expect_exit 3 --farm ./missing
 expect_line '^3 runs: 0 passed, 0 failed, 3 lost$'
 expect_line "^  b: can't start .*missing"
