@@ -7,7 +7,7 @@ import ./farm { Farm, ProgramFarm }
 import ./ledger { Ledger, Tally }
 import ./plan { Plan }
 import ./report
-import ./runner { Patience }
+import ./runner { Losses, Patience }
 
 // Nothing reaches a phone except through `send`, which refuses a forbidden combination.
 claim never uses farm.Farm except [runner.send]
@@ -26,7 +26,6 @@ data RunOptions {
 
 type Timeout = Duration where it > 0s, "has to be more than 0s"
 type Rest = Duration where it >= 0s, "can't be negative"
-type Losses = Int where it >= 1
 
 Command is cli.Cli
 RunOptions is cli.Cli { farm as "--farm PROGRAM" }

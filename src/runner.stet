@@ -7,13 +7,15 @@ import ./plan { Plan, phone_setting }
 import ./report
 import ./space { Combination, Space }
 
+pub type Losses = Int where it >= 1
+
 pub data Patience {
   // How long a run may take before it's lost.
   timeout: Duration,
   // How long a phone rests after a lost run.
   rest: Duration,
   // How many runs in a row a phone may lose before it's taken to have gone.
-  max_losses: Int,
+  max_losses: Losses,
 }
 
 const changed = tasks.Notify.new()
@@ -26,12 +28,26 @@ type Dispatcher { campaign: Campaign, idle: Set<Size> = Set() }
   claim every phone in @idle {
     @campaign.phones.get(phone) is some(:free) and @campaign.has_nothing_for(phone)
   }
+  claim every method { @campaign.space == old @campaign.space }
+  // Only `finish` records a run, and nothing brings back a phone that has gone.
+  claim every method except [finish] { @campaign.ledger.runs == old @campaign.ledger.runs }
+  claim every method {
+    every at, phone in old @campaign.phones {
+      phone is not :gone(_) or @campaign.phones.get(at) == phone
+    }
+  }
 
 type Order = run(Combination) | leave
 
 // Returns none if the phone has to wait.
 fn Dispatcher.next_order(edit self, phone: Size) -> Order? {
   require @campaign.phones[phone] is :free
+  claim if result is some(:run(run)) {
+    run.get(phone_setting) == phone
+      and @campaign.phones == (old @campaign.phones).with_item_at(phone, :running(run))
+  } else {
+    @campaign.phones == old @campaign.phones
+  }
 
   // No phone is sent away while a run is out, or while a pair that could be run is untested.
   claim if result is some(:leave) {
@@ -66,6 +82,7 @@ fn Dispatcher.finish(edit self, combination: Combination, answer: Answer) -> Int
     and run.combination == combination
     and (run.outcome == :passed) == (answer.verdict == :passed)
     and (run.outcome == :failed) == (answer.verdict == :failed)
+  claim @campaign.phones == (old @campaign.phones).with_item_at(combination[phone_setting], :free)
 
   @rouse()
   @campaign.finish(combination[phone_setting], answer.verdict.outcome, answer.note)
@@ -73,6 +90,8 @@ fn Dispatcher.finish(edit self, combination: Combination, answer: Answer) -> Int
 }
 
 fn Dispatcher.retire(edit self, phone: Size, reason: Text) {
+  claim @campaign.phones == (old @campaign.phones).with_item_at(phone, :gone(reason))
+
   @rouse()
   @campaign.retire(phone, reason)
 }
@@ -114,6 +133,20 @@ fn work(plan: Plan, patience: Patience, phone: Size) {
   claim before Desk.finish(_, _) { Desk.finish.calls.size + 1 == send.calls.size }
   claim before send(_, _, _) { Desk.finish.calls.size == send.calls.size }
   claim Desk.finish.calls.size == send.calls.size
+
+  // The phone gets just the runs that the desk gives it, and none once the farm says it has gone.
+  claim before send(_, combination, _) {
+    last Desk.next_order(phone) returned some(:run(given)) and given == combination
+  }
+
+  claim before send(_, _, _) {
+    not Desk.retire called and every send(_, _, _) returned answer { answer.verdict != :gone }
+  }
+
+  // It's only given up after a lost run, and no other phone is given up in its place.
+  claim before Desk.retire(retired, _) {
+    retired == phone and last send returned answer and answer.verdict is :lost | :gone
+  }
 
   var losses = 0
   while not tasks.is_canceled() {
