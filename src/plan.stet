@@ -1,25 +1,88 @@
 // Reads a team's plan, and keeps the names of its settings and choices.
 import json { Json }
-import ./space { Choice, Rule, Space, Term }
+import ./space { Choice, Combination, Rule, Space, Term }
 
 // The phone is always the first setting, wherever the plan lists it.
 pub const phone_setting = 0
 const phone_name = "phone"
 
-data PlanFile is Json {
-  settings: Map<Text, List<Text>>,
-  forbidden: List<Map<Text, List<Text>>> = [],
-}
+// Some settings by name, each with the names of some of its choices.
+type Restriction = Map<Text, List<Text>>
+
+data PlanFile is Json { settings: Map<Text, List<Text>>, forbidden: List<Restriction> = [] }
 
 pub data NamedSetting { name: Text, choices: List<Text> }
-pub type Plan { pub readonly settings: List<NamedSetting>, pub readonly space: Space }
+
+pub type Plan {
+  pub readonly settings: List<NamedSetting>,
+  pub readonly space: Space,
+  // The restrictions as the team wrote them.
+  forbidden: ProofOnly<List<Restriction>>,
+}
+  claim are_distinct(@settings)
+  claim @space.sizes.size == @settings.size
+  claim every at, setting in @settings { @space.sizes[at] == setting.choices.size }
+  // The space allows just what the restrictions allow, going by their names.
+  claim every run: Combination {
+    @space.allows(run)
+      == (fits(run, @settings)
+        and every restriction in @forbidden { not matches(run, @settings, restriction) })
+  }
+
+spec fn are_distinct(settings: [NamedSetting]) -> Bool {
+  (every setting in settings { is_unambiguous(setting.name, setting.choices) })
+    and every i, one in settings {
+      every j, other in settings { i == j or one.name != other.name }
+    }
+}
+
+spec fn is_unambiguous(name: Str, choices: [Text]) -> Bool {
+  not name.bytes.has('=') and every i, one in choices {
+    every j, other in choices { i == j or one != other }
+  }
+}
+
+spec fn fits(run: [Size], settings: [NamedSetting]) -> Bool {
+  run.size == settings.size and every at, index in run { index < settings[at].choices.size }
+}
+
+// Whether the run has one of these choices for the setting of this name.
+spec fn picks(run: [Size], settings: [NamedSetting], name: Str, choices: [Text]) -> Bool {
+  any at, setting in settings {
+    setting.name == name
+      and run.get(at) is some(index)
+      and setting.choices.get(index) is some(choice)
+      and choices.has(choice)
+  }
+}
+
+spec fn matches(run: [Size], settings: [NamedSetting], restriction: Restriction) -> Bool {
+  every name, choices in restriction { picks(run, settings, name, choices) }
+}
+
 pub data InvalidPlan { message: Text }
 
 pub fn Plan.parse(source: [u8]) -> Plan {
+  // The plan has the file's own settings and restrictions.
+  claim if succeeds {
+    any json.decode_strict<PlanFile>(decoded) returned file {
+      decoded == source
+        and identical(result.forbidden, file.forbidden)
+        and lists(result.settings, file.settings)
+    }
+  }
+
   file = json.decode_strict<PlanFile>(source) catch e { fail InvalidPlan { message: "{e}" } }
   settings = read_settings(file.settings)
   var rules = List<Rule>()
   for at, restriction in file.forbidden {
+    invariant rules.size == at
+    invariant every i, rule in rules {
+      every run: Combination {
+        rule.forbids(run) == matches(run, settings, file.forbidden[i])
+      }
+    }
+
     rules.push(read_rule(settings, restriction) catch e {
       fail InvalidPlan { message: "restriction {at + 1}: {e.message}" }
     })
@@ -30,16 +93,33 @@ pub fn Plan.parse(source: [u8]) -> Plan {
     fail InvalidPlan { message: "the restrictions forbid every combination" }
   }
 
-  Plan { settings, space }
+  Plan { settings, space, forbidden: proof_only(file.forbidden) }
+}
+
+spec fn lists(settings: [NamedSetting], listed: Map<Text, List<Text>>) -> Bool {
+  settings.size == listed.size
+    and settings.get(phone_setting) is some(phone)
+    and phone.name == "phone"
+    and every setting in settings { listed.get(setting.name) == setting.choices }
 }
 
 fn read_settings(listed: Map<Text, List<Text>>) -> List<NamedSetting> {
+  claim if succeeds { are_distinct(result) and lists(result, listed) }
+
   if not listed.has(phone_name) or listed.size < 2 {
     fail InvalidPlan { message: `there has to be a setting named "phone", and at least one other` }
   }
 
   var settings = List<NamedSetting>()
   for name, choices in listed {
+    invariant are_distinct(settings) and settings.size + _rest.size() == listed.size
+    invariant every setting in settings {
+      listed.get(setting.name) == setting.choices and not _rest.has(setting.name)
+    }
+
+    invariant _rest.has(phone_name)
+      or (settings.get(phone_setting) is some(phone) and phone.name == phone_name)
+
     check_setting(name, choices)
     at = if name == phone_name { phone_setting } else { settings.size }
     settings.insert(at, NamedSetting { name, choices })
@@ -50,6 +130,8 @@ fn read_settings(listed: Map<Text, List<Text>>) -> List<NamedSetting> {
 
 // The farm's program gets each choice as NAME=CHOICE, which mustn't be ambiguous or an option.
 fn check_setting(name: Str, choices: [Text]) {
+  claim if succeeds { is_unambiguous(name, choices) }
+
   if not is_printable(name) or name.has('=') or name[0] is '-' | '+' {
     fail InvalidPlan {
       message: "the name {json.quote(name)} has to be printable, with no = and no leading - or +",
@@ -74,27 +156,47 @@ fn is_printable(name: Str) -> Bool {
 }
 
 // A misspelled name is refused, since its restriction would otherwise forbid nothing.
-fn read_rule(settings: [NamedSetting], restriction: Map<Text, List<Text>>) -> Rule {
-  if restriction.is_empty() { fail InvalidPlan { message: "it names no setting" } }
-  var terms = List<Term>()
-  for name, choices in restriction {
-    setting = settings.find_where(each => each.name == name)
-      else fail InvalidPlan { message: "there's no setting named {json.quote(name)}" }
-    if choices.is_empty() {
-      fail InvalidPlan { message: "it names no choice for {name}" }
-    }
-
-    var indexes = List<Size>()
-    for choice in choices {
-      index = settings[setting].choices.find(choice)
-        else fail InvalidPlan { message: "{name} has no choice named {json.quote(choice)}" }
-      indexes.push(index)
-    }
-
-    terms.push(Term { setting, indexes })
+fn read_rule(settings: [NamedSetting], restriction: Restriction) -> Rule {
+  proved require are_distinct(settings)
+  claim if succeeds {
+    every run: Combination { result.forbids(run) == matches(run, settings, restriction) }
   }
 
+  if restriction.is_empty() { fail InvalidPlan { message: "it names no setting" } }
+  var terms = List<Term>()
+  for name, choices in restriction { terms.push(read_term(settings, name, choices)) }
+
   Rule { terms }
+}
+
+fn read_term(settings: [NamedSetting], name: Str, choices: [Text]) -> Term {
+  proved require are_distinct(settings)
+  claim if succeeds {
+    every run: Combination {
+      (run.get(result.setting) is some(index) and result.indexes.has(index))
+        == picks(run, settings, name, choices)
+    }
+  }
+
+  setting = settings.find_where(each => each.name == name)
+    else fail InvalidPlan { message: "there's no setting named {json.quote(name)}" }
+  if choices.is_empty() {
+    fail InvalidPlan { message: "it names no choice for {name}" }
+  }
+
+  var indexes = List<Size>()
+  for at, choice in choices {
+    invariant every index: Size {
+      indexes.has(index)
+        == (settings[setting].choices.get(index) is some(named) and choices[..at].has(named))
+    }
+
+    index = settings[setting].choices.find(choice)
+      else fail InvalidPlan { message: "{name} has no choice named {json.quote(choice)}" }
+    indexes.push(index)
+  }
+
+  Term { setting, indexes }
 }
 
 pub fn Plan.phones(self) -> [Text] { @settings[phone_setting].choices }
