@@ -24,6 +24,16 @@ pub data ProgramFarm { program: Setting, plan: Plan }
 
 pub ProgramFarm is Farm {
   fn run(self, combination: [Size]) -> Farm.run {
+    // The program is given this run's choices by name, and no restriction matches them.
+    claim before exec.run_streaming(started) {
+      last command_line(_, arguments) returned built
+        and identical(built, started)
+        and @plan.spells(arguments, combination)
+        and not @plan.forbids_arguments(arguments)
+    }
+
+    claim exec.run_streaming.calls.size <= 1
+
     // A program that was stopped, or left its output open, neither passes nor fails the app.
     claim if result is :ok(answer) and answer.verdict is :passed | :failed {
       exec.run_streaming returned _ and read_answer returned answer
@@ -33,7 +43,7 @@ pub ProgramFarm is Farm {
       any exec.run_streaming returned ended { ended.code() == code }
     }
 
-    command: Command = "{@program} {exec.any_argument(@plan.labels(combination))}"
+    command = command_line(@program, @plan.arguments(combination))
     var tail = List<u8>()
     ended = exec.run_streaming(
       command,
@@ -53,6 +63,11 @@ pub ProgramFarm is Farm {
 
     :ok(read_answer(tail, ended.code()))
   }
+}
+
+// A proof can't see inside a Command, so the claims above stop at this function's arguments.
+fn command_line(program: Setting, arguments: List<Text>) -> Command {
+  "{program} {exec.any_argument(arguments)}"
 }
 
 // Adds a chunk of output, and drops what comes before the last line that isn't blank.

@@ -11,6 +11,7 @@ import ./runner { Losses, Patience }
 
 // Nothing reaches a phone except through `send`, which refuses a forbidden combination.
 claim never uses farm.Farm except [runner.send]
+claim never uses programs except [farm.ProgramFarm.run]
 
 // Tests an app on a farm of phones, until every pair of settings has been covered.
 type Command =

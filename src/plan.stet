@@ -213,3 +213,55 @@ pub fn Plan.labels(self, combination: [Size]) -> List<Text> {
     index: combination[setting],
   }))
 }
+
+// What the farm's program is given for a run.
+pub fn Plan.arguments(self, combination: [Size]) -> List<Text> {
+  require @space.allows(combination)
+  claim @spells(result, combination)
+  claim not @forbids_arguments(result)
+
+  arguments = @labels(combination)
+  prove every restriction in @forbidden {
+    every name, choices in restriction {
+      if has_argument(arguments, name, choices) { picks(combination, @settings, name, choices) }
+    }
+  } by {
+    argument_is_picked(self, arguments, combination, name, choices)
+  }
+
+  arguments
+}
+
+// Whether there's one NAME=CHOICE for each setting, in order, with the combination's choice.
+pub spec fn Plan.spells(self, arguments: [Text], combination: [Size]) -> Bool {
+  fits(combination, @settings)
+    and arguments.size == @settings.size
+    and every at, setting in @settings {
+      arguments[at].bytes == setting.name.bytes + ['='] + setting.choices[combination[at]].bytes
+    }
+}
+
+// Whether someone who read these arguments would see that they break one of the restrictions.
+pub spec fn Plan.forbids_arguments(self, arguments: [Text]) -> Bool {
+  any restriction in @forbidden {
+    every name, choices in restriction { has_argument(arguments, name, choices) }
+  }
+}
+
+spec fn has_argument(arguments: [Text], name: Str, choices: [Text]) -> Bool {
+  any argument in arguments {
+    (before, after) = argument.bytes.cut('=')
+    before == name.bytes and any choice in choices { after == choice.bytes }
+  }
+}
+
+proof fn argument_is_picked(
+  plan: Plan,
+  arguments: [Text],
+  combination: [Size],
+  name: Str,
+  choices: [Text],
+) {
+  require plan.spells(arguments, combination) and has_argument(arguments, name, choices)
+  claim picks(combination, plan.settings, name, choices)
+}
