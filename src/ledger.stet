@@ -98,11 +98,11 @@ pub fn Tally.total(self) -> Int {
   @covered.size + @failing.size + @untested.size + @forbidden.size
 }
 
-spec fn Tally.has(self, pair: Pair) -> Bool {
+pub spec fn Tally.has(self, pair: Pair) -> Bool {
   @covered.has(pair) or @failing.has(pair) or @untested.has(pair) or @forbidden.has(pair)
 }
 
-spec fn Ledger.supports(self, space: Space, tally: Tally) -> Bool {
+pub spec fn Ledger.supports(self, space: Space, tally: Tally) -> Bool {
   (every pair in tally.covered { @is_status(space, pair, :covered) })
     and (every pair in tally.failing { @is_status(space, pair, :failing) })
     and (every pair in tally.untested { @is_status(space, pair, :untested) })

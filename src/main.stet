@@ -3,8 +3,8 @@ import io
 import sockets
 import system
 import ./campaign
+import ./exits { Exit, exit_for, is_exit_for }
 import ./farm { Farm, ProgramFarm }
-import ./ledger { Ledger, Tally }
 import ./plan { Plan }
 import ./report
 import ./runner { Losses, Patience }
@@ -31,13 +31,6 @@ type Rest = Duration where it >= 0s, "can't be negative"
 Command is cli.Cli
 RunOptions is cli.Cli { farm as "--farm PROGRAM" }
 
-table Exit   | code: u8 {
-  success    | 0
-  failures   | 1
-  trouble    | 2
-  incomplete | 3
-}
-
 data Trouble { message: Text }
 
 fn read_plan(file: cli.File) -> Plan {
@@ -58,6 +51,16 @@ fn preview(plan: Plan) -> Exit {
 
 // A signal stops the runs, but what they've shown so far is still reported.
 fn run(plan: Plan, options: RunOptions) -> Exit {
+  claim runner.run_campaign.calls.size <= 1
+  claim if succeeds {
+    any runner.run_campaign(planned, _) returned done {
+      planned.space == plan.space and is_exit_for(result, done.ledger.runs, plan.space)
+    }
+  }
+
+  // A report that couldn't be written is never a success.
+  claim if succeeds { io.write_stdout returned _ and io.write_stdout never failed }
+
   patience = Patience {
     timeout: options.timeout,
     rest: options.rest,
@@ -71,15 +74,15 @@ fn run(plan: Plan, options: RunOptions) -> Exit {
   tally = done.ledger.tally(plan.space)
   print(report.results(plan, done, tally))
   if received is some(signal) { Signals.exit_with_signal(signal) }
-  exit_for(done.ledger, tally)
-}
-
-fn exit_for(ledger: Ledger, tally: Tally) -> Exit {
-  if ledger.count(:failed) > 0 { return :failures }
-  if tally.untested.is_empty() { :success } else { :incomplete }
+  exit_for(done.ledger, plan.space, tally)
 }
 
 fn main() -> u8 {
+  // These are the codes that README.md gives for `pairs run`.
+  claim (result == 0) == (run returned :success) or not cli.read<Command> returned :run(_, _)
+  claim (result == 1) == (run returned :failures)
+  claim (result == 3) == (run returned :incomplete)
+
   command = cli.read<Command>("pairs") catch e { return cli.report(e) }
   exit = match command {
     :plan(file) => preview(read_plan(file))

@@ -133,6 +133,15 @@ test "a failed run decides the exit code" with scenarios {
   })
 }
 
+test "a campaign in which all passed is no success if its report can't be written" with scenarios {
+  with_tool(() => {
+    Exec.register("farm", saying("passed"))
+    process = start_command("run plan.json --farm farm")
+    process.close_output()
+    expect process.wait_for_exit(1h) == 2
+  })
+}
+
 test "options that make no sense are refused" with scenarios {
   options = each("", "--farm farm --timeout 0s", "--farm farm --max-losses 0")
   with_tool(() => { expect run_command("run plan.json {options}").exit_code == 2 })
