@@ -27,7 +27,8 @@
 - A phone that has gone is never asked again. If the farm's program can't be started, its phone has gone.
 - After a lost run, that phone's next run steers away from its choices, in case one hangs the app.
 - Failures are looked into one at a time, while the other phones carry on. A failure that a known
-  cause explains isn't looked into.
+  cause explains isn't looked into. A probe that fails gets no inquiry of its own, and is reported as
+  not looked into if no cause explains it.
 - A failure is repeated before it's varied. If it ever passes, it's reported as flaky, with no cause.
 - Each setting is varied in up to two rounds. The first moves on to any variation that also fails,
   which separates two faults in one run. If more than two choices then look guilty, the combination

@@ -1,6 +1,9 @@
 // These tests run the real main on a simulated machine.
 import exec { Script }
-import server/scenarios { CommandResult, run_command, start_command }
+import json
+import random
+import server/scenarios { CommandResult, run_command, start_command, write_file }
+import ./model { Conduct, TeamPlan, Words, draw_farm, listed, pairs_of, phones_given_up }
 
 const small_plan = `
   {
@@ -145,4 +148,70 @@ test "a campaign in which all passed is no success if its report can't be writte
 test "options that make no sense are refused" with scenarios {
   options = each("", "--farm farm --timeout 0s", "--farm farm --max-losses 0")
   with_tool(() => { expect run_command("run plan.json {options}").exit_code == 2 })
+}
+
+test "the report and the exit code follow from what the farm's program was given and said" (
+  seed: u32,
+) with scenarios {
+  var rng = random.new(seed)
+  plan = TeamPlan.draw(edit rng)
+  farm = draw_farm(edit rng, plan.combinations())
+  with_tool(() => {
+    write_file("plan.json", json.encode(plan))
+    for words, conduct in farm { Exec.register("farm", conduct.script(), words) }
+    result = run_command("run plan.json --farm farm")
+    sent: List<Words> = Exec.calls.map(call => copy call[1..])
+    expect sent.all(words => plan.allowed().has(words))
+    if plan.allowed().is_empty() {
+      expect result.exit_code == 2
+    } else {
+      check_report(plan, farm, sent, result)
+    }
+  })
+}
+
+fn check_report(plan: TeamPlan, farm: Map<Words, Conduct>, sent: [Words], result: CommandResult) {
+  passes = sent.filter(words => farm[words] == :passes)
+  failures = sent.filter(words => farm[words] == :breaks)
+  all = pairs_of(plan.combinations())
+  covered = pairs_of(passes)
+  failing = pairs_of(failures).difference(covered)
+  untested = pairs_of(plan.allowed()).difference(covered).difference(failing)
+  forbidden = all.difference(pairs_of(plan.allowed()))
+
+  report = result.stdout
+  expect listed(report, "Covered pairs").sorted() == covered.keys().sorted()
+  expect listed(report, "Failing pairs").sorted() == failing.keys().sorted()
+  expect listed(report, "Untested pairs").sorted() == untested.keys().sorted()
+  expect listed(report, "Forbidden pairs").sorted() == forbidden.keys().sorted()
+  lost = sent.size - passes.size - failures.size
+  expect report.contains(": {passes.size} passed, {failures.size} failed, {lost} lost\n")
+  expect report.ends_with(
+    ": {covered.size} covered, {failing.size} failing, {untested.size} untested, {forbidden.size} forbidden\n"
+  )
+  expect report.lines().last()?.cut(' ').0 == "{all.size}"
+  expect result.exit_code
+    == if not failures.is_empty() { 1 } else if untested.is_empty() { 0 } else { 3 }
+
+  // A pair is left untested only if every phone that could run it has been given up.
+  given_up = phones_given_up(sent, farm)
+  expect listed(report, "Phones that have gone").size == given_up.size
+  expect not untested.has_any(pairs_of(plan.allowed().filter(words => not given_up.has(words[0]))))
+
+  // Each cause was in a run that failed and in none that passed.
+  causes = listed(report, "Likely causes of failure")
+  if passes.is_empty() { return }
+  expect causes.all(cause => failures.any(words => has_cause(words, cause)))
+  expect not causes.any(cause => passes.any(words => has_cause(words, cause)))
+
+  // A failure with no cause is still listed, and can only be a probe.
+  unexplained = failures.filter(words => not causes.any(cause => has_cause(words, cause)))
+  expect listed(report, "Failed runs with no likely cause").size == unexplained.size
+  expect unexplained.all(
+    probe => failures.any(words => words.count(word => not probe.has(word)) == 1)
+  )
+}
+
+fn has_cause(words: Words, cause: Str) -> Bool {
+  cause.split_text(", ").all(word => words.has(word))
 }

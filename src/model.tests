@@ -1,0 +1,125 @@
+// A generated plan and farm, and what the report on them has to say. It goes by names alone, and
+// uses none of the program's code.
+import exec { Script }
+import json { Json }
+import random
+
+// A combination or a pair, as NAME=CHOICE words.
+pub type Words = List<Text>
+
+type Names = Map<Text, List<Text>>
+pub data TeamPlan is Json { settings: Names, forbidden: List<Names> }
+
+// The settings come in any order, and share the names of their choices.
+pub fn TeamPlan.draw(edit rng: random.Rng) -> TeamPlan {
+  var names: List<Text> = ["phone", "size", "size2", "sign in"]
+  names.truncate(2 + rng.below(3))
+  rng.shuffle(edit names)
+  var settings = Names(), forbidden = List<Names>()
+  for name in names {
+    settings[name] = some_of(edit rng, ["a", "a=b", "size", "-é"], 3)
+  }
+
+  for _ in 0..rng.below(4) {
+    var restriction = Names()
+    for name in some_of(edit rng, names, 2) + some_of(edit rng, names, 2) {
+      restriction[name] = some_of(edit rng, settings[name], max(settings[name].size - 1, 1))
+    }
+
+    forbidden.push(restriction)
+  }
+
+  TeamPlan { settings, forbidden }
+}
+
+fn some_of(edit rng: random.Rng, take names: List<Text>, most: Size) -> List<Text> {
+  rng.shuffle(edit names)
+  names.truncate(1 + rng.below(most))
+  names
+}
+
+// Includes the forbidden ones. The phone is first in each.
+pub fn TeamPlan.combinations(self) -> List<Words> {
+  var all: List<Words> = [[]]
+  for name in @settings.keys().sorted_by(name => name != "phone") {
+    all = all.flat_map(start => @settings[name].map(choice => start + ["{name}={choice}"]))
+  }
+
+  all
+}
+
+pub fn TeamPlan.allowed(self) -> List<Words> {
+  @combinations().filter(words => not @forbidden.any(restriction => {
+    restriction.all((name, choices) => choices.any(choice => words.has("{name}={choice}")))
+  }))
+}
+
+// Each pair is written as it is in the report.
+pub fn pairs_of(combinations: [Words]) -> Set<Text> {
+  var pairs = Set<Text>()
+  for words in combinations {
+    for at, first in words {
+      for second in words[at + 1..] { pairs.add("{first}, {second}") }
+    }
+  }
+
+  pairs
+}
+
+// What the farm's program does with a combination. Only the first two complete the run.
+pub table Conduct | output: Str                    | code: Int | takes: Duration {
+  passes          | "failed\npassed: in the end\n" | 0         | 1m
+  breaks          | "passed\nfailed\n"             | 0         | 2m
+  loses           | "lost\n"                       | 0         | 1m
+  goes            | "gone\n"                       | 0         | 1s
+  crashes         | "passed\n"                     | 1         | 3m
+  mumbles         | "passed?\n"                    | 0         | 1m
+  hangs           | "passed\n"                     | 0         | 24h
+}
+
+pub fn Conduct.script(self) -> Script {
+  Script { code: @code, steps: [:stdout(@output), :sleep(@takes)] }
+}
+
+// Some farms have only passes, some have no failures, and the rest have everything.
+pub fn draw_farm(edit rng: random.Rng, combinations: [Words]) -> Map<Words, Conduct> {
+  odd = some_conducts(rng.below(4))
+  var farm = Map<Words, Conduct>()
+  for words in combinations {
+    farm[words] = if rng.below(3) == 0 { odd[rng.below(odd.size)] } else { :passes }
+  }
+
+  farm
+}
+
+fn some_conducts(kind: Int) -> List<Conduct> {
+  match kind {
+    0 => [:passes]
+    1 => Conduct.all.filter(conduct => conduct != :breaks)
+    else => Conduct.all.filter(conduct => conduct != :passes) + [:breaks, :breaks]
+  }
+}
+
+// The phones that said that they had gone, or lost three runs in a row. None may get another run.
+pub fn phones_given_up(sent: [Words], farm: Map<Words, Conduct>) -> Set<Text> {
+  var given_up = Set<Text>(), losses = Map<Text, Int>()
+  for words in sent {
+    phone = words[0]
+    expect not given_up.has(phone)
+    losses[phone] = if farm[words] is :passes | :breaks {
+      0
+    } else {
+      (losses.get(phone) else 0) + 1
+    }
+
+    if farm[words] == :goes or losses[phone] == 3 { given_up.add(phone) }
+  }
+
+  given_up
+}
+
+// The lines under a title of the report, without the remarks in parentheses.
+pub fn listed(report: Str, title: Str) -> List<Text> {
+  (_, some(rest)) = report.cut_text("\n{title}\n") else return []
+  rest.cut_text("\n\n").0.lines().map(line => "{line.trim().cut_text(" (").0}")
+}
