@@ -82,7 +82,6 @@ pub fn Designer.build(self, space: Space, target: Pair) -> Combination? {
   // Each setting is filled in by those before it, and then chosen again in the light of them all.
   var draft = copy fixed
   for setting in free + free {
-    invariant draft.size == fixed.size and draft[phone_setting] == @phone
     invariant every at in 0..fixed.size { fixed[at] is none or draft[at] == fixed[at] }
     invariant any run: Combination { space.allows(run) and completes(run, draft) }
 

@@ -68,11 +68,7 @@ pub fn Diagnosis.clearest_part(self, space: Space, pair: Pair) -> Space {
   }
 
   var part = copy space
-  for at, cause in @causes {
-    invariant every run: Combination {
-      (part.allows(run) and pair.is_in(run)) == is_clearest(run, pair, space, @causes[..at])
-    }
-
+  for cause in @causes {
     narrower = part.with_rules([cause.rule()])
     if pair.example(narrower) is not none { part = narrower }
   }

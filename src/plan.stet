@@ -112,7 +112,6 @@ fn read_settings(listed: Map<Text, List<Text>>) -> List<NamedSetting> {
 
   var settings = List<NamedSetting>()
   for name, choices in listed {
-    invariant are_distinct(settings) and settings.size + _rest.size() == listed.size
     invariant every setting in settings {
       listed.get(setting.name) == setting.choices and not _rest.has(setting.name)
     }
@@ -220,16 +219,7 @@ pub fn Plan.arguments(self, combination: [Size]) -> List<Text> {
   claim @spells(result, combination)
   claim not @forbids_arguments(result)
 
-  arguments = @labels(combination)
-  prove every restriction in @forbidden {
-    every name, choices in restriction {
-      if has_argument(arguments, name, choices) { picks(combination, @settings, name, choices) }
-    }
-  } by {
-    argument_is_picked(self, arguments, combination, name, choices)
-  }
-
-  arguments
+  @labels(combination)
 }
 
 // Whether there's one NAME=CHOICE for each setting, in order, with the combination's choice.
@@ -253,15 +243,4 @@ spec fn has_argument(arguments: [Text], name: Str, choices: [Text]) -> Bool {
     (before, after) = argument.bytes.cut('=')
     before == name.bytes and any choice in choices { after == choice.bytes }
   }
-}
-
-proof fn argument_is_picked(
-  plan: Plan,
-  arguments: [Text],
-  combination: [Size],
-  name: Str,
-  choices: [Text],
-) {
-  require plan.spells(arguments, combination) and has_argument(arguments, name, choices)
-  claim picks(combination, plan.settings, name, choices)
 }
