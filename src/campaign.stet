@@ -76,6 +76,8 @@ pub fn Campaign.start(edit self, phone: Size) -> Combination? {
   combination
 }
 
+// Whether the phone can test no wanted pair clear of the known causes, and isn't the best place for
+// one that no phone can.
 pub spec fn Campaign.has_nothing_for(self, phone: Size) -> Bool {
   @has_no_clear_run_for(phone) and @has_no_doubtful_run_for(phone)
 }

@@ -187,7 +187,8 @@ fn check_report(plan: TeamPlan, farm: Map<Words, Conduct>, sent: [Words], result
   lost = sent.size - passes.size - failures.size
   expect report.contains(": {passes.size} passed, {failures.size} failed, {lost} lost\n")
   expect report.ends_with(
-    ": {covered.size} covered, {failing.size} failing, {untested.size} untested, {forbidden.size} forbidden\n"
+    ": {covered.size} covered, {failing.size} failing, "
+      + "{untested.size} untested, {forbidden.size} forbidden\n"
   )
   expect report.lines().last()?.cut(' ').0 == "{all.size}"
   expect result.exit_code

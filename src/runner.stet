@@ -102,7 +102,11 @@ fn Dispatcher.rouse(edit self) {
   changed.wake_all()
 }
 
-fn Dispatcher.campaign_so_far(self) -> Campaign { @campaign }
+fn Dispatcher.campaign_so_far(self) -> Campaign {
+  claim identical(result, @campaign)
+
+  @campaign
+}
 
 spec fn farm_said(combination: [Size], verdict: Verdict) -> Bool {
   any Farm.run(sent) returned reply {
@@ -120,6 +124,10 @@ pub fn run_campaign(plan: Plan, patience: Patience) -> Campaign {
       :lost => true
     }
   }
+
+  // What's returned is the desk's own campaign, once every run has been recorded.
+  claim last Dispatcher.campaign_so_far returned done and identical(done, result)
+  claim before Dispatcher.finish(_, _, _) { not Dispatcher.campaign_so_far called }
 
   with Desk = Dispatcher { campaign: Campaign.new(plan.space) } {
     tasks.each_index(plan.phones().size, phone => work(plan, patience, phone))
