@@ -55,21 +55,68 @@ next run. Start a helper that has to outlive the run with `setsid`, and send its
 
 ## What's proved
 
-- The report's four lists have every pair between them, and their counts add up exactly to the number
-  of pairs.
+**From the farm to the record**
+- A run is recorded as passed or failed only if the farm said so of that very combination. Each run
+  that's sent is recorded once, with its own answer, and one that got no answer is lost.
+- The farm says `passed` only if its program ended by itself with exit code 0, and the line that was
+  kept of its output is that word, with or without a note. Keeping the last line is only tested, and
+  so is stopping the program when its time is up.
+
+**The pairs**
+- The report's four lists have every pair between them, and their counts add up exactly to the
+  number of pairs. Printing them is only tested.
 - A pair is covered exactly when a run that was recorded as passing contained both choices. It's
   failing exactly when it isn't covered, and a run that was recorded as failed contained it.
-- A pair is called forbidden only if no allowed combination contains it, and untested only if one does.
-- Each run that's designed, probes included, is allowed, and is for the phone that asked, which is
-  neither busy nor gone. That it's allowed is checked again on every call, at the only way to the farm.
+- A pair is called forbidden only if no allowed combination contains it, and untested only if one
+  does.
+
+**Restrictions**
+- A combination is allowed exactly when no restriction matches it, going by the names in the plan's
+  JSON. Each run that's designed, probes included, is allowed.
+- The arguments for the farm's program are the run's choices as `NAME=CHOICE`, and no restriction
+  matches them. This rests on a check that's made on every call, that the run that arrives there is
+  an allowed one. The line that turns those arguments into a command is only tested.
+
+**Lost runs**
+- The pairs that are wanted are exactly the allowed ones that aren't covered, apart from those in a
+  run that's out, or in a failure that has no cause yet.
+- A free phone is refused a run only if it can test no wanted pair without a known cause of failure.
+  A pair that no phone can keep clear of the causes is still offered to one, until it has failed.
+- The phones are told to stop only when no run is out, and each pair that the remaining phones can
+  run has been in a run that passed or failed. That they get that far is only tested.
+
+**Phones**
+- A run is given only to a phone that's free, and names that phone. Starting a run, ending one or
+  giving a phone up leaves the other phones as they were, and a phone that has gone stays gone.
+- A phone's task sends only the runs that it was given, one at a time, and none after the farm has
+  said `gone`. It gives its phone up only after a lost run.
+
+**The exit code and the causes**
+- `pairs run` exits with 0 only if no run failed, any two choices that an allowed combination has
+  were together in a run that passed, and the report was written. It exits with 1 only if a run
+  failed, and with 3 only if none did and some such pair isn't covered. (`--help` and `pairs plan`
+  exit with 0 too.)
 - Each likely cause is clear of every passing run: none of them had all of its choices.
+
+The proofs take Stet's libraries as given, such as those that read JSON and run programs. They don't
+say that the program never panics, or that it ends.
+
+## What's checked as it runs
+
+A bug that broke one of these would stop the program, with exit code 101 and no report.
+- A run is allowed, both when it's sent and when its arguments are written.
+- A phone that asks for a run is free, and a run that ends is the one that its phone was given.
 
 ## What's only tested
 
-- Reading the plan and the farm's verdict, taking the verdict to the record, and printing the report.
-- The definitions that the proofs start from: what a restriction forbids, and what a run contains.
-- That a campaign ends, that lost runs are made up for wherever a phone is left that can, and that
-  phones that hang or go are given up. These run against fake farms, simulated faults and real programs.
-- That the likely causes are the real ones. They're inferred, and restrictions or a flaky app can
-  leave one too wide or too narrow.
+The whole command is compared with a model that shares none of its code, on generated plans and
+farms. Other tests use fake farms, simulated faults and real programs. Only these cover:
+- The printed report, the refusal of a bad plan, and that a good plan is accepted.
+- That `main` hands the plan that it read, and the options, to the runner and to the farm.
+- That a campaign ends, and that each phone has one task, which works until it's told to stop, its
+  phone is given up or a signal comes.
+- That runs that hang are stopped, that what a run leaves behind is killed, and that a phone is
+  given up after `--max-losses`.
+- That failures prompt probes, and that the likely causes are the real ones. They're inferred, and
+  restrictions or a flaky app can leave one too wide or too narrow.
 - That few runs are needed. The design is greedy, and doesn't always find the fewest.
