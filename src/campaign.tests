@@ -1,5 +1,5 @@
 import random
-import ./samples { Sample, all_combinations }
+import ./samples { Sample, all_combinations, rule }
 import ./space { Choice }
 
 // The pairs of the allowed combinations that pass the test, found by trying every one.
@@ -124,6 +124,42 @@ test "a run that fails a few times by chance is blamed on nothing" (seed: u32) {
   })
 
   expect done.diagnosis.causes.is_empty() and done.open.is_empty()
+}
+
+// Each run that has the hang in it is lost, and a phone is given up at its third loss in a row.
+fn play_with_hang(space: Space, hang: Fault, faults: [Fault], seed: u32) -> Campaign {
+  var losses = List<Int>.filled(space.sizes[0], 0)
+  play(space, seed, run => {
+    is_lost = hang.all(choice => choice.is_in(run))
+    losses[run[0]] = if is_lost { losses[run[0]] + 1 } else { 0 }
+    if losses[run[0]] == 3 { none } else if is_lost { :lost } else { outcome_with(faults, run) }
+  })
+}
+
+test "a phone isn't used up on one run that hangs, while another would test a pair" {
+  rules = [rule([(1, [1]), (2, [1])]), rule([(1, [0]), (3, [1])])]
+  space = Space { sizes: [2, 2, 3, 2], rules }
+  hang = fault([(0, 1), (2, 1)])
+  done = play_with_hang(space, hang, [], u32(each(0..100)))
+  expect done.ledger.tally(space).untested == [Pair.of(hang[0], hang[1])]
+}
+
+test "a phone isn't used up on a probe that hangs, and then blamed for the failure" {
+  faults = [fault([(0, 1), (2, 1)])]
+  done = play_with_hang(
+    Space { sizes: [2, 2, 3, 3], rules: [] },
+    fault([(0, 1), (1, 0)]),
+    faults,
+    u32(each(0..100)),
+  )
+  expect causes_of(done) == Set.of(faults)
+}
+
+test "the phones aren't used up on a pair that hangs, while a pair beside it is untested" {
+  space = Space { sizes: [2, 2, 2, 2], rules: [] }
+  hang = fault([(2, 1), (3, 0)])
+  done = play_with_hang(space, hang, [], u32(each(0..100)))
+  expect done.ledger.tally(space).untested == [Pair.of(hang[0], hang[1])]
 }
 
 test "whatever the runs do, it ends, and each pair that a phone can still run has been tried" (
