@@ -68,6 +68,13 @@ pub fn Campaign.start(edit self, phone: Size) -> Combination? {
     if (old self).has_nothing_for(other) { @has_nothing_for(other) }
   }
 
+  // A run that may hang the app isn't sent again while the phone has another to make.
+  claim if result is some(run) and @ledger.has_just_lost(run) {
+    every other: Combination {
+      if (old self).is_clear_run_for(phone, other) { @ledger.has_just_lost(other) }
+    }
+  }
+
   if @phones[phone] is not :free { return none }
   combination = try (@diagnosis.send_probe(@ledger, @reachable, phone)
     else @covering_run(phone)
@@ -109,11 +116,15 @@ pub proof fn idle_means_complete(campaign: Campaign) {
 }
 
 spec fn Campaign.has_no_clear_run_for(self, phone: Size) -> Bool {
-  every run: Combination {
-    if @reachable.allows(run) and run.get(phone_setting) == phone and not @diagnosis.explains(run) {
-      every pair: Pair { not (@wants(pair) and pair.is_in(run)) }
-    }
-  }
+  every run: Combination { not @is_clear_run_for(phone, run) }
+}
+
+// Whether the phone can make the run, and it has a wanted pair and no known cause in it.
+spec fn Campaign.is_clear_run_for(self, phone: Size, run: Combination) -> Bool {
+  @reachable.allows(run)
+    and run.get(phone_setting) == phone
+    and not @diagnosis.explains(run)
+    and any pair: Pair { @wants(pair) and pair.is_in(run) }
 }
 
 // Whether each run for the pair on the phones that are left has a known cause in it.

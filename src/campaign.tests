@@ -162,6 +162,20 @@ test "the phones aren't used up on a pair that hangs, while a pair beside it is 
   expect done.ledger.tally(space).untested == [Pair.of(hang[0], hang[1])]
 }
 
+test "any one pair or choice that hangs the app leaves no other pair untested" {
+  space =
+    each(bank, Space { sizes: [2, 3, 2, 2], rules: [] }, Space { sizes: [3, 2, 2], rules: [] })
+  seed = u32(each(0..4))
+  for pair in all_pairs(space.sizes) {
+    hangs: List<Fault> = [[pair.first, pair.second], [pair.first], [pair.second]]
+    for hang in hangs {
+      done = play_with_hang(space, hang, [], seed)
+      expect Set.of(done.ledger.tally(space).covered)
+        == pairs_where(space, run => not hang.all(choice => choice.is_in(run)))
+    }
+  }
+}
+
 test "whatever the runs do, it ends, and each pair that a phone can still run has been tried" (
   sample: Sample,
   seed: u32,

@@ -48,6 +48,16 @@ pub fn Ledger.times(self, combination: [Size], outcome: Outcome) -> Int {
   @runs.count(run => run.outcome == outcome and run.combination == combination)
 }
 
+// Whether the combination's phone has lost it, and has completed no run since.
+pub spec fn Ledger.has_just_lost(self, combination: Combination) -> Bool {
+  any at, run in @runs {
+    run.combination == combination and every later in at..@runs.size {
+      @runs[later].outcome == :lost
+        or @runs[later].combination.get(phone_setting) != combination.get(phone_setting)
+    }
+  }
+}
+
 // The runs that the phone has lost since it last completed one.
 pub fn Ledger.losing_streak(self, phone: Size) -> List<Combination> {
   var lost = List<Combination>()
