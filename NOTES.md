@@ -26,6 +26,7 @@
 - Runs are numbered in the order in which they end.
 - A phone that has gone is never asked again. If the farm's program can't be started, its phone has gone.
 - After a lost run, that phone's next run steers away from its choices, in case one hangs the app.
+  A probe can't steer, so one that was lost waits until the phone has completed a run or has no other.
 - Failures are looked into one at a time, while the other phones carry on. A failure that a known
   cause explains isn't looked into. A probe that fails gets no inquiry of its own, and is reported as
   not looked into if no cause explains it.

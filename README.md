@@ -82,6 +82,8 @@ next run. Start a helper that has to outlive the run with `setsid`, and send its
   run that's out, or in a failure that has no cause yet.
 - A free phone is refused a run only if it can test no wanted pair without a known cause of failure.
   A pair that no phone can keep clear of the causes is still offered to one, until it has failed.
+- A phone is given a run that it has just lost only if it has no other run for a wanted pair that's
+  clear of the known causes.
 - The phones are told to stop only when no run is out, and each pair that the remaining phones can
   run has been in a run that passed or failed. That they get that far is only tested.
 

@@ -76,11 +76,19 @@ pub fn Campaign.start(edit self, phone: Size) -> Combination? {
   }
 
   if @phones[phone] is not :free { return none }
-  combination = try (@diagnosis.send_probe(@ledger, @reachable, phone)
-    else @covering_run(phone)
-    else @doubtful_run(phone))
+  lost = @ledger.losing_streak(phone)
+  var next = @next_run(phone, lost)
+  if next is none and not lost.is_empty() { next = @next_run(phone, []) }
+  combination = try next
   @phones[phone] = :running(combination)
   combination
+}
+
+// The most pressing run for the phone that isn't one of those to be avoided.
+inline fn Campaign.next_run(edit self, phone: Size, avoided: [Combination]) -> Combination? {
+  @diagnosis.send_probe(@ledger, @reachable.without(avoided), phone)
+    else @covering_run(phone, avoided)
+    else @doubtful_run(phone, avoided)
 }
 
 // Whether the phone can test no wanted pair clear of the known causes, and isn't the best place for
@@ -146,15 +154,13 @@ spec fn Campaign.has_no_doubtful_run_for(self, phone: Size) -> Bool {
 }
 
 // A run that keeps clear of the known causes, and so should pass.
-fn Campaign.covering_run(self, phone: Size) -> Combination? {
-  claim if result is some(run) { @reachable.allows(run) and run.get(phone_setting) == phone }
-  claim if result is some(run) {
-    not @diagnosis.explains(run) and any pair: Pair { @wants(pair) and pair.is_in(run) }
+fn Campaign.covering_run(self, phone: Size, avoided: [Combination]) -> Combination? {
+  claim if result is some(run) { @is_clear_run_for(phone, run) and not avoided.has(run) }
+  claim if result is none {
+    every run: Combination { avoided.has(run) or not @is_clear_run_for(phone, run) }
   }
 
-  claim if result is none { @has_no_clear_run_for(phone) }
-
-  clear = @diagnosis.clear_part(@reachable)
+  clear = @diagnosis.clear_part(@reachable).without(avoided)
   designer = Designer.new(@space.sizes, phone, @wanted(), @ledger.losing_streak(phone))
   for target in designer.targets() {
     if designer.build(clear, target) is some(combination) { return combination }
@@ -165,16 +171,17 @@ fn Campaign.covering_run(self, phone: Size) -> Combination? {
 
 // A run for pairs that can't be kept clear of the known causes. A cause is only a guess, so each
 // such pair is tried once before it's left as failing.
-fn Campaign.doubtful_run(self, phone: Size) -> Combination? {
+fn Campaign.doubtful_run(self, phone: Size, avoided: [Combination]) -> Combination? {
   claim if result is some(run) { @reachable.allows(run) and run.get(phone_setting) == phone }
-  claim if result is none { @has_no_doubtful_run_for(phone) }
+  claim if result is some(run) { not avoided.has(run) }
+  claim if result is none and avoided.is_empty() { @has_no_doubtful_run_for(phone) }
 
   if @diagnosis.causes.is_empty() { return none }
   clear = @diagnosis.clear_part(@reachable)
   blocked = @wanted().filter(pair => not @confirmed.has(pair) and pair.example(clear) is none)
   designer = Designer.new(@space.sizes, phone, blocked, @ledger.losing_streak(phone))
   for target in designer.targets() {
-    space = @diagnosis.clearest_part(@reachable, target)
+    space = @diagnosis.clearest_part(@reachable, target).without(avoided)
     if designer.build(space, target) is some(combination) { return combination }
   }
 

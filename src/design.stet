@@ -42,8 +42,9 @@ fn Designer.can_aim_at(self, pair: Pair) -> Bool {
   pair.first.setting != phone_setting or pair.first.index == @phone
 }
 
-// The wanted pairs that don't name another phone, best first. Those that name this one go early,
-// since no other phone can cover them if it goes.
+// The wanted pairs that don't name another phone, best first. A pair that was itself lost comes
+// after one that only shares a choice with it. Those that name this phone go early, since no other
+// can cover them if it goes.
 pub fn Designer.targets(self) -> List<Pair> {
   claim every pair: Pair {
     result.has(pair) == (@wanted.has(pair) and @can_aim_at(pair))
@@ -54,7 +55,7 @@ pub fn Designer.targets(self) -> List<Pair> {
   targets.sort_by(pair => {
     risk = max(@risk(pair.first), @risk(pair.second))
     demand = @demand_for(pair.first) + @demand_for(pair.second)
-    (risk, pair.first.setting != phone_setting, -demand)
+    (risk, @lost.count(run => pair.is_in(run)), pair.first.setting != phone_setting, -demand)
   })
 
   targets

@@ -60,6 +60,11 @@ pub spec fn Ledger.has_just_lost(self, combination: Combination) -> Bool {
 
 // The runs that the phone has lost since it last completed one.
 pub fn Ledger.losing_streak(self, phone: Size) -> List<Combination> {
+  claim every combination: Combination {
+    result.has(combination)
+      == (combination.get(phone_setting) == phone and @has_just_lost(combination))
+  }
+
   var lost = List<Combination>()
   for run in reverse @runs {
     if run.combination[phone_setting] != phone { continue }

@@ -51,6 +51,29 @@ pub fn Space.with_rules(self, more: [Rule]) -> Space {
   Space { sizes: @sizes, rules: @rules + more }
 }
 
+pub fn Space.without(self, combinations: [Combination]) -> Space {
+  require every combination in combinations { combination.size == @sizes.size }
+  claim result.sizes == @sizes
+  claim every run: Combination {
+    result.allows(run) == (@allows(run) and not combinations.has(run))
+  }
+
+  @with_rules(combinations.map(combination => rule_against(combination)))
+}
+
+fn rule_against(combination: Combination) -> Rule {
+  claim every run: Combination {
+    if run.size == combination.size { result.forbids(run) == (run == combination) }
+  }
+
+  Rule {
+    terms: List.filled_by(combination.size, setting => Term {
+      setting,
+      indexes: [combination[setting]],
+    }),
+  }
+}
+
 pub fn Space.draft_of(self, choices: [Choice]) -> Draft {
   var draft = List<Size?>.filled(@sizes.size, none)
   for choice in choices { draft[choice.setting] = choice.index }
