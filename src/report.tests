@@ -7,16 +7,25 @@ const plan_source = `
   }
   `
 
-// The report after the phones have taken this many turns each.
-fn report_after(turns: Int, outcome_of: fn(Combination) -> Outcome) -> Text {
-  plan = Plan.parse(plan_source)
+const wider_source = `
+  {"settings": {"phone": ["a", "b", "c"], "x": ["1", "2", "3"], "y": ["1", "2", "3"], "z": ["1", "2"]}}
+  `
+
+// The campaign after the phones have taken this many turns each.
+fn play(plan: Plan, turns: Int, outcome_of: fn(Combination) -> Outcome) -> Campaign {
   var campaign = Campaign.new(plan.space)
   for _ in 0..turns {
-    for phone in 0..2 {
+    for phone in 0..plan.phones().size {
       if campaign.start(phone) is some(run) { campaign.finish(phone, outcome_of(run)) }
     }
   }
 
+  campaign
+}
+
+fn report_after(turns: Int, outcome_of: fn(Combination) -> Outcome) -> Text {
+  plan = Plan.parse(plan_source)
+  campaign = play(plan, turns, outcome_of)
   results(plan, campaign, campaign.ledger.tally(plan.space))
 }
 
@@ -32,6 +41,16 @@ test "a cause is shown with its runs, and with what couldn't be varied" {
     12 pairs: 10 covered, 1 failing, 0 untested, 1 forbidden
 
     """
+}
+
+test "a choice that the probes didn't point to isn't blamed without a warning" {
+  // The app's server goes down after the first run.
+  plan = Plan.parse(wider_source)
+  var is_first = true
+  done = play(plan, 50, _ => if replace(edit is_first, false) { :passed } else { :failed })
+  report = results(plan, done, done.ledger.tally(plan.space))
+  line = report.lines().first_where(each => each.starts_with("  y=2 (failed in runs")) else ""
+  expect line.ends_with("; still failed without: y=2)")
 }
 
 test "a flaky run is still reported, though its pairs are covered" {
