@@ -1,4 +1,5 @@
-import ./space { Combination }
+import random
+import ./space { Choice, Combination }
 
 const plan_source = `
   {
@@ -51,6 +52,39 @@ test "a choice that the probes didn't point to isn't blamed without a warning" {
   report = results(plan, done, done.ledger.tally(plan.space))
   line = report.lines().first_where(each => each.starts_with("  y=2 (failed in runs")) else ""
   expect line.ends_with("; still failed without: y=2)")
+}
+
+test "a choice is blamed with no warning only if changing it alone turned a failure into a pass" (
+  seed: u32,
+) {
+  // Some runs fail by chance, and from some time on, so do all that have one choice.
+  plan = Plan.parse(wider_source)
+  var rng = random.new(seed), sound_runs = rng.below(8)
+  broken = Choice { setting: rng.below(4), index: rng.below(2) }
+  odds = rng.below(6)
+  done = play(plan, 100, run => {
+    sound_runs -= 1
+    if (sound_runs < 0 and broken.is_in(run)) or rng.below(10) < odds { :failed } else { :passed }
+  })
+
+  runs = done.ledger.runs
+  passes = runs.filter(run => run.outcome == :passed).map(run => plan.labels(run.combination))
+  for cause in done.diagnosis.causes {
+    failure = plan.labels(cause.example)
+    remarks = cause_line(plan, runs, cause).cut('(').1 else ""
+    for word in cause.choices.map(choice => plan.label(choice)) {
+      expect warns_of(remarks, word)
+        or passes.any(pass => failure.filter(each => not pass.has(each)) == [word])
+    }
+  }
+}
+
+fn warns_of(remarks: Str, word: Str) -> Bool {
+  remarks.trim_suffix(")").split_text("; ").any(remark => match remark.cut_text(": ") {
+    ("couldn't vary alone", some(names)) => names.split_text(", ").has(word.cut('=').0)
+    ("still failed without", some(words)) => words.split_text(", ").has(word)
+    else => false
+  })
 }
 
 test "a flaky run is still reported, though its pairs are covered" {
