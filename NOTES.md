@@ -36,6 +36,8 @@
   is repeated until it has failed four times.
 - A probe that has been lost twice, is forbidden or has a known cause in it isn't made. The cause
   then names the settings that couldn't be varied alone.
+- A cause can have a choice that made no difference when it was varied, to keep it clear of the runs
+  that passed. Its line then says that it "still failed without" that choice.
 - Later runs keep clear of known causes. A pair that can't is run anyway, and is left as failing
   once such a run has failed.
 - After SIGINT, SIGTERM or SIGHUP, the runs in progress are lost, the report is printed, and the

@@ -86,9 +86,13 @@ fn cause_line(plan: Plan, runs: [Run], cause: Cause) -> Text {
   }
 
   evidence = "failed in {if numbers.size == 1 { "run" } else { "runs" }} {numbers.join(", ")}"
-  unvaried = unvaried_names(plan, runs, cause)
-  caveat = if unvaried.is_empty() { "" } else { "; couldn't vary alone: {unvaried.join(", ")}" }
-  "{choices.join(", ")} ({evidence}{caveat})"
+  caveats = caveat("couldn't vary alone", unvaried_names(plan, runs, cause))
+    + caveat("still failed without", doubted_labels(plan, runs, cause))
+  "{choices.join(", ")} ({evidence}{caveats})"
+}
+
+fn caveat(title: Str, names: [Text]) -> Text {
+  if names.is_empty() { "" } else { "; {title}: {names.join(", ")}" }
 }
 
 // The settings that no probe could blame or clear, which makes the cause less certain.
@@ -100,6 +104,16 @@ fn unvaried_names(plan: Plan, runs: [Run], cause: Cause) -> List<Text> {
   }
 
   names
+}
+
+// The choices that are only in the cause to keep it clear of the passing runs, since changing them
+// made no difference. That's a sign that the app or the farm changed during the campaign.
+fn doubted_labels(plan: Plan, runs: [Run], cause: Cause) -> List<Text> {
+  varied = varied_settings(runs, cause.example)
+  blamed = varied_settings(runs.filter(run => run.outcome == :passed), cause.example)
+  doubted =
+    cause.choices.filter(choice => varied.has(choice.setting) and not blamed.has(choice.setting))
+  doubted.sorted_by(choice => choice.setting).map(choice => plan.label(choice))
 }
 
 fn unexplained_lines(plan: Plan, ledger: Ledger, likely: [Cause]) -> List<Text> {
