@@ -126,6 +126,22 @@ test "a run that fails a few times by chance is blamed on nothing" (seed: u32) {
   expect done.diagnosis.causes.is_empty() and done.open.is_empty()
 }
 
+// The app's server goes down for good, after so many runs have passed.
+fn play_with_outage(space: Space, sound_runs: Int, seed: u32) -> Campaign {
+  var runs = 0
+  play(space, seed, _ => {
+    runs += 1
+    if runs <= sound_runs { :passed } else { :failed }
+  })
+}
+
+test "an outage doesn't lead to one inquiry after another" {
+  // This takes 48 runs if all goes well.
+  space = Space { sizes: [8, 6, 3, 4, 2, 2, 3, 3], rules: [] }
+  done = play_with_outage(space, 15, 0)
+  expect done.ledger.runs.size < 200
+}
+
 // Each run that has the hang in it is lost, and a phone is given up at its third loss in a row.
 fn play_with_hang(space: Space, hang: Fault, faults: [Fault], seed: u32) -> Campaign {
   var losses = List<Int>.filled(space.sizes[0], 0)
