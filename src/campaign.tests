@@ -142,6 +142,18 @@ test "an outage doesn't lead to one inquiry after another" {
   expect done.ledger.runs.size < 200
 }
 
+test "whenever an outage begins, the campaign costs only a few times the planned runs" {
+  // These have from 1,024 to 20,736 combinations.
+  sizes: List<Size> = each([8, 6, 3, 4, 2, 2, 3, 3], [4, 4, 4, 4, 4], [3, 3, 3, 3, 3, 3, 3])
+  space = Space { sizes, rules: [] }
+  planned = runs_needed(sizes)
+  for sound_runs in 0..planned {
+    done = play_with_outage(space, sound_runs, u32(sound_runs))
+    expect done.ledger.runs.size <= 8 * planned
+    expect done.ledger.tally(space).untested.is_empty()
+  }
+}
+
 // Each run that has the hang in it is lost, and a phone is given up at its third loss in a row.
 fn play_with_hang(space: Space, hang: Fault, faults: [Fault], seed: u32) -> Campaign {
   var losses = List<Int>.filled(space.sizes[0], 0)
