@@ -40,5 +40,8 @@
   that passed. Its line then says that it "still failed without" that choice.
 - Later runs keep clear of known causes. A pair that can't is run anyway, and is left as failing
   once such a run has failed.
+- If three inquiries find no variation that passes, and no run passes meanwhile, that's taken for an
+  outage. Until a run passes, failures aren't looked into, and each pair that's left is tried once.
+  If none does, the report says that there was a possible outage.
 - After SIGINT, SIGTERM or SIGHUP, the runs in progress are lost, the report is printed, and the
   program ends by that signal. Nothing is saved, so the next `run` starts afresh.

@@ -154,6 +154,21 @@ test "whenever an outage begins, the campaign costs only a few times the planned
   }
 }
 
+test "failures are looked into again once an outage is over" {
+  space = Space { sizes: [8, 6, 3, 4, 2, 2, 3, 3], rules: [] }
+  faults = [fault([(0, 7), (1, 5)])]
+  var campaign = Campaign.new(space), had_outage = false
+  for turn in 0..4000 {
+    had_outage = had_outage or campaign.diagnosis.is_outage()
+    run = campaign.start(turn % 8) else continue
+    is_down = turn >= 15 and not had_outage
+    campaign.finish(turn % 8, if is_down { :failed } else { outcome_with(faults, run) })
+  }
+
+  expect had_outage and not campaign.diagnosis.is_outage()
+  expect causes_of(campaign).has(faults[0])
+}
+
 // Each run that has the hang in it is lost, and a phone is given up at its third loss in a row.
 fn play_with_hang(space: Space, hang: Fault, faults: [Fault], seed: u32) -> Campaign {
   var losses = List<Int>.filled(space.sizes[0], 0)

@@ -7,6 +7,10 @@ import ./pairs { Pair }
 import ./plan { phone_setting }
 import ./space { Combination, Space }
 
+// If the app's server goes down, every run fails, and no set of choices explains it. Each inquiry
+// would then rule out a few more combinations, until nearly all of them had been run.
+const fruitless_for_outage = 3
+
 pub type Diagnosis {
   // The combinations that failed, other than as probes.
   pub readonly failures: Set<Combination> = Set(),
@@ -18,9 +22,14 @@ pub type Diagnosis {
   pub readonly causes: List<Cause> = [],
   // The failures that have no cause yet, and haven't been seen to pass either.
   pub readonly unexplained: List<Combination> = [],
+  // How many inquiries have been fruitless since a run last passed.
+  fruitless: Int = 0,
 }
 
 pub fn Diagnosis.new() -> Diagnosis { Diagnosis {} }
+
+// Whether every run seems to fail now, whatever its choices. It lasts until one passes.
+pub fn Diagnosis.is_outage(self) -> Bool { @fruitless >= fruitless_for_outage }
 
 pub fn Diagnosis.explains(self, combination: [Size]) -> Bool {
   @causes.any(cause => cause.is_in(combination))
@@ -85,6 +94,7 @@ pub fn Diagnosis.receive(edit self, run: Run) {
   if run.outcome == :passed {
     @failures.retain(failure => failure != run.combination)
     @examples.retain(example => example != run.combination)
+    @fruitless = 0
   }
 
   if edit @inquiry is some(inquiry) and inquiry.receive(run) { return }
@@ -105,6 +115,12 @@ pub fn Diagnosis.update(edit self, ledger: Ledger, reachable: Space) {
 
   loop {
     @causes = likely_causes(ledger.runs, @examples)
+
+    // A cause with no choices explains every failure, so each pair that's left is just tried once.
+    if @is_outage() {
+      @causes.push(Cause { choices: [], example: @examples[@examples.size - 1] })
+    }
+
     @unexplained =
       @failures.keys().filter(each => { not @explains(each) and ledger.times(each, :passed) == 0 })
 
@@ -114,6 +130,7 @@ pub fn Diagnosis.update(edit self, ledger: Ledger, reachable: Space) {
       return
     }
 
+    if inquiry.is_fruitless(ledger) { @fruitless += 1 }
     @examples.push(inquiry.subject)
   }
 }

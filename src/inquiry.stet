@@ -82,6 +82,14 @@ fn Inquiry.looks_flaky(self, ledger: Ledger) -> Bool {
     and ledger.times(@subject, :failed) < failures_for_wide_cause
 }
 
+// Whether the subject has been varied, and neither it nor any variation has passed.
+pub fn Inquiry.is_fruitless(self, ledger: Ledger) -> Bool {
+  passes = ledger.runs.filter(run => run.outcome == :passed)
+  ledger.times(@subject, :passed) == 0
+    and varied_settings(passes, @subject).is_empty()
+    and not varied_settings(ledger.runs, @subject).is_empty()
+}
+
 // The subject with each other choice for the setting, or nothing if one of those has passed
 // already.
 fn Inquiry.variations(self, ledger: Ledger, space: Space, setting: Size) -> List<Combination> {

@@ -37,6 +37,7 @@ pub fn results(plan: Plan, campaign: Campaign, tally: Tally) -> Text {
     + section("Phones that have gone", gone_lines(plan, campaign))
     + section("Likely causes of failure", likely.map(cause => cause_line(plan, runs, cause)))
     + section("Failed runs with no likely cause", unexplained_lines(plan, campaign.ledger, likely))
+    + section("Possible outage", outage_lines(campaign))
     + summary(campaign.ledger, tally)
 }
 
@@ -126,6 +127,14 @@ fn unexplained_lines(plan: Plan, ledger: Ledger, likely: [Cause]) -> List<Text> 
   }
 
   lines
+}
+
+fn outage_lines(campaign: Campaign) -> List<Text> {
+  if not campaign.diagnosis.is_outage() { return [] }
+  last_pass = campaign.ledger.runs.find_last_where(run => run.outcome == :passed)
+    else panic("until a run passes, the first inquiry explains every failure")
+  number = last_pass + 1
+  ["No run has passed since run {number}, so later failures may not be due to their choices."]
 }
 
 fn summary(ledger: Ledger, tally: Tally) -> Text {

@@ -87,6 +87,20 @@ fn warns_of(remarks: Str, word: Str) -> Bool {
   })
 }
 
+test "an outage is reported with the last run that passed" {
+  settings = ["phone", "v", "w", "x", "y", "z"].map(name => `"` + name + `": ["1", "2", "3"]`)
+  plan = Plan.parse(`{"settings": {` + settings.join(", ") + "}}")
+  var runs = 0
+  done = play(plan, 100, _ => {
+    runs += 1
+    if runs <= 5 { :passed } else { :failed }
+  })
+
+  expect results(plan, done, done.ledger.tally(plan.space)).contains(
+    "Possible outage\n  No run has passed since run 5, so later failures may not be due to their choices.\n"
+  )
+}
+
 test "a flaky run is still reported, though its pairs are covered" {
   var is_first = true
   report = report_after(50, _ => if replace(edit is_first, false) { :failed } else { :passed })
