@@ -8,6 +8,20 @@
   its line in the report says that it's unreachable.
 - **What is a pair that was in both a passing and a failed run?** Covered. The failure is still
   reported, and still decides the exit code.
+- **Should `failed` count if the run leaves a process behind with its output open?** Today that run
+  is lost, so if later runs cover its pairs, the exit code is 0 and the failure isn't shown. Counting
+  it would be safer for a release, but the word may have come from the process that was left behind.
+- **Should a run's whole process tree be killed?** Today only its process group is. A command under
+  plain `timeout` has a group of its own, so it can still be using the phone during the next run,
+  against rule 6. Killing the tree would also kill shared helpers, such as a server that `adb` starts.
+- **Should a hang in the app count against a phone?** Today it does, so a pair that always hangs uses
+  up the phones that try it. Pairs that still needed them are left untested or failing. The other way
+  is to repeat a run that the phone has completed, and to give up the pair if that works.
+- **Should a probe that fails get an inquiry of its own?** Today it doesn't, so a second fault that
+  only a probe meets is reported as not looked into. With one, a flaky app takes several times the
+  runs, and a very flaky one may never finish.
+- **Should an old pass clear a choice for good?** Today it does, by rule 7. So a phone that breaks
+  partway is reported as many narrow causes, each found by its own probes, and not as one.
 
 ## Rules that must always hold
 1. A pair counts as covered only by a completed, passing run that contained both choices.
@@ -24,6 +38,7 @@
   begin with `-` or `+`.
 - The phone is always the first setting, in the report and in the farm's arguments.
 - Runs are numbered in the order in which they end.
+- The campaign doesn't end while a phone is resting, even if nothing is left for it.
 - A phone that has gone is never asked again. If the farm's program can't be started, its phone has gone.
 - After a lost run, that phone's next run steers away from its choices, in case one hangs the app.
   A probe can't steer, so one that was lost waits until the phone has completed a run or has no other.

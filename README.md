@@ -52,6 +52,7 @@ The last line that it prints is its verdict, which a colon and a note may follow
 Anything else is a lost run. So is one that leaves a process behind with its standard output open.
 When a run ends, whatever is left in its process group is killed, so that it can't disturb the phone's
 next run. Start a helper that has to outlive the run with `setsid`, and send its output elsewhere.
+Plain `timeout` also leaves the group, so its command wouldn't be stopped. Use `timeout --foreground`.
 
 ## What's proved
 
@@ -82,8 +83,9 @@ next run. Start a helper that has to outlive the run with `setsid`, and send its
   run that's out, or in a failure that has no cause yet.
 - A free phone is refused a run only if it can test no wanted pair without a known cause of failure.
   A pair that no phone can keep clear of the causes is still offered to one, until it has failed.
-- A phone is given a run that it has just lost only if it has no other run for a wanted pair that's
-  clear of the known causes.
+  During an outage, when every run seems to fail, no run counts as clear.
+- Until a phone completes a run, it isn't given one that it has lost, if it could test a wanted pair
+  in some other run that's clear of the known causes.
 - The phones are told to stop only when no run is out, and each pair that the remaining phones can
   run has been in a run that passed or failed. That they get that far is only tested.
 
@@ -120,5 +122,8 @@ farms. Other tests use fake farms, simulated faults and real programs. Only thes
 - That runs that hang are stopped, that what a run leaves behind is killed, and that a phone is
   given up after `--max-losses`.
 - That failures prompt probes, and that the likely causes are the real ones. They're inferred, and
-  restrictions or a flaky app can leave one too wide or too narrow.
+  restrictions, several faults at once, a flaky app or a breakdown can leave one too wide or too
+  narrow. A cause's line says which of its choices the probes didn't bear out.
+- That an outage is noticed, so that probes stop, and that one hanging choice or pair leaves no other
+  pair untested. Restrictions or failures beside the hang still can.
 - That few runs are needed. The design is greedy, and doesn't always find the fewest.
