@@ -1,27 +1,9 @@
 # Notes
 
 ## Open questions
-- **How is the farm reached?** SPEC.md names no farm and no protocol. The team supplies a program
-  that makes one run on one phone, so any farm can be used through a short script.
-- **Which count do unreachable pairs go in?** SPEC.md reports them, but has only four counts. A pair
-  that the restrictions rule out is forbidden. One that needs a phone that has gone is untested, and
-  its line in the report says that it's unreachable.
-- **What is a pair that was in both a passing and a failed run?** Covered. The failure is still
-  reported, and still decides the exit code.
 - **Should `failed` count if the run leaves a process behind with its output open?** Today that run
   is lost, so if later runs cover its pairs, the exit code is 0 and the failure isn't shown. Counting
   it would be safer for a release, but the word may have come from the process that was left behind.
-- **Should a run's whole process tree be killed?** Today only its process group is. A command under
-  plain `timeout` has a group of its own, so it can still be using the phone during the next run,
-  against rule 6. Killing the tree would also kill shared helpers, such as a server that `adb` starts.
-- **Should a hang in the app count against a phone?** Today it does, so a pair that always hangs uses
-  up the phones that try it. Pairs that still needed them are left untested or failing. The other way
-  is to repeat a run that the phone has completed, and to give up the pair if that works.
-- **Should a probe that fails get an inquiry of its own?** Today it doesn't, so a second fault that
-  only a probe meets is reported as not looked into. With one, a flaky app takes several times the
-  runs, and a very flaky one may never finish.
-- **Should an old pass clear a choice for good?** Today it does, by rule 7. So a phone that breaks
-  partway is reported as many narrow causes, each found by its own probes, and not as one.
 
 ## Rules that must always hold
 1. A pair counts as covered only by a completed, passing run that contained both choices.
@@ -29,10 +11,17 @@
 3. The covered, failing, untested and forbidden counts add up exactly to the number of pairs.
 4. A pair is called forbidden only if no allowed combination contains it.
 5. A lost run loses no pair: it's tested later, as long as a phone that can test it is left.
-6. A phone gets one run at a time, and none once it has gone.
-7. Choices are never blamed for a failure if a passing run contained them all.
+6. A phone gets one run at a time, and none once it has gone. Only a run's process group is killed
+   when it ends, so a process that has left the group, as under `setsid` or plain `timeout`, can
+   still be using the phone during the next run.
+7. Choices are never blamed for a failure if a passing run contained them all, at any time in the
+   campaign. So a phone that breaks partway is reported as many narrow causes, and not as one.
 
 ## Other rules
+- The farm is the team's own program, which makes one run on one phone.
+- A pair that needs a phone that has gone is counted as untested, and marked unreachable.
+- A pair that was in both a passing and a failed run is covered. The failure is still reported, and
+  still decides the exit code.
 - A plan is refused if it has an unknown or repeated name, a setting with no choices, fewer than two
   settings, or no allowed combination. Names have to be printable, and a setting's can't have `=` or
   begin with `-` or `+`.
@@ -40,6 +29,8 @@
 - Runs are numbered in the order in which they end.
 - The campaign doesn't end while a phone is resting, even if nothing is left for it.
 - A phone that has gone is never asked again. If the farm's program can't be started, its phone has gone.
+- A hang counts against the phone, even if it was the app that hung. So a pair that always hangs uses
+  up the phones that try it, and pairs that still needed them are left untested or failing.
 - After a lost run, that phone's next run steers away from its choices, in case one hangs the app.
   A probe can't steer, so one that was lost waits until the phone has completed a run or has no other.
 - Failures are looked into one at a time, while the other phones carry on. A failure that a known
