@@ -66,3 +66,84 @@ Phones that have gone
 1 run: 0 passed, 0 failed, 1 lost
 1 pair: 0 covered, 0 failing, 1 untested, 0 forbidden
 END
+
+# The rest tries each last line, with each way for a run to end.
+
+has_ended() {
+  case $(cut -d ' ' -f 3 "/proc/$1/stat" 2> /dev/null) in '' | Z) ;; *) return 1 ;; esac
+}
+
+hangs() { case $ending in hangs*) ;; *) return 1 ;; esac; }
+
+# Only the first run is like this. Any later one passes, and so would hide a failure that was lost.
+write_script() {
+  echo 'if [ -e pid ]; then echo passed; exit; fi'
+  if [ "$output" = open ]; then echo 'sleep 20 &'; fi
+  if [ "$ending" = hangs_until_told ]; then echo "trap 'exit 0' TERM"; fi
+  echo "echo '$word: why'; echo \$\$ > pid"
+  case $ending in
+    exits) echo 'exit 0' ;;
+    errs) echo 'exit 1' ;;
+    crashes) echo 'kill -KILL $$' ;;
+    hangs*) echo 'sleep 20 > /dev/null & wait' ;;
+  esac
+}
+
+# An open output is read for a second, so the timeout and the signal come while it's being read.
+run_tool() {
+  if [ "$stop" = timeout ]; then limit=1s; else limit=1m; fi
+  "$PROGRAM" run ../plan.json --farm sh --max-losses 1 --timeout $limit > out 2> err &
+  tool=$!
+  if [ "$stop" = signal ] && { hangs || [ "$output" = open ]; }; then
+    for _ in $(seq 300); do
+      if [ -s pid ] && { hangs || has_ended "$(cat pid)"; }; then break; fi
+      sleep 0.1
+    done
+    has_ended $tool || kill -TERM $tool
+  fi
+
+  code=0
+  wait $tool 2> /dev/null || code=$?
+}
+
+# Sets the first run's outcome, and a pattern for its note.
+predict() {
+  outcome=lost note=why
+  if hangs; then
+    if [ "$stop" = timeout ]; then note='no answer in 1s'; else note=interrupted; fi
+  elif [ "$word" = failed ] || [ "$word $ending $output" = 'passed exits closed' ]; then
+    outcome=$word
+  elif [ "$word" != lost ] && [ "$word" != gone ]; then
+    note='.* .*\|interrupted'
+  fi
+}
+
+check_case() {
+  write_script > phone=a
+  run_tool
+  predict
+  grep -qx "  1. $outcome: phone=a, lang=en (\($note\))" out || return 1
+  case $stop:$outcome:$code in
+    *:passed:0 | *:failed:1 | *:lost:3 | signal:*:143) ;;
+    *) return 1 ;;
+  esac
+
+  [ "$outcome" != lost ] || grep -q '^1 pair: 0 covered' out || return 1
+  [ "$stop $word $note" != 'none gone why' ] || grep -qx '  a: why (run 1)' out
+}
+
+for stop in none timeout signal; do
+  for ending in exits errs crashes hangs hangs_until_told; do
+    if [ "$stop" = none ] && hangs; then continue; fi
+    for word in passed failed lost gone other; do
+      for output in closed open; do
+        name="$word, $ending, $output output, stopped by $stop"
+        mkdir "$name"
+        (cd "$name"; check_case || echo "$name: exit code $code, $(sed -n 2p out)" >> ../wrong) &
+      done
+    done
+    wait
+  done
+done
+
+[ ! -e wrong ] || { cat wrong; exit 1; }
