@@ -1,9 +1,8 @@
 # Notes
 
 ## Open questions
-- **Should `failed` count if the run leaves a process behind with its output open?** Today that run
-  is lost, so if later runs cover its pairs, the exit code is 0 and the failure isn't shown. Counting
-  it would be safer for a release, but the word may have come from the process that was left behind.
+- **Has a farm's program that crashes ended by itself?** Today it has, as long as `pairs` didn't stop
+  it. So its `failed` stands even if a signal from elsewhere then kills it.
 
 ## Rules that must always hold
 1. A pair counts as covered only by a completed, passing run that contained both choices.
@@ -16,6 +15,9 @@
    still be using the phone during the next run.
 7. Choices are never blamed for a failure if a passing run contained them all, at any time in the
    campaign. So a phone that breaks partway is reported as many narrow causes, and not as one.
+8. If the farm's program ends by itself, and the last line read is `failed`, the report has a failed
+   run and the exit code isn't 0.
+9. A run that was stopped, or that left its output open, never covers a pair.
 
 ## Other rules
 - The farm is the team's own program, which makes one run on one phone.
@@ -28,6 +30,8 @@
 - The phone is always the first setting, in the report and in the farm's arguments.
 - Runs are numbered in the order in which they end.
 - The campaign doesn't end while a phone is resting, even if nothing is left for it.
+- Once the farm's program has ended by itself, its `failed`, `lost` or `gone` stands, even if the
+  timeout or a signal comes while an output that it left open is still being read.
 - A phone that has gone is never asked again. If the farm's program can't be started, its phone has gone.
 - A hang counts against the phone, even if it was the app that hung. So a pair that always hangs uses
   up the phones that try it, and pairs that still needed them are left untested or failing.

@@ -49,7 +49,11 @@ The last line that it prints is its verdict, which a colon and a note may follow
 | `lost` | The run didn't finish, but the phone may be tried again |
 | `gone` | The run didn't finish, and the phone won't be back |
 
-Anything else is a lost run. So is one that leaves a process behind with its standard output open.
+Anything else is a lost run. So is one whose program is stopped by `--timeout` or a signal, whatever
+it printed. If the program ends by itself, and leaves a process behind with its standard output open,
+that's read for up to a second more. If it's still open then, `passed` is lost, but `failed`, `lost`
+and `gone` stand. A line that such a process prints can become the last, so send its output elsewhere.
+
 When a run ends, whatever is left in its process group is killed, so that it can't disturb the phone's
 next run. Start a helper that has to outlive the run with `setsid`, and send its output elsewhere.
 Plain `timeout` also leaves the group, so its command wouldn't be stopped. Use `timeout --foreground`.
@@ -59,9 +63,11 @@ Plain `timeout` also leaves the group, so its command wouldn't be stopped. Use `
 **From the farm to the record**
 - A run is recorded as passed or failed only if the farm said so of that very combination. Each run
   that's sent is recorded once, with its own answer, and one that got no answer is lost.
-- The farm says `passed` only if its program ended by itself with exit code 0, and the line that was
-  kept of its output is that word, with or without a note. Keeping the last line is only tested, and
-  so is stopping the program when its time is up.
+- The farm says `failed` exactly when its program ended by itself, and the line that was kept of its
+  output is that word, with or without a note. That holds even if the output was left open.
+- It says `passed` exactly when that line is `passed`, the program ended by itself with exit code 0,
+  and its output was closed. Keeping the last line is only tested, and so are the notes, that `gone`
+  stands with the output open, and stopping the program when its time is up.
 
 **The pairs**
 - The report's four lists have every pair between them, and their counts add up exactly to the
