@@ -1,0 +1,34 @@
+#!/bin/sh
+# Checks that a helper that's started as README.md says outlives a run of the built program,
+# $PROGRAM, even if the run ends at once.
+set -eu
+
+line='setsid helper >/dev/null 2>&1 </dev/null &'
+
+mkdir bin lived
+PATH=$PWD/bin:$PATH
+
+# It only reports once the campaign is over.
+cat > bin/helper <<'END'
+#!/bin/sh
+for _ in $(seq 300); do
+  if [ -e over ]; then touch "lived/$$"; exit; fi
+  sleep 0.1
+done
+END
+chmod +x bin/*
+
+# This takes 20 runs.
+printf '{"settings": {"phone": ["a"], "lang": [%s]}}' "$(seq -f '"%g"' -s , 20)" > plan.json
+printf '%s\necho passed\n' "$line" > phone=a
+"$PROGRAM" run plan.json --farm sh > out 2> err
+grep -x '20 runs: 20 passed, 0 failed, 0 lost' out
+
+touch over
+for _ in $(seq 100); do
+  if [ "$(ls lived | wc -l)" = 20 ]; then exit 0; fi
+  sleep 0.1
+done
+
+echo "only $(ls lived | wc -l) of 20 helpers outlived their runs"
+exit 1
