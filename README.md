@@ -55,7 +55,10 @@ that's read for up to a second more. If it's still open then, `passed` is lost, 
 and `gone` stand. A line that such a process prints can become the last, so send its output elsewhere.
 
 When a run ends, whatever is left in its process group is killed, so that it can't disturb the phone's
-next run. Start a helper that has to outlive the run with `setsid`, and send its output elsewhere.
+next run. Start a helper that has to outlive the run like this:
+
+    setsid helper >/dev/null 2>&1 </dev/null &
+
 Plain `timeout` also leaves the group, so its command wouldn't be stopped. Use `timeout --foreground`.
 
 ## What's proved

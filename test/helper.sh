@@ -3,10 +3,9 @@
 # $PROGRAM, even if the run ends at once.
 set -eu
 
-line='setsid helper >/dev/null 2>&1 </dev/null &'
+line=$(grep '^    setsid ' "$(dirname "$0")/../README.md")
 
 mkdir bin lived
-PATH=$PWD/bin:$PATH
 
 # It only reports once the campaign is over.
 cat > bin/helper <<'END'
@@ -16,7 +15,11 @@ for _ in $(seq 300); do
   sleep 0.1
 done
 END
+
+# This is as slow as on a busy machine, so a line that only works by winning a race fails here.
+printf '#!/bin/sh\nsleep 0.1\nexec %s "$@"\n' "$(command -v setsid)" > bin/setsid
 chmod +x bin/*
+PATH=$PWD/bin:$PATH
 
 # This takes 20 runs.
 printf '{"settings": {"phone": ["a"], "lang": [%s]}}' "$(seq -f '"%g"' -s , 20)" > plan.json
