@@ -57,9 +57,10 @@ and `gone` stand. A line that such a process prints can become the last, so send
 When a run ends, whatever is left in its process group is killed, so that it can't disturb the phone's
 next run. Start a helper that has to outlive the run like this:
 
-    setsid helper >/dev/null 2>&1 </dev/null &
+    setsid sh -c 'helper >/dev/null 2>&1 </dev/null &'
 
-Plain `timeout` also leaves the group, so its command wouldn't be stopped. Use `timeout --foreground`.
+Keep the `&` inside the quotes, or the run can end before `setsid` has left the group. Plain `timeout`
+also leaves the group, so its command wouldn't be stopped. Use `timeout --foreground`.
 
 ## What's proved
 
@@ -128,8 +129,9 @@ farms. Other tests use fake farms, simulated faults and real programs. Only thes
 - That `main` hands the plan that it read, and the options, to the runner and to the farm.
 - That a campaign ends, and that each phone has one task, which works until it's told to stop, its
   phone is given up or a signal comes.
-- That runs that hang are stopped, that what a run leaves behind is killed, and that a phone is
-  given up after `--max-losses`.
+- That runs that hang are stopped, that what a run leaves in its process group is killed, and that a
+  helper that's started by the line above lives on.
+- That a phone is given up after `--max-losses`.
 - That failures prompt probes, and that the likely causes are the real ones. They're inferred, and
   restrictions, several faults at once, a flaky app or a breakdown can leave one too wide or too
   narrow. A cause's line says which of its choices the probes didn't bear out.
