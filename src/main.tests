@@ -126,6 +126,157 @@ test "runs that take too long are lost, even if they would have passed" with sce
   })
 }
 
+const one_phone_plan = `{"settings": {"phone": ["a"], "lang": ["en", "ar"], "size": ["s", "l"]}}`
+
+test "a phone's line has the choices that its lost runs shared, if they could have differed"
+    with scenarios {
+  stdout = """
+    Runs
+      1. passed: phone=a, size=s, theme=dark, lang=en
+      2. lost: phone=a, size=l, theme=dark, lang=ar (no reply)
+      3. passed: phone=a, size=s, theme=dark, lang=ar
+      4. passed: phone=a, size=l, theme=dark, lang=en
+      5. lost: phone=a, size=l, theme=dark, lang=ar (no reply)
+      6. lost: phone=a, size=l, theme=dark, lang=ar (no reply)
+      7. lost: phone=a, size=l, theme=dark, lang=ar (no reply)
+
+    Covered pairs
+      phone=a, size=s (run 1)
+      phone=a, size=l (run 4)
+      phone=a, theme=dark (run 1)
+      size=s, theme=dark (run 1)
+      size=l, theme=dark (run 4)
+      phone=a, lang=en (run 1)
+      phone=a, lang=ar (run 3)
+      size=s, lang=en (run 1)
+      size=s, lang=ar (run 3)
+      size=l, lang=en (run 4)
+      theme=dark, lang=en (run 1)
+      theme=dark, lang=ar (run 3)
+
+    Untested pairs
+      size=l, lang=ar (unreachable: no phone that can run it is left; lost in run 2)
+
+    Phones that have gone
+      a: it lost 3 runs in a row, all with size=l, lang=ar
+
+    7 runs: 3 passed, 0 failed, 4 lost
+    13 pairs: 12 covered, 0 failing, 1 untested, 0 forbidden
+
+    """
+  with_tool(() => {
+    write_file(
+      "plan.json",
+      `{"settings": {"size": ["s", "l"], "phone": ["a"], "theme": ["dark"], "lang": ["en", "ar"]}}`,
+    )
+    Exec.register("farm", saying("lost: no reply"), ["size=l", "lang=ar"])
+    Exec.register("farm", saying("passed"))
+    result = run_command("run plan.json --farm farm --rest 0s")
+    expect result.stdout == stdout and result.exit_code == 3
+  })
+}
+
+test "a phone's line leaves out a choice that only some of its lost runs had" with scenarios {
+  stdout = """
+    Runs
+      1. passed: phone=a, lang=en, size=s
+      2. lost: phone=a, lang=ar, size=l
+      3. lost: phone=a, lang=ar, size=s
+      4. passed: phone=a, lang=en, size=l
+      5. lost: phone=a, lang=ar, size=s
+      6. lost: phone=a, lang=ar, size=l
+      7. lost: phone=a, lang=ar, size=l
+
+    Covered pairs
+      phone=a, lang=en (run 1)
+      phone=a, size=s (run 1)
+      phone=a, size=l (run 4)
+      lang=en, size=s (run 1)
+      lang=en, size=l (run 4)
+
+    Untested pairs
+      phone=a, lang=ar (unreachable: no phone that can run it is left; lost in run 2)
+      lang=ar, size=s (unreachable: no phone that can run it is left; lost in run 3)
+      lang=ar, size=l (unreachable: no phone that can run it is left; lost in run 2)
+
+    Phones that have gone
+      a: it lost 3 runs in a row, all with lang=ar
+
+    7 runs: 2 passed, 0 failed, 5 lost
+    8 pairs: 5 covered, 0 failing, 3 untested, 0 forbidden
+
+    """
+  with_tool(() => {
+    write_file("plan.json", one_phone_plan)
+    Exec.register("farm", saying("lost"), ["lang=ar"])
+    Exec.register("farm", saying("passed"))
+    result = run_command("run plan.json --farm farm --rest 0s")
+    expect result.stdout == stdout and result.exit_code == 3
+  })
+}
+
+test "a phone's line names no choice if its lost runs shared none" with scenarios {
+  stdout = """
+    Runs
+      1. lost: phone=a, lang=en, size=s
+      2. lost: phone=a, lang=ar, size=l
+
+    Untested pairs
+      phone=a, lang=en (unreachable: no phone that can run it is left; lost in run 1)
+      phone=a, lang=ar (unreachable: no phone that can run it is left; lost in run 2)
+      phone=a, size=s (unreachable: no phone that can run it is left; lost in run 1)
+      phone=a, size=l (unreachable: no phone that can run it is left; lost in run 2)
+      lang=en, size=s (unreachable: no phone that can run it is left; lost in run 1)
+      lang=en, size=l (unreachable: no phone that can run it is left)
+      lang=ar, size=s (unreachable: no phone that can run it is left)
+      lang=ar, size=l (unreachable: no phone that can run it is left; lost in run 2)
+
+    Phones that have gone
+      a: it lost 2 runs in a row
+
+    2 runs: 0 passed, 0 failed, 2 lost
+    8 pairs: 0 covered, 0 failing, 8 untested, 0 forbidden
+
+    """
+  with_tool(() => {
+    write_file("plan.json", one_phone_plan)
+    Exec.register("farm", saying("lost"))
+    result = run_command("run plan.json --farm farm --rest 0s --max-losses 2")
+    expect result.stdout == stdout and result.exit_code == 3
+  })
+}
+
+test "a run that's stopped is lost whatever it said, and one loss points to no choice"
+    with scenarios {
+  stdout = """
+    Runs
+      1. lost: phone=a, lang=en, size=s (no answer in 1s)
+
+    Untested pairs
+      phone=a, lang=en (unreachable: no phone that can run it is left; lost in run 1)
+      phone=a, lang=ar (unreachable: no phone that can run it is left)
+      phone=a, size=s (unreachable: no phone that can run it is left; lost in run 1)
+      phone=a, size=l (unreachable: no phone that can run it is left)
+      lang=en, size=s (unreachable: no phone that can run it is left; lost in run 1)
+      lang=en, size=l (unreachable: no phone that can run it is left)
+      lang=ar, size=s (unreachable: no phone that can run it is left)
+      lang=ar, size=l (unreachable: no phone that can run it is left)
+
+    Phones that have gone
+      a: it lost 1 run in a row
+
+    1 run: 0 passed, 0 failed, 1 lost
+    8 pairs: 0 covered, 0 failing, 8 untested, 0 forbidden
+
+    """
+  with_tool(() => {
+    write_file("plan.json", one_phone_plan)
+    Exec.register("farm", Script { steps: [:stdout("failed: crash\n"), :sleep(5s)] })
+    result = run_command("run plan.json --farm farm --rest 0s --timeout 1s --max-losses 1")
+    expect result.stdout == stdout and result.exit_code == 3
+  })
+}
+
 test "a failed run decides the exit code" with scenarios {
   with_tool(() => {
     Exec.register("farm", saying("failed"))
