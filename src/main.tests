@@ -307,21 +307,28 @@ test "the report and the exit code follow from what the farm's program was given
   var rng = random.new(seed)
   plan = TeamPlan.draw(edit rng)
   farm = draw_farm(edit rng, plan.combinations())
+  max_losses = 1 + rng.below(4)
   with_tool(() => {
     write_file("plan.json", json.encode(plan))
     for words, conduct in farm { Exec.register("farm", conduct.script(), words) }
-    result = run_command("run plan.json --farm farm")
+    result = run_command("run plan.json --farm farm --max-losses {max_losses}")
     sent: List<Words> = Exec.calls.map(call => copy call[1..])
     expect sent.all(words => plan.allowed().has(words))
     if plan.allowed().is_empty() {
       expect result.exit_code == 2
     } else {
-      check_report(plan, farm, sent, result)
+      check_report(plan, farm, sent, max_losses, result)
     }
   })
 }
 
-fn check_report(plan: TeamPlan, farm: Map<Words, Conduct>, sent: [Words], result: CommandResult) {
+fn check_report(
+  plan: TeamPlan,
+  farm: Map<Words, Conduct>,
+  sent: [Words],
+  max_losses: Int,
+  result: CommandResult,
+) {
   passes = sent.filter(words => farm[words] == :passes)
   failures = sent.filter(words => farm[words] == :breaks)
   all = pairs_of(plan.combinations())
@@ -346,8 +353,8 @@ fn check_report(plan: TeamPlan, farm: Map<Words, Conduct>, sent: [Words], result
     == if not failures.is_empty() { 1 } else if untested.is_empty() { 0 } else { 3 }
 
   // A pair is left untested only if every phone that could run it has been given up.
-  given_up = phones_given_up(sent, farm)
-  expect listed(report, "Phones that have gone").size == given_up.size
+  given_up = phones_given_up(plan, farm, sent, max_losses)
+  expect listed(report, "Phones that have gone").sorted() == given_up.values().sorted()
   expect not untested.has_any(pairs_of(plan.allowed().filter(words => not given_up.has(words[0]))))
 
   // Each cause was in a run that failed and in none that passed.

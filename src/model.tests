@@ -100,22 +100,40 @@ fn some_conducts(kind: Int) -> List<Conduct> {
   }
 }
 
-// The phones that said that they had gone, or lost three runs in a row. None may get another run.
-pub fn phones_given_up(sent: [Words], farm: Map<Words, Conduct>) -> Set<Text> {
-  var given_up = Set<Text>(), losses = Map<Text, Int>()
+// The phones that said that they had gone, or lost too many runs in a row, each with its line in the
+// report. None may get another run.
+pub fn phones_given_up(
+  plan: TeamPlan,
+  farm: Map<Words, Conduct>,
+  sent: [Words],
+  max_losses: Int,
+) -> Map<Text, Text> {
+  var given_up = Map<Text, Text>(), losses = Map<Text, List<Words>>()
   for words in sent {
     phone = words[0]
     expect not given_up.has(phone)
-    losses[phone] = if farm[words] is :passes | :breaks {
-      0
-    } else {
-      (losses.get(phone) else 0) + 1
-    }
+    edit lost = losses.get_or_insert(phone, [])
+    if farm[words] is :passes | :breaks { lost.clear() } else { lost.push(words) }
 
-    if farm[words] == :goes or losses[phone] == 3 { given_up.add(phone) }
+    name = phone.trim_prefix("phone=")
+    if farm[words] == :goes {
+      given_up[phone] = "{name}: the farm says so"
+    } else if lost.size == max_losses {
+      given_up[phone] = "{name}: it lost {plan.summary_of(lost)}"
+    }
   }
 
   given_up
+}
+
+fn TeamPlan.summary_of(self, lost: [Words]) -> Text {
+  if lost.size == 1 { return "1 run in a row" }
+  shared = lost[0].filter(word => {
+    name = word.cut('=').0
+    name != "phone" and @settings[name].size > 1 and lost.all(words => words.has(word))
+  })
+
+  "{lost.size} runs in a row" + if shared.is_empty() { "" } else { ", all with {shared.join(", ")}" }
 }
 
 // The lines under a title of the report, without the remarks in parentheses.
