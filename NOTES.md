@@ -18,6 +18,8 @@
 8. If the farm's program ends by itself, and the last line read is `failed`, the report has a failed
    run and the exit code isn't 0.
 9. A run that was stopped, or that left its output open, never covers a pair.
+10. A phone's line in the report names a choice only if every one of the lost runs that it counts
+    had that choice.
 
 ## Other rules
 - The farm is the team's own program, which makes one run on one phone.

@@ -62,6 +62,16 @@ next run. Start a helper that has to outlive the run like this:
 Keep the `&` inside the quotes, or the run can end before `setsid` has left the group. Plain `timeout`
 also leaves the group, so its command wouldn't be stopped. Use `timeout --foreground`.
 
+A lost run can't tell whether the app or the phone hung, so it always counts against the phone. After
+`--max-losses` in a row, 3 by default, even a sound phone is given up. **If your script can tell that
+the app has hung, have it print `failed`** and end before `--timeout`. Otherwise the only clue is the
+phone's line in the report, which gives the choices that all of those runs shared:
+
+    p0: it lost 3 runs in a row, all with lang=ar, size=xl
+
+It leaves out the phone and any setting with only one choice, and gives none if `--max-losses` is 1 or
+the farm said `gone`. Runs can also share a choice by chance, or because a restriction allows no other.
+
 ## What's proved
 
 **From the farm to the record**
@@ -104,6 +114,8 @@ also leaves the group, so its command wouldn't be stopped. Use `timeout --foregr
   giving a phone up leaves the other phones as they were, and a phone that has gone stays gone.
 - A phone's task sends only the runs that it was given, one at a time, and none after the farm has
   said `gone`. It gives its phone up only after a lost run.
+- The choices that are picked for a phone's line were in each of its last `--max-losses` runs, and
+  all of those were lost. That no shared choice is missed, and the line's wording, are only tested.
 
 **The exit code and the causes**
 - `pairs run` exits with 0 only if no run failed, any two choices that an allowed combination has

@@ -100,8 +100,8 @@ fn some_conducts(kind: Int) -> List<Conduct> {
   }
 }
 
-// The phones that said that they had gone, or lost too many runs in a row, each with its line in the
-// report. None may get another run.
+// The phones that said that they had gone, or lost too many runs in a row, each with its line in
+// the report. None may get another run.
 pub fn phones_given_up(
   plan: TeamPlan,
   farm: Map<Words, Conduct>,
@@ -133,7 +133,8 @@ fn TeamPlan.summary_of(self, lost: [Words]) -> Text {
     name != "phone" and @settings[name].size > 1 and lost.all(words => words.has(word))
   })
 
-  "{lost.size} runs in a row" + if shared.is_empty() { "" } else { ", all with {shared.join(", ")}" }
+  "{lost.size} runs in a row"
+    + if shared.is_empty() { "" } else { ", all with {shared.join(", ")}" }
 }
 
 // The lines under a title of the report, without the remarks in parentheses.

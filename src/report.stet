@@ -5,8 +5,8 @@ import ./causes { Cause, likely_causes, varied_settings }
 import ./farm { Answer }
 import ./ledger { Ledger, Outcome, Run, Tally }
 import ./pairs { Pair, pairs_in }
-import ./plan { Plan }
-import ./space { Space }
+import ./plan { Plan, phone_setting }
+import ./space { Choice, Combination, Space }
 
 // The report of `pairs plan`, from a rehearsal in which every run passed.
 pub fn preview(plan: Plan, ledger: Ledger) -> Text {
@@ -75,6 +75,28 @@ fn gone_lines(plan: Plan, campaign: Campaign) -> List<Text> {
   }
 
   lines
+}
+
+// Why a phone was given up after losing these runs. What they shared may be what hangs the app.
+pub fn losses_reason(plan: Plan, lost: [Combination]) -> Text {
+  shared = shared_choices(plan.space, lost).map(choice => plan.label(choice))
+  hint = if shared.is_empty() { "" } else { ", all with {shared.join(", ")}" }
+  "it lost {counted(lost.size, "run")} in a row{hint}"
+}
+
+// Leaves out the phone and any setting with one choice. A single run has none to point to.
+fn shared_choices(space: Space, runs: [Combination]) -> List<Choice> {
+  claim every choice in result {
+    every run in runs { run.get(choice.setting) == choice.index }
+  }
+
+  [first, _, ..] = runs else return []
+  choices = List.filled_by(first.size, setting => Choice { setting, index: first[setting] })
+  choices.filter(choice => {
+    choice.setting != phone_setting
+      and space.sizes[choice.setting] > 1
+      and runs.all(run => choice.is_in(run))
+  })
 }
 
 fn cause_line(plan: Plan, runs: [Run], cause: Cause) -> Text {
@@ -154,7 +176,7 @@ fn run_line(plan: Plan, number: Int, run: Run) -> Text {
   "{number}. {run.outcome.name}: {describe(plan, run.combination)}{note}"
 }
 
-pub fn counted(count: Int, noun: Str) -> Text {
+fn counted(count: Int, noun: Str) -> Text {
   if count == 1 { "1 {noun}" } else { "{count} {noun}s" }
 }
 

@@ -135,6 +135,15 @@ pub fn run_campaign(plan: Plan, patience: Patience) -> Campaign {
   }
 }
 
+// Whether these are the latest runs that the calling task has recorded, and each of them was lost.
+spec fn are_last_losses(runs: [Combination]) -> Bool {
+  first = Desk.finish.calls.size - runs.size
+  first >= 0 and every at, run in runs {
+    Desk.finish.calls[first + at].args.combination == run
+      and Desk.finish.calls[first + at].args.answer.verdict == :lost
+  }
+}
+
 fn work(plan: Plan, patience: Patience, phone: Size) {
   // Each run that's sent is recorded once, with its own answer, before the next is sent.
   claim before Desk.finish(combination, answer) { last send(_, combination, _) returned answer }
@@ -156,25 +165,32 @@ fn work(plan: Plan, patience: Patience, phone: Size) {
     retired == phone and last send returned answer and answer.verdict is :lost | :gone
   }
 
-  var losses = 0
+  // The runs that its line speaks of are its last `max_losses`.
+  claim before report.losses_reason(_, runs) {
+    are_last_losses(runs) and runs.size == patience.max_losses
+  }
+
+  var lost = List<Combination>()
   while not tasks.is_canceled() {
+    invariant are_last_losses(lost) and lost.size < patience.max_losses
+
     :ok(:run(combination)) = changed.wait_for_item(() => Desk.next_order(phone)) else return
     answer = send(plan.space, combination, patience.timeout)
     number = Desk.finish(combination, answer)
     report.print_progress(plan, number, combination, answer)
     if tasks.is_canceled() { return }
 
-    losses = if answer.verdict.outcome == :lost { losses + 1 } else { 0 }
+    if answer.verdict.outcome == :lost { lost.push(combination) } else { lost.clear() }
     if answer.verdict == :gone {
       reason = if answer.note.is_empty() { "the farm says so" } else { answer.note }
       return Desk.retire(phone, "{reason} (run {number})")
     }
 
-    if losses >= patience.max_losses {
-      return Desk.retire(phone, "it lost {report.counted(losses, "run")} in a row")
+    if lost.size >= patience.max_losses {
+      return Desk.retire(phone, report.losses_reason(plan, lost))
     }
 
-    if losses > 0 and tasks.sleep(patience.rest) is not :woke { return }
+    if not lost.is_empty() and tasks.sleep(patience.rest) is not :woke { return }
   }
 }
 

@@ -93,7 +93,9 @@ test "a phone that never answers is given up, after its rests" {
   started = Clock.now()
   done = run_on(:hangs_on([Choice { setting: 0, index: 1 }]))
   expect Set.of(done.ledger.tally(done.space).covered) == pairs_without(done.space, 0, 1)
-  expect done.phones[1] == :gone("it lost 3 runs in a row")
+
+  // The plan allows this phone no other way to sign in.
+  expect done.phones[1] == :gone("it lost 3 runs in a row, all with sign_in=pin")
   expect done.ledger.runs.count(run => run.note == "no answer in 600s") == 3
   expect Clock.now() - started >= 31m
 }
