@@ -143,7 +143,7 @@ farms. Other tests use fake farms, simulated faults and real programs. Only thes
   phone is given up or a signal comes.
 - That runs that hang are stopped, that what a run leaves in its process group is killed, and that a
   helper that's started by the line above lives on.
-- That a phone is given up after `--max-losses`.
+- That a phone rests for `--rest` after a lost run, and is given up after `--max-losses`.
 - That failures prompt probes, and that the likely causes are the real ones. They're inferred, and
   restrictions, several faults at once, a flaky app or a breakdown can leave one too wide or too
   narrow. A cause's line says which of its choices the probes didn't bear out.

@@ -277,6 +277,30 @@ test "a run that's stopped is lost whatever it said, and one loss points to no c
   })
 }
 
+test "a phone rests for --rest after a lost run" with scenarios {
+  (option, rest) = each(("--rest 2s", 2s), ("--rest 1h", 1h), ("", 30s))
+  stdout = """
+    Runs
+      1. lost: phone=a, lang=en
+      2. passed: phone=a, lang=en
+
+    Covered pairs
+      phone=a, lang=en (run 2)
+
+    2 runs: 1 passed, 0 failed, 1 lost
+    1 pair: 1 covered, 0 failing, 0 untested, 0 forbidden
+
+    """
+  with_tool(() => {
+    write_file("plan.json", `{"settings": {"phone": ["a"], "lang": ["en"]}}`)
+    Exec.register_once("farm", saying("lost", 0))
+    Exec.register("farm", saying("passed", 0))
+    process = start_command("run plan.json --farm farm {option}")
+    expect process.wait_for_exit(rest - 100ms) is none and Exec.calls.size == 1
+    expect process.wait_for_exit(200ms) == 0 and process.stdout() == stdout
+  })
+}
+
 test "a failed run decides the exit code" with scenarios {
   with_tool(() => {
     Exec.register("farm", saying("failed"))
