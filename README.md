@@ -143,6 +143,7 @@ farms. Other tests use fake farms, simulated faults and real programs. Only thes
   phone is given up or a signal comes.
 - That runs that hang are stopped, that what a run leaves in its process group is killed, and that a
   helper that's started by the line above lives on.
+- That SIGINT, SIGTERM and SIGHUP stop the runs, and still give the report.
 - That a phone rests for `--rest` after a lost run, and is given up after `--max-losses`.
 - That failures prompt probes, and that the likely causes are the real ones. They're inferred, and
   restrictions, several faults at once, a flaky app or a breakdown can leave one too wide or too

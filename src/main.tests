@@ -2,6 +2,7 @@
 import exec { Script }
 import json
 import random
+import unix { SignalKind }
 import server/scenarios { CommandResult, run_command, start_command, write_file }
 import ./model { Conduct, TeamPlan, Words, draw_farm, listed, pairs_of, phones_given_up }
 
@@ -277,6 +278,8 @@ test "a run that's stopped is lost whatever it said, and one loss points to no c
   })
 }
 
+const one_pair_plan = `{"settings": {"phone": ["a"], "lang": ["en"]}}`
+
 test "a phone rests for --rest after a lost run" with scenarios {
   (option, rest) = each(("--rest 2s", 2s), ("--rest 1h", 1h), ("", 30s))
   stdout = """
@@ -292,12 +295,35 @@ test "a phone rests for --rest after a lost run" with scenarios {
 
     """
   with_tool(() => {
-    write_file("plan.json", `{"settings": {"phone": ["a"], "lang": ["en"]}}`)
+    write_file("plan.json", one_pair_plan)
     Exec.register_once("farm", saying("lost", 0))
     Exec.register("farm", saying("passed", 0))
     process = start_command("run plan.json --farm farm {option}")
     expect process.wait_for_exit(rest - 100ms) is none and Exec.calls.size == 1
     expect process.wait_for_exit(200ms) == 0 and process.stdout() == stdout
+  })
+}
+
+test "a signal loses the run in progress, and ends the program after its report" with scenarios {
+  (signal, exit_code): (SignalKind, Int) = each((:hup, 129), (:int, 130), (:term, 143))
+  stdout = """
+    Runs
+      1. lost: phone=a, lang=en (interrupted)
+
+    Untested pairs
+      phone=a, lang=en (stopped early; lost in run 1)
+
+    1 run: 0 passed, 0 failed, 1 lost
+    1 pair: 0 covered, 0 failing, 1 untested, 0 forbidden
+
+    """
+  with_tool(() => {
+    write_file("plan.json", one_pair_plan)
+    Exec.register("farm", Script { steps: [:stdout("passed\n"), :sleep(24h)] })
+    process = start_command("run plan.json --farm farm")
+    expect process.wait_for_exit(1m) is none
+    process.signal(signal)
+    expect process.wait_for_exit(5s) == exit_code and process.stdout() == stdout
   })
 }
 

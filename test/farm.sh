@@ -58,21 +58,23 @@ expect_exit 3 --farm ./farm --timeout 3s --max-losses 1
 expect_line '^21 pairs: 15 covered, 0 failing, 5 untested, 1 forbidden$'
 expect_no_sleeper
 
-# A signal ends the runs, and the report still comes.
-rm sleepers
-"$PROGRAM" run plan.json --farm ./farm > out 2> err &
-tool=$!
-for _ in $(seq 300); do
-  if [ -s sleepers ] && grep -q passed err; then break; fi
-  sleep 0.1
+# A signal ends the runs, and the report still comes. A background job would ignore SIGINT.
+for signal in HUP:129 INT:130 TERM:143; do
+  rm sleepers err
+  env --default-signal "$PROGRAM" run plan.json --farm ./farm > out 2> err &
+  tool=$!
+  for _ in $(seq 300); do
+    if [ -s sleepers ] && grep -q passed err; then break; fi
+    sleep 0.1
+  done
+  kill -"${signal%:*}" "$tool"
+  code=0
+  wait "$tool" || code=$?
+  [ "$code" = "${signal#*:}" ]
+  expect_line 'lost: phone=c, .* (interrupted)$'
+  expect_line '^  phone=c, .* (stopped early)$'
+  expect_no_sleeper
 done
-kill -TERM "$tool"
-code=0
-wait "$tool" || code=$?
-[ "$code" = 143 ]
-expect_line 'lost: phone=c, .* (interrupted)$'
-expect_line '^  phone=c, .* (stopped early)$'
-expect_no_sleeper
 
 # None of these is a pass, though each ends with that word. The first says it when it's told to
 # stop, the second is then killed, and the third leaves its output open.
