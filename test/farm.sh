@@ -89,7 +89,7 @@ do
 done
 
 # What a run leaves behind is stopped, or it could still be using the phone during the next run.
-# It only spoils the verdict if it has the output open.
+# It only spoils a pass if it has the output open.
 rm sleepers
 echo 'sleep 20 & echo $! >> sleepers; echo passed' | write_farm
 expect_exit 3 --farm ./farm --max-losses 1
