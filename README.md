@@ -49,10 +49,11 @@ The last line that it prints is its verdict, which a colon and a note may follow
 | `lost` | The run didn't finish, but the phone may be tried again |
 | `gone` | The run didn't finish, and the phone won't be back |
 
-Anything else is a lost run. So is one whose program is stopped by `--timeout` or a signal, whatever
-it printed. If the program ends by itself, and leaves a process behind with its standard output open,
-that's read for up to a second more. If it's still open then, `passed` is lost, but `failed`, `lost`
-and `gone` stand. A line that such a process prints can become the last, so send its output elsewhere.
+Anything else is a lost run. So is one whose program is stopped by `--timeout` or by a signal to
+`pairs`, whatever it printed. If the program ends by itself, and leaves a process behind with its
+standard output open, that's read for up to a second more. If it's still open then, `passed` is lost,
+but `failed`, `lost` and `gone` stand. A line that such a process prints can become the last, and hide
+the verdict, so send its output elsewhere.
 
 When a run ends, whatever is left in its process group is killed, so that it can't disturb the phone's
 next run. Start a helper that has to outlive the run like this:
