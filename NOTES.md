@@ -1,8 +1,8 @@
 # Notes
 
 ## Open questions
-- **Has a farm's program that crashes ended by itself?** Today it has, as long as `pairs` didn't stop
-  it. So its `failed` stands even if a signal from elsewhere then kills it.
+- **Should a campaign that ended in an outage be tried again?** Today it counts as finished if it
+  kept all its phones, so running it again makes no run. A new `--build` name starts afresh.
 
 ## Rules that must always hold
 1. A pair counts as covered only by a completed, passing run that contained both choices.
@@ -20,6 +20,9 @@
 9. A run that was stopped, or that left its output open, never covers a pair.
 10. A phone's line in the report names a choice only if every one of the lost runs that it counts
     had that choice.
+11. With a record, a run whose progress line was printed is in it, however `pairs` ends, unless
+    `pairs` has said that saving failed. No saved run is ever removed.
+12. A saved run counts only for its own build, and only if today's plan allows it.
 
 ## Other rules
 - The farm is the team's own program, which makes one run on one phone.
@@ -34,7 +37,10 @@
 - The campaign doesn't end while a phone is resting, even if nothing is left for it.
 - Once the farm's program has ended by itself, its `failed`, `lost` or `gone` stands, even if the
   timeout or a signal comes while an output that it left open is still being read.
-- A phone that has gone is never asked again. If the farm's program can't be started, its phone has gone.
+- A farm's program that crashes has ended by itself, as long as `pairs` didn't stop it. So its
+  `failed` stands even if a signal from elsewhere then kills it.
+- A phone that has gone isn't asked again until the next `run`. If the farm's program can't be
+  started, its phone has gone.
 - A hang counts against the phone, even if it was the app that hung. So a pair that always hangs uses
   up the phones that try it, and pairs that still needed them are left untested or failing.
 - After a lost run, that phone's next run steers away from its choices, in case one hangs the app.
@@ -56,4 +62,14 @@
   outage. Until a run passes, failures aren't looked into, and each pair that's left is tried once.
   If none does, the report says that there was a possible outage.
 - After SIGINT, SIGTERM or SIGHUP, the runs in progress are lost, the report is printed, and the
-  program ends by that signal. Nothing is saved, so the next `run` starts afresh.
+  program ends by that signal, unless saving failed, which gives exit code 2. Without a record, the
+  next `run` starts afresh.
+- A `run` that carries on takes up each inquiry where it stopped. If a phone had gone or a signal
+  had come, it also makes the probes that were passed over, even those that had been lost twice.
+- Under a changed plan, each cause is also varied in the settings that no counted run varies alone.
+  A failed probe of a run that's set aside is looked into like any other failure.
+- A cause that's owed probes is still reported, and kept clear of, until they've been made.
+- Saved losses count against no phone and no probe, but a phone's next run still steers away from them.
+- A last entry that's damaged, or lacks its line end, is taken to be partly saved, and the next `run`
+  cuts it off. An entry that's missing from the middle of its build's, or repeated, is damage.
+- If saving fails, that's said at once, and nothing more is saved. Later progress lines are still printed.
