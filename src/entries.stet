@@ -1,0 +1,74 @@
+// The form of a record: a heading, and then a line for each run, which has JSON and its checksum.
+import crc
+import json { Json }
+import ./ledger { Outcome }
+
+pub const heading = "pairs record, form 1\n"
+
+// `number` counts the runs of one build, from 1.
+pub data Entry {
+  build: Text,
+  number: Int,
+  outcome: Outcome,
+  choices: Map<Text, Text>,
+  note: Text? = none,
+}
+
+pub Entry is Json { is_saved = true }
+
+// This can't be anywhere else in a line, since the quotes in a JSON string are escaped.
+const entry_start = `{"build":`
+
+pub fn Entry.line(self) -> Text {
+  text = json.encode(self)
+  "{text} {checksum(text)}\n"
+}
+
+fn checksum(text: [u8]) -> Text { Int(crc.crc32(0, text)).hex(8) }
+
+// `size` is how many bytes are whole. Any after those were only partly saved.
+pub data Contents { entries: List<Entry> = [], size: Size = 0 }
+
+pub type Damage = not_a_record | at_line(Int)
+
+pub fn parse(source: [u8]) -> Contents {
+  if not source.starts_with(heading) {
+    if not is_torn_heading(source) { fail Damage.not_a_record }
+    return Contents {}
+  }
+
+  var entries = List<Entry>(), size = heading.size, counts = Map<Text, Int>()
+  while not is_torn_entry(source[size..]) {
+    line = source[size..].cut('\n').0
+    damage = Damage.at_line(entries.size + 2)
+    entry = json.try_decode<Entry>(checked_text(line) else fail damage) else fail damage
+    counts.increment(entry.build)
+    if entry.number != counts[entry.build] { fail damage }
+    entries.push(entry)
+    size += line.size + 1
+  }
+
+  Contents { entries, size }
+}
+
+// A power cut can leave zeros in place of what was being written.
+fn is_torn_heading(source: [u8]) -> Bool {
+  source.size <= heading.size and every at, byte in source { byte == heading[at] or byte == 0 }
+}
+
+// Whether the rest of a file is at most one entry, and that one isn't whole. Two entries whose line
+// end was damaged look like one line, and the first of them mustn't be dropped.
+fn is_torn_entry(rest: [u8]) -> Bool {
+  (line, after) = rest.cut('\n')
+  if after is some(more) and (not more.is_empty() or checked_text(line) is not none) {
+    return false
+  }
+
+  line.is_empty() or not line[1..].contains(entry_start)
+}
+
+// The line's JSON, if its checksum is right.
+fn checked_text(line: [u8]) -> Str? {
+  (text, sum) = line.cut_last(' ')
+  if (try sum) == checksum(text).bytes { text.utf8() } else { none }
+}
