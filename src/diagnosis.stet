@@ -16,20 +16,28 @@ pub type Diagnosis {
   pub readonly failures: Set<Combination> = Set(),
   // The failures that have had an inquiry.
   inquired: Set<Combination> = Set(),
-  inquiry: Inquiry? = none,
-  // The subjects that inquiries ended with.
-  pub readonly examples: List<Combination> = [],
+  // The first that isn't settled is the one that's being held.
+  pub readonly inquiries: List<Inquiry> = [],
   pub readonly causes: List<Cause> = [],
   // The failures that have no cause yet, and haven't been seen to pass either.
   pub readonly unexplained: List<Combination> = [],
-  // How many inquiries have been fruitless since a run last passed.
-  fruitless: Int = 0,
 }
 
 pub fn Diagnosis.new() -> Diagnosis { Diagnosis {} }
 
 // Whether every run seems to fail now, whatever its choices. It lasts until one passes.
-pub fn Diagnosis.is_outage(self) -> Bool { @fruitless >= fruitless_for_outage }
+pub fn Diagnosis.is_outage(self) -> Bool {
+  @inquiries.count(each => each.status == :fruitless) >= fruitless_for_outage
+}
+
+// The subjects that inquiries ended with.
+pub fn Diagnosis.examples(self) -> List<Combination> {
+  @inquiries.filter(each => each.status != :open).map(each => each.subject)
+}
+
+fn Diagnosis.current(self) -> edit Inquiry? {
+  @inquiries.first_where(each => not each.is_settled())
+}
 
 pub fn Diagnosis.explains(self, combination: [Size]) -> Bool {
   @causes.any(cause => cause.is_in(combination))
@@ -93,17 +101,19 @@ pub fn Diagnosis.receive(edit self, run: Run) {
   // A combination that has passed is flaky at worst, and has no cause to find.
   if run.outcome == :passed {
     @failures.retain(failure => failure != run.combination)
-    @examples.retain(example => example != run.combination)
-    @fruitless = 0
+    @inquiries.retain(each => each.status == :open or each.subject != run.combination)
+    for edit inquiry in @inquiries {
+      if inquiry.status == :fruitless { inquiry.status = :ended }
+    }
   }
 
-  if edit @inquiry is some(inquiry) and inquiry.receive(run) { return }
+  if edit @current() is some(inquiry) and inquiry.receive(run) { return }
   if run.outcome == :failed { @failures.add(run.combination) }
 }
 
 // Has an inquiry that's on this phone start again, so that it looks for the failure on another.
 pub fn Diagnosis.leave_phone(edit self, phone: Size) {
-  if edit @inquiry is some(inquiry) and inquiry.subject[phone_setting] == phone {
+  if edit @current() is some(inquiry) and inquiry.subject[phone_setting] == phone {
     inquiry.restart()
   }
 }
@@ -114,24 +124,22 @@ pub fn Diagnosis.update(edit self, ledger: Ledger, reachable: Space) {
   claim every failure in @unexplained { @failures.has(failure) }
 
   loop {
-    @causes = likely_causes(ledger.runs, @examples)
+    examples = @examples()
+    @causes = likely_causes(ledger.runs, examples)
 
     // A cause with no choices explains every failure, so each pair that's left is just tried once.
     if @is_outage() {
-      @causes.push(Cause { choices: [], example: @examples[@examples.size - 1] })
+      @causes.push(Cause { choices: [], example: examples[examples.size - 1] })
     }
 
     @unexplained =
       @failures.keys().filter(each => { not @explains(each) and ledger.times(each, :passed) == 0 })
 
-    var inquiry = @inquiry.take() else @next_inquiry() else return
-    if inquiry.advance(ledger, @clear_part(reachable)) {
-      @inquiry = inquiry
-      return
-    }
-
-    if inquiry.is_fruitless(ledger) { @fruitless += 1 }
-    @examples.push(inquiry.subject)
+    if @current() is none { @inquiries.push(@next_inquiry() else return) }
+    space = @clear_part(reachable)
+    edit inquiry = @current() else panic("a new inquiry is open")
+    if inquiry.advance(ledger, space) { return }
+    inquiry.status = if inquiry.is_fruitless(ledger) { :fruitless } else { :ended }
   }
 }
 
@@ -154,7 +162,7 @@ pub fn Diagnosis.send_probe(
   }
 
   space = @clear_part(reachable)
-  edit inquiry = @inquiry else return none
+  edit inquiry = @current() else return none
   probe = try inquiry.next_probe(ledger, space)
   if probe[phone_setting] != phone { return none }
   inquiry.mark_sent(probe)

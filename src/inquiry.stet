@@ -17,9 +17,15 @@ type Step =
   | vary(setting: Size)  // Change one choice, and keep the subject.
   | recheck              // Run the subject again, if many of its choices look guilty.
 
+pub type Status =
+  | open
+  | ended      // Its subject is the example of a cause.
+  | fruitless  // It has ended with no variation that passes, and no run has passed since.
+
 // `subject` is the failed combination that the probes start from.
 pub type Inquiry {
   pub readonly subject: Combination,
+  pub status: Status = :open,
   may_move: Bool,
   steps: Deque<Step>,
   sent: Combination? = none,
@@ -43,6 +49,8 @@ pub fn Inquiry.new(take subject: Combination, may_move: Bool) -> Inquiry {
 
 // Starts again from the present subject. A probe that's out then ends as an ordinary run.
 pub fn Inquiry.restart(edit self) { self = Inquiry.new(@subject, @may_move) }
+
+pub fn Inquiry.is_settled(self) -> Bool { @status != :open and @steps.is_empty() }
 
 // Drops the steps that need no run, or that the space has no run for. Returns whether any are left.
 pub fn Inquiry.advance(edit self, ledger: Ledger, space: Space) -> Bool {

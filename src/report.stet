@@ -28,7 +28,7 @@ pub fn results(plan: Plan, campaign: Campaign, tally: Tally) -> Text {
   lost_in = first_runs(runs, :lost)
   reachable = campaign.reachable
   untested = tally.untested.map(pair => untested_line(plan, pair, reachable, lost_in.get(pair)))
-  likely = likely_causes(runs, campaign.diagnosis.examples)
+  likely = likely_causes(runs, campaign.diagnosis.examples())
   section("Runs", List.filled_by(runs.size, at => run_line(plan, at + 1, runs[at])))
     + section("Covered pairs", tally.covered.map(pair => tested_line(plan, pair, passed_in)))
     + section("Forbidden pairs", tally.forbidden.map(pair => forbidden_line(plan, pair)))
