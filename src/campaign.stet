@@ -2,12 +2,16 @@
 // that a phone is free, from the pairs that are still wanted then.
 import ./design { Designer }
 import ./diagnosis { Diagnosis, has_clearest_run, is_clearest }
+import ./inquiry { Progress }
 import ./ledger { Ledger, Outcome, Run, was_in }
 import ./pairs { Pair, all_pairs, pairs_in }
 import ./plan { phone_setting }
 import ./space { Combination, Rule, Space, Term }
 
 pub type Phone = free | running(Combination) | gone(reason: Text)
+
+// A run that has ended, with the subject that it was a probe of, and the pairs that it confirmed.
+pub data EndedRun { run: Run, probe_of: Combination? = none, confirmed: List<Pair> = [] }
 
 pub type Campaign {
   pub readonly space: Space,
@@ -50,6 +54,30 @@ pub fn Campaign.new(take space: Space) -> Campaign {
   open = Set.of(all_pairs(space.sizes).filter(pair => pair.example(space) is not none))
   phones = List.filled(space.sizes[phone_setting], Phone.free)
   Campaign { space, reachable: space, ledger: Ledger.new(), phones, open }
+}
+
+// A campaign that has made these runs already, and has got this far with its inquiries.
+pub fn Campaign.resume(space: Space, earlier: [EndedRun], inquiries: [Progress]) -> Campaign {
+  require every ended in earlier { space.allows(ended.run.combination) }
+  claim result.space == space and result.ledger.runs == earlier.map(ended => ended.run)
+  claim every phone in result.phones { phone is :free }
+
+  var campaign = Campaign.new(space)
+  for ended in earlier {
+    campaign.record(ended.run, ended.confirmed)
+    campaign.diagnosis.learn(ended.run, ended.probe_of)
+  }
+
+  campaign.ledger.forget_losses()
+  campaign.diagnosis.resume(inquiries, earlier.filter_map(ended => ended.probe_of))
+  campaign.diagnosis.update(campaign.ledger, space)
+  campaign
+}
+
+// How far each inquiry has got. `is_stopping` says that the runs are being stopped.
+pub fn Campaign.progress(self, is_stopping: Bool) -> List<Progress> {
+  is_cut_short = is_stopping or @phones.any(phone => phone is :gone(_))
+  @diagnosis.inquiries.map(inquiry => inquiry.progress(is_cut_short))
 }
 
 // Gives a free phone its next run, if there's anything for it to do now.
@@ -218,25 +246,40 @@ fn remove_pairs(edit pairs: Set<Pair>, combination: [Size]) {
 }
 
 // Records how the phone's run ended.
-pub fn Campaign.finish(edit self, phone: Size, outcome: Outcome, note: Str = "") {
+pub fn Campaign.finish(
+  edit self,
+  phone: Size,
+  outcome: Outcome,
+  note: Str = "",
+) -> ignorable EndedRun {
   // The ledger gains just this run, with the combination that the phone was given.
   claim (old @phones)[phone] is :running(given)
     and @ledger.runs == old @ledger.runs + [Run { combination: given, outcome, note }]
+  claim @ledger.runs.last() == result.run
 
   // The other phones are left as they were.
   claim @phones == (old @phones).with_item_at(phone, :free)
 
   :running(combination) = replace(edit @phones[phone], :free) else panic("the phone has no run")
   run = Run { combination, outcome, note }
+  blocked = if outcome == :failed { @blocked_pairs(combination) } else { [] }
+  confirmed = blocked.filter(pair => not @confirmed.has(pair))
+  @record(run, confirmed)
+  probe_of = @diagnosis.receive(run)
+  @diagnosis.update(@ledger, @reachable)
+  EndedRun { run, probe_of, confirmed }
+}
+
+fn Campaign.record(edit self, run: Run, confirmed: [Pair]) {
+  require @space.allows(run.combination)
+  require every pair in confirmed { pair.is_in(run.combination) }
+
   @ledger.record(run)
-  match outcome {
-    :passed => remove_pairs(edit @open, combination)
-    :failed => @confirmed.extend(@blocked_pairs(combination))
+  match run.outcome {
+    :passed => remove_pairs(edit @open, run.combination)
+    :failed => @confirmed.extend(confirmed)
     :lost => {}  // Its pairs are still open, so later runs take them in.
   }
-
-  @diagnosis.receive(run)
-  @diagnosis.update(@ledger, @reachable)
 }
 
 // The open pairs of a run that a known cause made fail, and that can't be kept clear of the causes.
@@ -256,7 +299,6 @@ pub fn Campaign.retire(edit self, phone: Size, reason: Str) {
 
   @phones[phone] = :gone(reason)
   @reachable.rules.push(Rule { terms: [Term { setting: phone_setting, indexes: [phone] }] })
-  @diagnosis.leave_phone(phone)
   @diagnosis.update(@ledger, @reachable)
 }
 

@@ -236,3 +236,78 @@ test "whatever the runs do, it ends, and each pair that a phone can still run ha
   expect not done.ledger.tally(space).untested.any(pair => runnable.has(pair))
   expect done.diagnosis.unexplained.is_empty()
 }
+
+// A campaign that keeps what a record would, so that it can be started again.
+type Saved { campaign: Campaign, runs: List<EndedRun> = [] }
+
+fn Saved.restart(edit self, is_stopping: Bool) {
+  @campaign = Campaign.resume(@campaign.space, @runs, @campaign.progress(is_stopping))
+}
+
+// Returns the run that the phone made, if it had one.
+fn Saved.turn(edit self, phone: Size, outcome_of: fn(Combination) -> Outcome) -> Combination? {
+  run = try @campaign.start(phone)
+  @runs.push(@campaign.finish(phone, outcome_of(run)))
+  run
+}
+
+fn Saved.play_out(edit self, faults: [Fault], restarts_each_time: Bool = false) {
+  loop {
+    before = @runs.size
+    for phone in 0..@campaign.phones.size {
+      _ = @turn(phone, run => outcome_with(faults, run))
+      if restarts_each_time { @restart(false) }
+    }
+
+    if @runs.size == before { return }
+  }
+}
+
+fn some_faults() -> List<Fault> {
+  each(
+    [fault([(1, 0), (2, 0)])],
+    [fault([(0, 0), (3, 0)])],
+    [fault([(1, 0)]), fault([(2, 0), (3, 0)])],
+    [fault([(1, 0), (2, 0)]), fault([(1, 1), (2, 0)])],
+  )
+}
+
+test "a campaign that's started again after every run makes the same probes, and no more" {
+  faults = some_faults()
+  var whole = Saved { campaign: Campaign.new(bank) }, broken = copy whole
+  whole.play_out(faults)
+  broken.play_out(faults, restarts_each_time: true)
+  expect broken.runs == whole.runs and causes_of(broken.campaign) == Set.of(faults)
+}
+
+test "a failure gets the probes that it missed, whenever the phones went" {
+  faults = some_faults()
+  sound_turns = each(0..40)
+  going: List<Size> = each([0, 1, 2, 3], [0], [1, 2, 3])
+  var saved = Saved { campaign: Campaign.new(bank) }
+  for turn in 0..200 {
+    goes = turn >= sound_turns and going.has(turn % 4)
+    run = saved.turn(turn % 4, run => if goes { :lost } else { outcome_with(faults, run) })
+    if goes and run is not none { saved.campaign.retire(turn % 4, "gone") }
+  }
+
+  saved.restart(false)
+  saved.play_out(faults)
+  expect causes_of(saved.campaign) == Set.of(faults)
+}
+
+test "a probe is still made after two signals have lost it" {
+  faults = [fault([(1, 0), (2, 0)])]
+  var saved = Saved { campaign: Campaign.new(Space { sizes: [1, 2, 2], rules: [] }) }
+  for _ in 0..10 {
+    for _ in 0..2 {
+      _ = saved.turn(0, _ => :lost)
+      saved.restart(true)
+    }
+
+    _ = saved.turn(0, run => outcome_with(faults, run))
+  }
+
+  expect causes_of(saved.campaign) == Set.of(faults)
+  expect saved.campaign.ledger.times([0, 0, 0], :failed) >= 2
+}

@@ -1,7 +1,7 @@
 // Sees that each failure is explained. It holds one inquiry at a time, since failures that come
 // together often share a cause, and the first inquiry then explains the rest.
 import ./causes { Cause, likely_causes }
-import ./inquiry { Inquiry }
+import ./inquiry { Inquiry, Progress }
 import ./ledger { Ledger, Run }
 import ./pairs { Pair }
 import ./plan { phone_setting }
@@ -19,6 +19,8 @@ pub type Diagnosis {
   // The first that isn't settled is the one that's being held.
   pub readonly inquiries: List<Inquiry> = [],
   pub readonly causes: List<Cause> = [],
+  // The causes that probes keep clear of. One that's still owed probes would rule out its own.
+  settled_causes: List<Cause> = [],
   // The failures that have no cause yet, and haven't been seen to pass either.
   pub readonly unexplained: List<Combination> = [],
 }
@@ -93,7 +95,24 @@ pub fn Diagnosis.clearest_part(self, space: Space, pair: Pair) -> Space {
   part
 }
 
-pub fn Diagnosis.receive(edit self, run: Run) {
+// Returns the subject that the run was a probe of, if it was one.
+pub fn Diagnosis.receive(edit self, run: Run) -> Combination? {
+  claim every failure in @failures {
+    (old @failures).has(failure) or (run.outcome == :failed and failure == run.combination)
+  }
+
+  var probe_of: Combination? = none
+  if edit @current() is some(inquiry) {
+    subject = copy inquiry.subject
+    if inquiry.receive(run) { probe_of = subject }
+  }
+
+  @learn(run, probe_of)
+  probe_of
+}
+
+// Takes in a run, whether it has just ended or was saved.
+pub fn Diagnosis.learn(edit self, run: Run, probe_of: Combination?) {
   claim every failure in @failures {
     (old @failures).has(failure) or (run.outcome == :failed and failure == run.combination)
   }
@@ -107,15 +126,13 @@ pub fn Diagnosis.receive(edit self, run: Run) {
     }
   }
 
-  if edit @current() is some(inquiry) and inquiry.receive(run) { return }
-  if run.outcome == :failed { @failures.add(run.combination) }
+  if run.outcome == :failed and probe_of is none { @failures.add(run.combination) }
 }
 
-// Has an inquiry that's on this phone start again, so that it looks for the failure on another.
-pub fn Diagnosis.leave_phone(edit self, phone: Size) {
-  if edit @current() is some(inquiry) and inquiry.subject[phone_setting] == phone {
-    inquiry.restart()
-  }
+// Takes up the saved inquiries. `probed` has the subjects of the saved probes.
+pub fn Diagnosis.resume(edit self, inquiries: [Progress], probed: [Combination]) {
+  @inquiries = inquiries.map(progress => Inquiry.resume(progress))
+  @inquired = Set.of(probed + inquiries.map(progress => progress.subject))
 }
 
 // Catches up with the ledger, and leaves an inquiry open only if it needs a run.
@@ -136,11 +153,25 @@ pub fn Diagnosis.update(edit self, ledger: Ledger, reachable: Space) {
       @failures.keys().filter(each => { not @explains(each) and ledger.times(each, :passed) == 0 })
 
     if @current() is none { @inquiries.push(@next_inquiry() else return) }
-    space = @clear_part(reachable)
+    settled = @inquiries.filter(each => each.is_settled()).map(each => each.subject)
+    @settled_causes = if settled.size == examples.size {
+      @causes
+    } else {
+      likely_causes(ledger.runs, settled)
+    }
+
+    space = @probe_space(reachable)
     edit inquiry = @current() else panic("a new inquiry is open")
+    if not reachable.allows(inquiry.subject) { inquiry.strand() }
     if inquiry.advance(ledger, space) { return }
-    inquiry.status = if inquiry.is_fruitless(ledger) { :fruitless } else { :ended }
+    if inquiry.status == :open {
+      inquiry.status = if inquiry.is_fruitless(ledger) { :fruitless } else { :ended }
+    }
   }
+}
+
+fn Diagnosis.probe_space(self, reachable: Space) -> Space {
+  reachable.with_rules(@settled_causes.map(cause => cause.rule()))
 }
 
 // An inquiry that moves may end at some other fault. The failure then gets a second, which stays
@@ -161,7 +192,7 @@ pub fn Diagnosis.send_probe(
     reachable.allows(probe) and probe.get(phone_setting) == phone
   }
 
-  space = @clear_part(reachable)
+  space = @probe_space(reachable)
   edit inquiry = @current() else return none
   probe = try inquiry.next_probe(ledger, space)
   if probe[phone_setting] != phone { return none }

@@ -11,7 +11,7 @@ const max_probe_losses = 2
 // guilty. A subject for which more than two do has to fail this often.
 const failures_for_wide_cause = 4
 
-type Step =
+pub type Step =
   | repeat               // Run the subject again, to see whether it's flaky.
   | move(setting: Size)  // Change one choice. If that fails too, it becomes the subject.
   | vary(setting: Size)  // Change one choice, and keep the subject.
@@ -29,7 +29,14 @@ pub type Inquiry {
   may_move: Bool,
   steps: Deque<Step>,
   sent: Combination? = none,
+  // The steps that were dropped without the probe that they needed.
+  missed: List<Step> = [],
+  // Whether the subject's phone has gone.
+  is_stranded: Bool = false,
 }
+
+// What a later `pairs run` needs to carry on with an inquiry.
+pub data Progress { subject: Combination, status: Status, may_move: Bool, steps: List<Step> }
 
 // No one change can make a run with two faults pass. So a first round moves on to each variation
 // that still fails, which leaves a subject with just one, and a second finds that one's choices.
@@ -47,15 +54,43 @@ pub fn Inquiry.new(take subject: Combination, may_move: Bool) -> Inquiry {
   Inquiry { subject, may_move, steps }
 }
 
-// Starts again from the present subject. A probe that's out then ends as an ordinary run.
-pub fn Inquiry.restart(edit self) { self = Inquiry.new(@subject, @may_move) }
+// The steps that were missed are only owed if the campaign was cut short. Otherwise one that had
+// finished could make more runs.
+pub fn Inquiry.progress(self, is_cut_short: Bool) -> Progress {
+  steps = @steps.into_list()
+  Progress {
+    subject: @subject,
+    status: @status,
+    may_move: @may_move,
+    steps: if is_cut_short { @missed + steps } else { steps },
+  }
+}
+
+pub fn Inquiry.resume(take progress: Progress) -> Inquiry {
+  Progress { subject, status, may_move, steps } = take progress
+  Inquiry { subject, status, may_move, steps: Deque.of(steps) }
+}
+
+// Notes that the subject's phone has gone. An open inquiry starts again from that subject, so that
+// it looks for the failure on another phone. A probe that's out then ends as an ordinary run.
+pub fn Inquiry.strand(edit self) {
+  if @is_stranded { return }
+  missed = @missed + @steps.into_list()
+  if @status == :open { self = Inquiry.new(@subject, @may_move) }
+  @missed = missed
+  @is_stranded = true
+}
 
 pub fn Inquiry.is_settled(self) -> Bool { @status != :open and @steps.is_empty() }
 
 // Drops the steps that need no run, or that the space has no run for. Returns whether any are left.
 pub fn Inquiry.advance(edit self, ledger: Ledger, space: Space) -> Bool {
   while @sent is none and not @steps.is_empty() and @next_probe(ledger, space) is none {
-    _ = @steps.pop_front()
+    step = @steps.remove(0)
+
+    // The second round makes up for a move, and a stranded inquiry has noted its steps already.
+    if step is :move(_) or @is_stranded { continue }
+    if not @candidates(step, ledger, space).is_empty() { @missed.push(step) }
   }
 
   not @steps.is_empty()
@@ -65,23 +100,27 @@ pub fn Inquiry.advance(edit self, ledger: Ledger, space: Space) -> Bool {
 pub fn Inquiry.next_probe(self, ledger: Ledger, space: Space) -> Combination? {
   claim if result is some(probe) { space.allows(probe) }
 
-  if @sent is not none or ledger.times(@subject, :passed) > 0 { return none }
-  candidates = match try @steps.first() {
-    :repeat => if ledger.times(@subject, :failed) < 2 { [@subject] } else { [] }
-    :recheck => if @looks_flaky(ledger) { [@subject] } else { [] }
-    :move(setting) => @variations(ledger, space, setting)
-    :vary(setting) =>
-      @variations(ledger, space, setting).filter(each => ledger.times(each, :failed) == 0)
-  }
-
-  usable =
-    candidates.filter(each => space.allows(each) and ledger.times(each, :lost) < max_probe_losses)
+  if @sent is not none { return none }
+  candidates = @candidates(try @steps.first(), ledger, space)
+  usable = candidates.filter(each => space.allows(each) and ledger.losses(each) < max_probe_losses)
 
   // The more of a probe's pairs are covered, the less likely it is to bring in a fault of its own.
   usable.min_by(each => {
     covered = pairs_in(each).count(pair => ledger.covers(pair))
     (ledger.times(each, :failed), ledger.times(each, :lost), -covered)
   })
+}
+
+// The runs that would serve for the step, whether or not they can be made.
+fn Inquiry.candidates(self, step: Step, ledger: Ledger, space: Space) -> List<Combination> {
+  if ledger.times(@subject, :passed) > 0 { return [] }
+  match step {
+    :repeat => if ledger.times(@subject, :failed) < 2 { [@subject] } else { [] }
+    :recheck => if @looks_flaky(ledger) { [@subject] } else { [] }
+    :move(setting) => @variations(ledger, space, setting)
+    :vary(setting) =>
+      @variations(ledger, space, setting).filter(each => ledger.times(each, :failed) == 0)
+  }
 }
 
 fn Inquiry.looks_flaky(self, ledger: Ledger) -> Bool {
@@ -122,6 +161,11 @@ pub fn Inquiry.receive(edit self, run: Run) -> Bool {
   if run.outcome == :lost { return true }
 
   step = @steps.pop_front() else panic("a probe is sent for a step")
-  if step is :move(_) and run.outcome == :failed { @subject = run.combination }
+  if step is :move(_) and run.outcome == :failed {
+    @subject = run.combination
+    @missed.clear()
+    @is_stranded = false
+  }
+
   true
 }

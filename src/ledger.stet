@@ -13,6 +13,8 @@ pub type Ledger {
   pub readonly runs: List<Run> = [],
   passed: Set<Pair> = Set(),
   failed: Set<Pair> = Set(),
+  // How many of the runs were made before this `pairs run` began.
+  earlier: Size = 0,
 }
   claim every pair: Pair { @passed.has(pair) == was_in(@runs, pair, :passed) }
   claim every pair: Pair { @failed.has(pair) == was_in(@runs, pair, :failed) }
@@ -46,6 +48,13 @@ pub fn Ledger.count(self, outcome: Outcome) -> Int { @runs.count(run => run.outc
 // How many runs of this very combination have had this outcome.
 pub fn Ledger.times(self, combination: [Size], outcome: Outcome) -> Int {
   @runs.count(run => run.outcome == outcome and run.combination == combination)
+}
+
+pub fn Ledger.forget_losses(edit self) { @earlier = @runs.size }
+
+// How often this very combination has been lost, since the losses were last forgotten.
+pub fn Ledger.losses(self, combination: [Size]) -> Int {
+  @runs[@earlier..].count(run => run.outcome == :lost and run.combination == combination)
 }
 
 // Whether the combination's phone has lost it, and has completed no run since.

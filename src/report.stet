@@ -153,8 +153,9 @@ fn unexplained_lines(plan: Plan, ledger: Ledger, likely: [Cause]) -> List<Text> 
 
 fn outage_lines(campaign: Campaign) -> List<Text> {
   if not campaign.diagnosis.is_outage() { return [] }
-  last_pass = campaign.ledger.runs.find_last_where(run => run.outcome == :passed)
-    else panic("until a run passes, the first inquiry explains every failure")
+
+  // A changed plan can set every pass aside. The cause's line then says that none has passed.
+  last_pass = campaign.ledger.runs.find_last_where(run => run.outcome == :passed) else return []
   number = last_pass + 1
   ["No run has passed since run {number}, so later failures may not be due to their choices."]
 }
