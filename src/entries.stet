@@ -1,6 +1,7 @@
 // The form of a record: a heading, and then a line for each run, which has JSON and its checksum.
 import crc
 import json { Json }
+import ./inquiry { Status }
 import ./ledger { Outcome }
 
 pub const heading = "pairs record, form 1\n"
@@ -12,7 +13,24 @@ pub data Entry {
   outcome: Outcome,
   choices: Map<Text, Text>,
   note: Text? = none,
+  // The number of the failed run that this one was a probe of.
+  probe_of: Int? = none,
+  // The pairs that this run has left as failing, each by the names of its two settings.
+  left_failing: List<(Text, Text)>? = none,
+  // All of the build's inquiries, if this run changed any.
+  inquiries: List<SavedInquiry>? = none,
 }
+
+// `subject` is the number of a failed run, and `plan` is a checksum of the plan that was in use.
+pub data SavedInquiry {
+  subject: Int,
+  plan: Text,
+  status: Status,
+  may_move: Bool,
+  steps: List<SavedStep>,
+}
+
+pub type SavedStep = repeat | move(Text) | vary(Text) | recheck
 
 pub Entry is Json { is_saved = true }
 
@@ -24,7 +42,7 @@ pub fn Entry.line(self) -> Text {
   "{text} {checksum(text)}\n"
 }
 
-fn checksum(text: [u8]) -> Text { Int(crc.crc32(0, text)).hex(8) }
+pub fn checksum(text: [u8]) -> Text { Int(crc.crc32(0, text)).hex(8) }
 
 // `size` is how many bytes are whole. Any after those were only partly saved.
 pub data Contents { entries: List<Entry> = [], size: Size = 0 }

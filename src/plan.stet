@@ -213,6 +213,40 @@ pub fn Plan.labels(self, combination: [Size]) -> List<Text> {
   }))
 }
 
+pub fn Plan.setting_named(self, name: Str) -> Size? {
+  @settings.find_where(setting => setting.name == name)
+}
+
+// The combination's choice for each setting, by name.
+pub fn Plan.names_of(self, combination: [Size]) -> Map<Text, Text> {
+  var names = Map<Text, Text>()
+  for at, setting in @settings { names[setting.name] = setting.choices[combination[at]] }
+  names
+}
+
+// Whether the names are of exactly the plan's settings, each with the combination's choice.
+pub spec fn Plan.is_named(self, combination: [Size], names: Map<Text, Text>) -> Bool {
+  fits(combination, @settings) and names.size == @settings.size and every at, setting in @settings {
+    names.get(setting.name) == setting.choices[combination[at]]
+  }
+}
+
+// The allowed combination with just these names, if there is one.
+pub fn Plan.allowed_named(self, names: Map<Text, Text>) -> Combination? {
+  claim if result is some(run) { @is_named(run, names) and @space.allows(run) }
+  claim if result is none {
+    every run: Combination { not (@is_named(run, names) and @space.allows(run)) }
+  }
+
+  if names.size != @settings.size { return none }
+  var combination = List<Size>()
+  for setting in @settings {
+    combination.push(try setting.choices.find(try names.get(setting.name)))
+  }
+
+  if @space.allows(combination) { combination } else { none }
+}
+
 // What the farm's program is given for a run.
 pub fn Plan.arguments(self, combination: [Size]) -> List<Text> {
   require @space.allows(combination)

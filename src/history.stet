@@ -1,0 +1,168 @@
+// One build's part of a record, as today's plan sees it. Entries go by names and a campaign by
+// positions, so this translates in both directions.
+import json
+import ./campaign { Campaign, EndedRun }
+import ./causes { varied_settings }
+import ./entries { Entry, SavedInquiry, SavedStep, checksum }
+import ./inquiry { Progress, Step }
+import ./ledger { Run }
+import ./pairs { pairs_in }
+import ./plan { Plan }
+import ./space { Choice, Combination }
+
+// What became of a build's saved runs.
+pub data Counts { build: Text, counted: Size, set_aside: Size, failed_aside: Size }
+
+pub type History {
+  pub readonly counts: Counts,
+  plan: Plan,
+  fingerprint: Text,
+  last_number: Int,
+  // The number of each combination's first failed run.
+  failures: Map<Combination, Int>,
+  // The inquiries as they were last saved.
+  inquiries: List<SavedInquiry>,
+  // Those whose subject is set aside. They're saved again, for a plan that allows it.
+  aside: List<SavedInquiry>,
+}
+
+// The campaign that the build's saved runs have begun, and what it takes to save more of them.
+pub fn recall(plan: Plan, build: Str, entries: [Entry]) -> (Campaign, History) {
+  own = entries.filter(entry => entry.build == build)
+  var failed = Map<Int, Combination>(), failures = Map<Combination, Int>()
+  for entry in own {
+    if entry.outcome == :failed and plan.allowed_named(entry.choices) is some(combination) {
+      failed[entry.number] = combination
+      _ = failures.get_or_insert(combination, entry.number)
+    }
+  }
+
+  earlier = own.filter_map(entry => ended_run(plan, entry, failed))
+  runs = earlier.map(ended => ended.run)
+  fingerprint = fingerprint_of(plan)
+  inquiries = own.last_where(entry => entry.inquiries is not none)?.inquiries else []
+  var resumed = List<Progress>(), aside = List<SavedInquiry>()
+  for saved in inquiries {
+    if progress_of(plan, saved, failed) is some(progress) {
+      resumed.push(if saved.plan == fingerprint { progress } else { reopened(progress, runs) })
+    } else {
+      // A run may pass while it's set aside, so it's no longer a sign of an outage.
+      status = if saved.status == :fruitless { :ended } else { saved.status }
+      aside.push(SavedInquiry { ..saved, status })
+    }
+  }
+
+  counts = Counts {
+    build,
+    counted: earlier.size,
+    set_aside: own.size - earlier.size,
+    failed_aside: own.count(entry => entry.outcome == :failed) - failed.size,
+  }
+
+  history = History { counts, plan, fingerprint, last_number: own.size, failures, inquiries, aside }
+  (Campaign.resume(plan.space, earlier, resumed), history)
+}
+
+// Returns none if the run is set aside. `failed` has the failed runs that count, by number.
+fn ended_run(plan: Plan, entry: Entry, failed: Map<Int, Combination>) -> EndedRun? {
+  combination = try plan.allowed_named(entry.choices)
+  left_failing = entry.left_failing else []
+  confirmed = pairs_in(combination).filter(pair => {
+    first = plan.settings[pair.first.setting].name
+    second = plan.settings[pair.second.setting].name
+    left_failing.any(((one, other)) => {
+      (one == first and other == second) or (one == second and other == first)
+    })
+  })
+
+  EndedRun {
+    run: Run { combination, outcome: entry.outcome, note: entry.note else "" },
+    probe_of: if entry.probe_of is some(number) { failed.get(number) } else { none },
+    confirmed,
+  }
+}
+
+fn progress_of(plan: Plan, saved: SavedInquiry, failed: Map<Int, Combination>) -> Progress? {
+  subject = try failed.get(saved.subject)
+  var steps = List<Step>()
+  for step in saved.steps {
+    steps.push(match step {
+      :repeat => :repeat
+      :move(name) => :move(try plan.setting_named(name))
+      :vary(name) => :vary(try plan.setting_named(name))
+      :recheck => :recheck
+    })
+  }
+
+  Progress { subject, status: saved.status, may_move: saved.may_move, steps }
+}
+
+// A changed plan may have set a probe aside, or may allow one that couldn't be made.
+fn reopened(take progress: Progress, runs: [Run]) -> Progress {
+  varied = varied_settings(runs, progress.subject)
+  for setting in 0..progress.subject.size {
+    if not varied.has(setting) { progress.steps.push_unique(:vary(setting)) }
+  }
+
+  progress
+}
+
+// Changes with the plan's choices and restrictions, but not with their order.
+fn fingerprint_of(plan: Plan) -> Text {
+  choices = plan.settings.flat_map(setting => setting.choices.map(name => "{setting.name}={name}"))
+  rules = plan.space.rules.map(
+    rule => rule.terms
+      .flat_map(term => {
+        term.indexes.map(index => plan.label(Choice { setting: term.setting, index }))
+      })
+      .sorted()
+  )
+
+  checksum(json.encode([choices.sorted()] + rules.sorted()))
+}
+
+// The entry for the build's next run. `inquiries` are as that run has left them.
+pub fn History.next_entry(edit self, ended: EndedRun, inquiries: [Progress]) -> Entry {
+  run = ended.run
+  @last_number += 1
+  if run.outcome == :failed { _ = @failures.get_or_insert(run.combination, @last_number) }
+
+  saved = inquiries.map(progress => @saved_inquiry(progress)) + @aside
+  has_changed = replace(edit @inquiries, saved) != saved
+  left_failing =
+    ended.confirmed.map(pair => (@name_of(pair.first.setting), @name_of(pair.second.setting)))
+
+  Entry {
+    build: @counts.build,
+    number: @last_number,
+    outcome: run.outcome,
+    choices: @plan.names_of(run.combination),
+    note: if run.note.is_empty() { none } else { run.note },
+    probe_of: ended.probe_of.map(subject => @number_of(subject)),
+    left_failing: if left_failing.is_empty() { none } else { left_failing },
+    inquiries: if has_changed { saved } else { none },
+  }
+}
+
+fn History.saved_inquiry(self, progress: Progress) -> SavedInquiry {
+  steps: List<SavedStep> = progress.steps.map(step => match step {
+    :repeat => SavedStep.repeat
+    :move(setting) => SavedStep.move(@name_of(setting))
+    :vary(setting) => SavedStep.vary(@name_of(setting))
+    :recheck => SavedStep.recheck
+  })
+
+  SavedInquiry {
+    subject: @number_of(progress.subject),
+    plan: @fingerprint,
+    status: progress.status,
+    may_move: progress.may_move,
+    steps,
+  }
+}
+
+fn History.name_of(self, setting: Size) -> Text { @plan.settings[setting].name }
+
+fn History.number_of(self, subject: Combination) -> Int {
+  @failures.get(subject) else panic("an inquiry's subject has failed, and runs are saved in order")
+}

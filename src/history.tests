@@ -1,0 +1,172 @@
+import random
+import ./ledger { Outcome }
+import ./model { TeamPlan }
+import ./report
+
+// One `pairs run`, and the record that it adds to.
+type Session { plan: Plan, campaign: Campaign, history: History, entries: List<Entry> }
+
+fn Session.new(source: Str, take entries: List<Entry>, build: Str = "1") -> Session {
+  plan = Plan.parse(source)
+  (campaign, history) = recall(plan, build, entries)
+  Session { plan, campaign, history, entries }
+}
+
+// None is a phone that goes.
+fn Session.finish(edit self, phone: Size, outcome: Outcome?, is_stopping: Bool = false) {
+  ended = @campaign.finish(phone, outcome else :lost)
+  if outcome is none { @campaign.retire(phone, "gone") }
+  @entries.push(@history.next_entry(ended, @campaign.progress(is_stopping)))
+}
+
+// The phones finish in a random order. Returns false if a signal came, after so many runs.
+fn Session.play(
+  edit self,
+  seed: u32,
+  most_runs: Int = 2000,
+  outcome_of: fn([Text]) -> Outcome?,
+) -> Bool {
+  var rng = random.new(seed), phones = List<Size>.filled_by(@campaign.phones.size, phone => phone)
+  for _ in 0..most_runs {
+    rng.shuffle(edit phones)
+    for phone in phones { _ = @campaign.start(phone) }
+    phone = phones.first_where(each => @campaign.phones[each] is :running(_)) else return true
+    :running(run) = @campaign.phones[phone] else panic("it was just found running")
+    @finish(phone, outcome_of(@plan.labels(run)))
+  }
+
+  for phone in phones {
+    if @campaign.phones[phone] is :running(_) { @finish(phone, :lost, is_stopping: true) }
+  }
+
+  false
+}
+
+fn Session.has_work(self) -> Bool {
+  var campaign = copy @campaign
+  for phone in 0..campaign.phones.size {
+    if campaign.start(phone) is not none { return true }
+  }
+
+  false
+}
+
+// The report, apart from what it says of phones that have gone.
+fn Session.findings(self) -> List<Text> {
+  text = report.results(@plan, @campaign, @campaign.ledger.tally(@plan.space))
+  sections = text.replace("unreachable: no phone that can run it is left", "stopped early")
+  sections.split_text("\n\n").map(each => "{each}").filter(each => not each.starts_with("Phones"))
+}
+
+fn Session.causes(self) -> Text? {
+  text = @findings().join("\n\n")
+  (_, rest) = text.cut_text("Likely causes of failure\n")
+  (try rest).cut_text("\n\n").0
+}
+
+fn plan_with(phones: Str, languages: Str) -> Text {
+  `{"settings": {"phone": [` + phones + `], "lang": [` + languages + `], "size": ["s", "l"]}}`
+}
+
+fn usual_plan() -> Text { plan_with(`"a", "b", "c"`, `"en", "ar", "fr"`) }
+
+fn fails_in_arabic(words: [Text]) -> Outcome? {
+  if words.has("lang=ar") { :failed } else { :passed }
+}
+
+fn finished(source: Str, take entries: List<Entry>, seed: u32) -> Session {
+  var session = Session.new(source, entries)
+  expect session.play(seed, 2000, fails_in_arabic)
+  session
+}
+
+test "whatever happens and however the plan changes, a record gives what was last reported" (
+  seed: u32,
+) {
+  var rng = random.new(seed), entries = List<Entry>()
+  plans = [
+    usual_plan(),
+    plan_with(`"c", "a"`, `"fr", "ar", "en", "de"`),
+    plan_with(`"b", "a", "c"`, `"ar", "fr"`),
+    json.encode(TeamPlan.draw(edit rng)),
+  ]
+
+  for _ in 0..6 {
+    source = plans[rng.below(plans.size)]
+    var session = Session.new(source, entries) catch _ { continue }
+    failure_rate = rng.below(10)
+    trouble = rng.below(3)
+    has_ended = session.play(u32(rng.below(1000)), 1 + rng.below(60), _ => match rng.below(20) {
+      0 if trouble == 2 => none
+      1..=5 if trouble > 0 => :lost
+      else => if rng.below(10) < failure_rate { :failed } else { :passed }
+    })
+
+    entries = session.entries
+    again = Session.new(source, entries)
+    expect again.findings() == session.findings()
+    if has_ended and session.campaign.phones.all(phone => phone is :free) {
+      expect not again.has_work()
+    }
+  }
+}
+
+test "a plan in another order has the same runs, and needs no more" (seed: u32) {
+  first = finished(usual_plan(), [], seed)
+  reordered =
+    `{"settings": {"size": ["l", "s"], "lang": ["fr", "ar", "en"], "phone": ["c", "b", "a"]}}`
+  second = Session.new(reordered, first.entries)
+  expect second.history.counts.counted == first.entries.size and not second.has_work()
+  expect second.causes() == first.causes()
+}
+
+test "a new language gets its runs, and a known cause isn't looked into again" (seed: u32) {
+  first = finished(usual_plan(), [], seed)
+  second = finished(plan_with(`"a", "b", "c"`, `"de", "en", "ar", "fr"`), first.entries, seed)
+  expect second.entries[first.entries.size..].all(entry => entry.choices["lang"] == "de")
+  expect second.causes() == first.causes()
+}
+
+test "the cause is borne out again when its runs are set aside, and they count again later" (
+  seed: u32,
+) {
+  first = finished(usual_plan(), [], seed)
+  narrower = each(
+    plan_with(`"a", "b"`, `"en", "ar", "fr"`),
+    plan_with(`"b", "c"`, `"en", "ar", "fr"`),
+    plan_with(`"a", "b", "c"`, `"ar", "de"`),
+  )
+
+  second = finished(narrower, first.entries, seed)
+  line = second.causes() else ""
+  expect line.starts_with("  lang=ar (failed in runs") and not line.contains(";")
+
+  third = Session.new(usual_plan(), second.entries)
+  expect third.campaign.ledger.runs.first_items(first.entries.size) == first.campaign.ledger.runs
+  expect not third.has_work()
+}
+
+test "a run is set aside unless it's an allowed combination, with exactly the plan's settings" {
+  plan = Plan.parse(
+    `{"settings": {"lang": ["en", "ar"], "phone": ["a"]}, "forbidden": [{"lang": ["ar"]}]}`
+  )
+  others: List<List<(Text, Text)>> = [
+    [("phone", "a")],
+    [("phone", "a"), ("lang", "ar")],
+    [("phone", "a"), ("lang", "EN")],
+    [("phone", "a"), ("language", "en")],
+    [("phone", "a"), ("lang", "en"), ("size", "s")],
+  ]
+
+  var entries = List<Entry>()
+  for at, names in others + [[("lang", "en"), ("phone", "a")]] {
+    outcome = if at < 2 { Outcome.failed } else { Outcome.passed }
+    for build in ["1", "1 "] {
+      entries.push(Entry { build, number: at + 1, outcome, choices: Map.of_pairs(names) })
+    }
+  }
+
+  (campaign, history) = recall(plan, "1", entries)
+  expect history.counts == Counts { build: "1", counted: 1, set_aside: 5, failed_aside: 2 }
+  expect campaign.ledger.runs == [Run { combination: [0, 0], outcome: :passed }]
+}
