@@ -2,10 +2,12 @@ import cli
 import io
 import sockets
 import system
-import ./campaign
+import ./campaign { Campaign }
 import ./exits { Exit, exit_for, is_exit_for }
 import ./farm { Farm, ProgramFarm }
+import ./history { Counts }
 import ./plan { Plan }
+import ./record { Keeper, Shelf }
 import ./report
 import ./runner { Losses, Patience }
 
@@ -23,13 +25,23 @@ data RunOptions {
   timeout: Timeout = 15m,  // a run that takes longer is lost
   rest: Rest = 30s,        // how long a phone rests after a lost run
   max_losses: Losses = 3,  // give up on a phone that loses this many runs in a row
-}
+  record: cli.File?,       // save each run in this file, and carry on from those that it has
+  build: Build?,           // the app's build, which the runs are saved under
+} where (record is none) == (build is none), "--record and --build only go together"
 
 type Timeout = Duration where it > 0s, "has to be more than 0s"
 type Rest = Duration where it >= 0s, "can't be negative"
+type Build = Text where is_build(it), "has to be printable, and not empty"
+
+fn is_build(name: Str) -> Bool {
+  not name.is_empty() and not name.char_list().any(char => char.is_unsafe_to_print())
+}
 
 Command is cli.Cli
-RunOptions is cli.Cli { farm as "--farm PROGRAM" }
+
+RunOptions is cli.Cli {
+  farm as "--farm PROGRAM", record as "--record FILE", build as "--build NAME"
+}
 
 data Trouble { message: Text }
 
@@ -49,11 +61,24 @@ fn preview(plan: Plan) -> Exit {
   :success
 }
 
+// The campaign that the record has begun, if there is one.
+fn begin(plan: Plan, options: RunOptions) -> (Campaign, Shelf, Counts?) {
+  (some(file), some(build)) =
+    (options.record, options.build) else return (Campaign.new(plan.space), :no_record, none)
+
+  (begun, opened) = record.open(file.path(), plan, build) catch e {
+    fail Trouble { message: "{file.text()}: {e.reason}" }
+  }
+
+  counts = copy opened.history.counts
+  (begun, :holding(opened, counts.counted + 1), counts)
+}
+
 // A signal stops the runs, but what they've shown so far is still reported.
 fn run(plan: Plan, options: RunOptions) -> Exit {
   claim runner.run_campaign.calls.size <= 1
   claim if succeeds {
-    any runner.run_campaign(planned, _) returned done {
+    any runner.run_campaign(planned, _, _) returned done {
       planned.space == plan.space and is_exit_for(result, done.ledger.runs, plan.space)
     }
   }
@@ -67,12 +92,23 @@ fn run(plan: Plan, options: RunOptions) -> Exit {
     max_losses: options.max_losses,
   }
 
-  (done, received) = with Farm = ProgramFarm { program: options.farm.setting(), plan } {
-    sockets.until_signal([:int, :term, :hup], 30s, () => runner.run_campaign(plan, patience))
+  (begun, shelf, saved) = begin(plan, options)
+  provider = ProgramFarm { program: options.farm.setting(), plan }
+  ((done, received), has_failed) = with Farm = provider, Keeper = take shelf {
+    ending = sockets.until_signal(
+      [:int, :term, :hup],
+      30s,
+      () => runner.run_campaign(plan, patience, begun),
+    )
+    (ending, Keeper.has_failed())
   }
 
   tally = done.ledger.tally(plan.space)
-  print(report.results(plan, done, tally))
+  print(report.results(plan, done, tally, saved))
+  if has_failed and options.record is some(file) {
+    fail Trouble { message: "{file.text()}: saving failed, so the runs were stopped" }
+  }
+
   if received is some(signal) { Signals.exit_with_signal(signal) }
   exit_for(done.ledger, plan.space, tally)
 }

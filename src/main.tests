@@ -3,7 +3,9 @@ import exec { Script }
 import json
 import random
 import unix { SignalKind }
-import server/scenarios { CommandResult, run_command, start_command, write_file }
+import server/scenarios {
+  CommandResult, main_host, read_file, run_command, start_command, write_file,
+}
 import ./model { Conduct, TeamPlan, Words, draw_farm, listed, pairs_of, phones_given_up }
 
 const small_plan = `
@@ -423,4 +425,108 @@ fn check_report(
 
 fn has_cause(words: Words, cause: Str) -> Bool {
   cause.split_text(", ").all(word => words.has(word))
+}
+
+const recorded_run = "run plan.json --farm farm --record runs.txt --build 4.2"
+
+test "a record changes only the report's line for the build, and a second run makes no run"
+    with scenarios {
+  with_tool(() => {
+    Exec.register("farm", saying("failed: crash", 70), ["size=big"])
+    Exec.register("farm", saying("passed"))
+    plain = run_command("run plan.json --farm farm")
+    runs = Exec.calls.size
+    for earlier in [0, runs] {
+      result = run_command(recorded_run)
+      line = "Build 4.2: {earlier} earlier runs counted, 0 set aside\n"
+      expect result.stdout == plain.stdout.replace("\n{runs} runs: ", "\n{line}{runs} runs: ")
+      expect result.exit_code == 1 and Exec.calls.size == 2 * runs
+    }
+  })
+}
+
+test "--record and --build only go together, and the build has to be printable" with scenarios {
+  options = each(
+    "--record runs.txt",
+    "--build 1",
+    "--record runs.txt --build=",
+    "--record runs.txt --build=a\u{1b}b",
+  )
+  with_tool(() => {
+    expect run_command("run plan.json --farm farm {options}").exit_code == 2
+    expect read_file("runs.txt") is none
+  })
+}
+
+fn refusal(reason: Str) -> CommandResult {
+  CommandResult { exit_code: 2, stderr: "pairs: runs.txt: {reason}\n" }
+}
+
+test "a file that's damaged, or isn't a record, is refused and left as it was" with scenarios {
+  with_tool(() => {
+    Exec.register("farm", saying("passed"))
+    expect run_command(recorded_run).exit_code == 0
+    damaged = (read_file("runs.txt") else "").replace(
+      `"number":2,"outcome":"passed"`,
+      `"number":2,"outcome":"failed"`,
+    )
+    (text, reason) = each(
+      (damaged, "the entry on line 3 is damaged"),
+      ("a shopping list", "it isn't a record of runs"),
+    )
+
+    write_file("runs.txt", text)
+    runs = Exec.calls.size
+    expect run_command(recorded_run) == refusal(reason)
+    expect read_file("runs.txt") == text and Exec.calls.size == runs
+  })
+}
+
+test "a file that can't be written is refused, and none is left behind" with scenarios {
+  is_full = each(true, false)
+  with_tool(() => {
+    main_host()
+      .edit_disk(disk => if is_full { disk.free_bytes = 0 } else { disk.denied = ["runs.txt"] })
+    expect run_command(recorded_run)
+      == refusal(if is_full { "the disk is full" } else { "access is denied" })
+    expect read_file("runs.txt") is none
+  })
+}
+
+test "a file that another run is using is refused, whatever the build" with scenarios {
+  with_tool(() => {
+    Exec.register("farm", saying("passed"))
+    first = start_command(recorded_run)
+    expect first.wait_for_exit(90s) is none
+    before = read_file("runs.txt")
+    expect run_command(recorded_run.replace("4.2", "4.3")) == refusal("another run is using it")
+    expect read_file("runs.txt") == before and first.wait_for_exit(1h) == 0
+  })
+}
+
+test "if saving fails, the runs stop, and the next run carries on from those that were saved"
+    with scenarios {
+  stderr = """
+    1. passed: phone=a, lang=en
+    pairs: saving failed at run 2: runs.txt: the disk is full
+    2. passed: phone=a, lang=ar
+    3. lost: phone=b, lang=fr (interrupted)
+    pairs: runs.txt: saving failed, so the runs were stopped
+
+    """
+  with_tool(() => {
+    write_file("plan.json", `{"settings": {"phone": ["a", "b"], "lang": ["en", "ar", "fr"]}}`)
+    Exec.register("farm", saying("passed", 60), ["phone=a"])
+    Exec.register("farm", saying("passed", 600), ["phone=b"])
+    process = start_command(recorded_run)
+    expect process.wait_for_exit(90s) is none
+    main_host().edit_disk(disk => disk.free_bytes = 20)
+    expect process.wait_for_exit(40s) == 2 and process.stderr() == stderr
+    expect process.stdout().contains("\n3 runs: 2 passed, 0 failed, 1 lost\n")
+
+    main_host().edit_disk(disk => disk.free_bytes = 1_000_000)
+    result = run_command(recorded_run)
+    expect result.exit_code == 0
+    expect result.stdout.contains("Build 4.2: 1 earlier run counted, 0 set aside\n6 runs: 6 passed")
+  })
 }

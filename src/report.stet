@@ -3,6 +3,7 @@ import io
 import ./campaign { Campaign }
 import ./causes { Cause, likely_causes, varied_settings }
 import ./farm { Answer }
+import ./history { Counts }
 import ./ledger { Ledger, Outcome, Run, Tally }
 import ./pairs { Pair, pairs_in }
 import ./plan { Plan, phone_setting }
@@ -20,8 +21,8 @@ pub fn preview(plan: Plan, ledger: Ledger) -> Text {
     + "{tally.covered.size} to cover in {counted(runs.size, "run")}\n"
 }
 
-// The report of `pairs run`.
-pub fn results(plan: Plan, campaign: Campaign, tally: Tally) -> Text {
+// The report of `pairs run`. It has `saved` if there's a record.
+pub fn results(plan: Plan, campaign: Campaign, tally: Tally, saved: Counts? = none) -> Text {
   runs = campaign.ledger.runs
   passed_in = first_runs(runs, :passed)
   failed_in = first_runs(runs, :failed)
@@ -38,6 +39,7 @@ pub fn results(plan: Plan, campaign: Campaign, tally: Tally) -> Text {
     + section("Likely causes of failure", likely.map(cause => cause_line(plan, runs, cause)))
     + section("Failed runs with no likely cause", unexplained_lines(plan, campaign.ledger, likely))
     + section("Possible outage", outage_lines(campaign))
+    + (saved.map(counts => build_line(counts)) else "")
     + summary(campaign.ledger, tally)
 }
 
@@ -158,6 +160,12 @@ fn outage_lines(campaign: Campaign) -> List<Text> {
   last_pass = campaign.ledger.runs.find_last_where(run => run.outcome == :passed) else return []
   number = last_pass + 1
   ["No run has passed since run {number}, so later failures may not be due to their choices."]
+}
+
+fn build_line(counts: Counts) -> Text {
+  failed = if counts.failed_aside == 0 { "" } else { " ({counts.failed_aside} failed)" }
+  "Build {counts.build}: {counted(counts.counted, "earlier run")} counted, "
+    + "{counts.set_aside} set aside{failed}\n"
 }
 
 fn summary(ledger: Ledger, tally: Tally) -> Text {

@@ -1,9 +1,11 @@
 // Keeps every phone busy at once, with a task for each, until there's nothing left to run.
 import tasks
-import ./campaign { Campaign, idle_means_complete }
+import ./campaign { Campaign, EndedRun, idle_means_complete }
 import ./farm { Answer, Farm, Verdict }
+import ./inquiry { Progress }
 import ./ledger { Ledger }
 import ./plan { Plan, phone_setting }
+import ./record
 import ./report
 import ./space { Combination, Space }
 
@@ -20,7 +22,7 @@ pub data Patience {
 
 const changed = tasks.Notify.new()
 
-shared port Desk = Dispatcher { next_order, finish, retire, campaign_so_far }
+shared port Desk = Dispatcher { next_order, finish, retire, progress, campaign_so_far }
 
 // `idle` has the phones that have found nothing to do since the campaign last changed. They can't
 // leave yet, since a run that's lost on another phone may give them more.
@@ -72,8 +74,8 @@ fn Dispatcher.is_over(self) -> Bool {
   every phone, state in @campaign.phones { state is :gone(_) or @idle.has(phone) }
 }
 
-// Returns the run's number.
-fn Dispatcher.finish(edit self, combination: Combination, answer: Answer) -> Int {
+// Returns the run, and its number.
+fn Dispatcher.finish(edit self, combination: Combination, answer: Answer) -> (EndedRun, Int) {
   require @campaign.phones[combination[phone_setting]] == :running(combination)
 
   // The ledger gains just this run, and it passed or failed only if that was the verdict.
@@ -85,8 +87,8 @@ fn Dispatcher.finish(edit self, combination: Combination, answer: Answer) -> Int
   claim @campaign.phones == (old @campaign.phones).with_item_at(combination[phone_setting], :free)
 
   @rouse()
-  @campaign.finish(combination[phone_setting], answer.verdict.outcome, answer.note)
-  @campaign.ledger.runs.size
+  ended = @campaign.finish(combination[phone_setting], answer.verdict.outcome, answer.note)
+  (ended, @campaign.ledger.runs.size)
 }
 
 fn Dispatcher.retire(edit self, phone: Size, reason: Text) {
@@ -102,6 +104,10 @@ fn Dispatcher.rouse(edit self) {
   changed.wake_all()
 }
 
+fn Dispatcher.progress(self, is_stopping: Bool) -> List<Progress> {
+  @campaign.progress(is_stopping)
+}
+
 fn Dispatcher.campaign_so_far(self) -> Campaign {
   claim identical(result, @campaign)
 
@@ -114,8 +120,9 @@ spec fn farm_said(combination: [Size], verdict: Verdict) -> Bool {
   }
 }
 
-// If it's canceled, the runs in progress are lost, and it returns what's known by then.
-pub fn run_campaign(plan: Plan, patience: Patience) -> Campaign {
+// If it's canceled or saving fails, the runs in progress are lost, and it returns what's known by
+// then.
+pub fn run_campaign(plan: Plan, patience: Patience, take begun: Campaign) -> Campaign {
   // No run is recorded as passed or failed unless the farm has said so of that very combination.
   claim before Ledger.record(_, run) {
     match run.outcome {
@@ -129,7 +136,7 @@ pub fn run_campaign(plan: Plan, patience: Patience) -> Campaign {
   claim last Dispatcher.campaign_so_far returned done and identical(done, result)
   claim before Dispatcher.finish(_, _, _) { not Dispatcher.campaign_so_far called }
 
-  with Desk = Dispatcher { campaign: Campaign.new(plan.space) } {
+  with Desk = Dispatcher { campaign: begun } {
     tasks.each_index(plan.phones().size, phone => work(plan, patience, phone))
     Desk.campaign_so_far()
   }
@@ -176,20 +183,27 @@ fn work(plan: Plan, patience: Patience, phone: Size) {
 
     :ok(:run(combination)) = changed.wait_for_item(() => Desk.next_order(phone)) else return
     answer = send(plan.space, combination, patience.timeout)
-    number = Desk.finish(combination, answer)
-    report.print_progress(plan, number, combination, answer)
-    if tasks.is_canceled() { return }
-
+    (ended, number) = Desk.finish(combination, answer)
     if answer.verdict.outcome == :lost { lost.push(combination) } else { lost.clear() }
-    if answer.verdict == :gone {
-      reason = if answer.note.is_empty() { "the farm says so" } else { answer.note }
-      return Desk.retire(phone, "{reason} (run {number})")
+
+    // A phone that goes can end an inquiry, so it's given up before the inquiries are saved.
+    is_stopping = tasks.is_canceled()
+    has_gone = answer.verdict == :gone or lost.size >= patience.max_losses
+    if has_gone and not is_stopping {
+      Desk.retire(
+        phone,
+        if answer.verdict == :gone {
+          "{if answer.note.is_empty() { "the farm says so" } else { answer.note }} (run {number})"
+        } else {
+          report.losses_reason(plan, lost)
+        },
+      )
     }
 
-    if lost.size >= patience.max_losses {
-      return Desk.retire(phone, report.losses_reason(plan, lost))
-    }
-
+    can_go_on = record.save(number, ended, Desk.progress(is_stopping))
+    report.print_progress(plan, number, combination, answer)
+    if not can_go_on { return tasks.cancel_siblings() }
+    if has_gone { return }
     if not lost.is_empty() and tasks.sleep(patience.rest) is not :woke { return }
   }
 }

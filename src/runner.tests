@@ -66,7 +66,10 @@ FakeFarm is Farm {
 with Witness = Rack {}
 
 fn run_on(farm: FakeFarm) -> Campaign {
-  with Farm = farm { run_campaign(Plan.parse(plan_source), patience) }
+  plan = Plan.parse(plan_source)
+  with Farm = farm, record.Keeper = record.Shelf.no_record {
+    run_campaign(plan, patience, Campaign.new(plan.space))
+  }
 }
 
 // The allowed pairs that can be run without this choice.

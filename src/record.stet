@@ -1,0 +1,107 @@
+// The file that keeps the runs of each build.
+import io
+import tasks
+import ./campaign { Campaign, EndedRun }
+import ./entries { Contents, heading }
+import ./history { History, recall }
+import ./inquiry { Progress }
+import ./plan { Plan }
+
+pub data Refusal { reason: Text }
+
+// No other `pairs run` can open the file until this is dropped.
+pub unique type Record { pub readonly history: History, log: io.Appender }
+
+// Opens the file to add to it, and returns the campaign that the build's saved runs have begun.
+pub fn open(path: Path, plan: Plan, build: Str) -> (Campaign, Record) {
+  (log, contents) = open_log(path) catch io.Error(e) {
+    fail Refusal { reason: if e.reason is :busy { "another run is using it" } else { why(e) } }
+  }
+
+  (campaign, history) = recall(plan, build, contents.entries)
+  (campaign, Record { history, log })
+}
+
+fn open_log(path: Path) -> (io.Appender, Contents) {
+  existed = io.exists(path)
+  var log = io.open_appender(path, wait: 0s)
+  contents = parse(log.file.read_all())
+  {
+    log.cut_to(contents.size)
+    if contents.size == 0 { log.add(heading) }
+    log.sync()
+  } catch e {
+    if not existed and contents.size == 0 { io.remove(path) }
+    fail e
+  }
+
+  (log, contents)
+}
+
+fn parse(source: [u8]) -> Contents {
+  entries.parse(source) catch damage {
+    fail Refusal {
+      reason: match damage {
+        :not_a_record => "it isn't a record of runs"
+        :at_line(number) => "the entry on line {number} is damaged"
+      },
+    }
+  }
+}
+
+fn why(e: io.Error) -> Text { "{e.reason}" }
+
+// Each entry is synced before the next is written, so that a power cut can only tear the last.
+fn Record.add(edit self, ended: EndedRun, inquiries: [Progress]) {
+  @log.add(@history.next_entry(ended, inquiries).line())
+  @log.sync()
+}
+
+const returned = tasks.Notify.new()
+
+// Saving waits for the disk, so the phones' tasks borrow the record in turn.
+pub shared port Keeper = Shelf { lend, put_back, has_failed }
+
+// `next` is the number of the run whose turn it is.
+pub type Shelf = no_record | holding(Record, next: Int) | lent | failed
+
+// Returns none if the run has to wait.
+pub fn Shelf.lend(edit self, number: Int) -> Shelf? {
+  match self {
+    :no_record => :no_record
+    :failed => :failed
+    :holding(_, next) if next == number => replace(edit self, :lent)
+    :holding(_, _) | :lent => none
+  }
+}
+
+pub fn Shelf.put_back(edit self, take shelf: Shelf) {
+  self = shelf
+  returned.wake_all()
+}
+
+pub fn Shelf.has_failed(self) -> Bool { self is :failed }
+
+// Saves the run after those with lower numbers, even if the task is canceled. Returns false if
+// saving has failed, for this run or an earlier one.
+pub fn save(number: Int, ended: EndedRun, inquiries: [Progress]) -> Bool {
+  :ok(shelf) = tasks.uncanceled(forever, () => returned.wait_for_item(() => Keeper.lend(number)))
+    else panic("this wait can't be interrupted")
+
+  var record = match take shelf {
+    :holding(held, _) => held
+    :no_record => return true
+    :failed => return false
+    :lent => panic("it's only lent to one run at a time")
+  }
+
+  tasks.uncanceled(forever, () => record.add(ended, inquiries)) catch e {
+    // This can't wait for the report, since `pairs` may be killed before then.
+    io.print_error("pairs: saving failed at run {number}: {e.unquoted()}")
+    Keeper.put_back(:failed)
+    return false
+  }
+
+  Keeper.put_back(:holding(record, number + 1))
+  true
+}
