@@ -17,8 +17,9 @@ claim never uses programs except [farm.ProgramFarm.run]
 
 // Tests an app on a farm of phones, until every pair of settings has been covered.
 type Command =
-  | plan(plan: cli.File)             // show the runs that would be made if all went well
-  | run(plan: cli.File, RunOptions)  // make the runs, and report on every pair
+  | plan(plan: cli.File)                   // show the runs that would be made if all went well
+  | run(plan: cli.File, RunOptions)        // make the runs, and report on every pair
+  | report(plan: cli.File, ReportOptions)  // report on a build's saved runs
 
 data RunOptions {
   farm: cli.Setting,       // the program that makes one run on one phone
@@ -27,7 +28,12 @@ data RunOptions {
   max_losses: Losses = 3,  // give up on a phone that loses this many runs in a row
   record: cli.File?,       // save each run in this file, and carry on from those that it has
   build: Build?,           // the app's build, which the runs are saved under
-} where (record is none) == (build is none), "--record and --build only go together"
+}
+
+data ReportOptions {
+  record: cli.File,  // the file that the runs were saved in
+  build: Build,      // the app's build, which they were saved under
+}
 
 type Timeout = Duration where it > 0s, "has to be more than 0s"
 type Rest = Duration where it >= 0s, "can't be negative"
@@ -42,6 +48,8 @@ Command is cli.Cli
 RunOptions is cli.Cli {
   farm as "--farm PROGRAM", record as "--record FILE", build as "--build NAME"
 }
+
+ReportOptions is cli.Cli { record as "--record FILE", build as "--build NAME" }
 
 data Trouble { message: Text }
 
@@ -63,9 +71,12 @@ fn preview(plan: Plan) -> Exit {
 
 // The campaign that the record has begun, if there is one.
 fn begin(plan: Plan, options: RunOptions) -> (Campaign, Shelf, Counts?) {
-  (some(file), some(build)) =
-    (options.record, options.build) else return (Campaign.new(plan.space), :no_record, none)
+  if options.record is none and options.build is none {
+    return (Campaign.new(plan.space), :no_record, none)
+  }
 
+  (some(file), some(build)) = (options.record, options.build)
+    else fail Trouble { message: "--record and --build only go together" }
   (begun, opened) = record.open(file.path(), plan, build) catch e {
     fail Trouble { message: "{file.text()}: {e.reason}" }
   }
@@ -113,16 +124,31 @@ fn run(plan: Plan, options: RunOptions) -> Exit {
   exit_for(done.ledger, plan.space, tally)
 }
 
+fn report_saved(plan: Plan, options: ReportOptions) -> Exit {
+  claim never uses programs
+  claim never uses files except [files.read]
+
+  (saved, history) = record.look_up(options.record.path(), plan, options.build) catch e {
+    fail Trouble { message: "{options.record.text()}: {e.reason}" }
+  }
+
+  tally = saved.ledger.tally(plan.space)
+  print(report.results(plan, saved, tally, history.counts))
+  exit_for(saved.ledger, plan.space, tally)
+}
+
 fn main() -> u8 {
-  // These are the codes that README.md gives for `pairs run`.
-  claim (result == 0) == (run returned :success) or not cli.read<Command> returned :run(_, _)
-  claim (result == 1) == (run returned :failures)
-  claim (result == 3) == (run returned :incomplete)
+  // These are the codes that README.md gives for `pairs run` and `pairs report`.
+  claim (result == 0) == (run returned :success or report_saved returned :success)
+    or not cli.read<Command> returned :run(_, _) | :report(_, _)
+  claim (result == 1) == (run returned :failures or report_saved returned :failures)
+  claim (result == 3) == (run returned :incomplete or report_saved returned :incomplete)
 
   command = cli.read<Command>("pairs") catch e { return cli.report(e) }
   exit = match command {
     :plan(file) => preview(read_plan(file))
     :run(file, options) => run(read_plan(file), options)
+    :report(file, options) => report_saved(read_plan(file), options)
   } catch e {
     return io.report(Exit.trouble.code, "pairs: {system.unquoted_line(e.message)}")
   }

@@ -22,6 +22,16 @@ pub fn open(path: Path, plan: Plan, build: Str) -> (Campaign, Record) {
   (campaign, Record { history, log })
 }
 
+// Takes no lock, so it works while runs are being saved.
+pub fn look_up(path: Path, plan: Plan, build: Str) -> (Campaign, History) {
+  contents = parse(io.read(path) catch e { fail Refusal { reason: why(e) } })
+  if not contents.entries.any(entry => entry.build == build) {
+    fail Refusal { reason: "it has no run of build {build}" }
+  }
+
+  recall(plan, build, contents.entries)
+}
+
 fn open_log(path: Path) -> (io.Appender, Contents) {
   existed = io.exists(path)
   var log = io.open_appender(path, wait: 0s)

@@ -21,7 +21,7 @@ pub fn preview(plan: Plan, ledger: Ledger) -> Text {
     + "{tally.covered.size} to cover in {counted(runs.size, "run")}\n"
 }
 
-// The report of `pairs run`. It has `saved` if there's a record.
+// The report of `pairs run` and `pairs report`. It has `saved` if there's a record.
 pub fn results(plan: Plan, campaign: Campaign, tally: Tally, saved: Counts? = none) -> Text {
   runs = campaign.ledger.runs
   passed_in = first_runs(runs, :passed)
