@@ -72,4 +72,5 @@
 - Saved losses count against no phone and no probe, but a phone's next run still steers away from them.
 - A last entry that's damaged, or lacks its line end, is taken to be partly saved, and the next `run`
   cuts it off. An entry that's missing from the middle of its build's, or repeated, is damage.
-- If saving fails, that's said at once, and nothing more is saved. Later progress lines are still printed.
+- If saving fails, that's said at once, and nothing more is saved. A run that isn't saved gets no
+  progress line, but it's in the report.

@@ -380,6 +380,7 @@ fn check_report(
   sent: [Words],
   max_losses: Int,
   result: CommandResult,
+  earlier: Size = 0,
 ) {
   passes = sent.filter(words => farm[words] == :passes)
   failures = sent.filter(words => farm[words] == :breaks)
@@ -405,7 +406,7 @@ fn check_report(
     == if not failures.is_empty() { 1 } else if untested.is_empty() { 0 } else { 3 }
 
   // A pair is left untested only if every phone that could run it has been given up.
-  given_up = phones_given_up(plan, farm, sent, max_losses)
+  given_up = phones_given_up(plan, farm, sent[earlier..], max_losses)
   expect listed(report, "Phones that have gone").sorted() == given_up.values().sorted()
   expect not untested.has_any(pairs_of(plan.allowed().filter(words => not given_up.has(words[0]))))
 
@@ -509,8 +510,6 @@ test "if saving fails, the runs stop, and the next run carries on from those tha
   stderr = """
     1. passed: phone=a, lang=en
     pairs: saving failed at run 2: runs.txt: the disk is full
-    2. passed: phone=a, lang=ar
-    3. lost: phone=b, lang=fr (interrupted)
     pairs: runs.txt: saving failed, so the runs were stopped
 
     """
@@ -735,4 +734,57 @@ test "report leaves a partly saved run in the file, and run makes it again" with
     expect run_command(saved_report).exit_code == 3 and read_file("runs.txt") == torn
     expect run_command(recorded_run).exit_code == 0 and read_file("runs.txt") == whole
   })
+}
+
+test "whatever fails, a run whose line was printed is saved, and the record still works"
+    with scenarios {
+  with_tool(() => {
+    write_file("plan.json", `{"settings": {"phone": ["a", "b"], "lang": ["en", "ar"]}}`)
+    Exec.register("farm", saying("failed: crash"), ["phone=b", "lang=ar"])
+    Exec.register("farm", saying("passed"))
+    first = simulate(() => run_command(recorded_run))
+    printed =
+      first.stderr.lines().filter(line => not line.starts_with("pairs: ")).map(line => "{line}")
+
+    second = run_command(recorded_run)
+    expect second.exit_code == 1 and printed.all(line => run_lines(second.stdout).has(line))
+    expect listed(second.stdout, "Likely causes of failure") == ["phone=b, lang=ar"]
+    expect run_lines(run_command(saved_report).stdout) == run_lines(second.stdout)
+  })
+}
+
+test "a record gives the report of a generated campaign, and carries it on by the same rules" (
+  seed: u32,
+) with scenarios {
+  var rng = random.new(seed)
+  plan = TeamPlan.draw(edit rng)
+  farm = draw_farm(edit rng, plan.combinations())
+  if plan.allowed().is_empty() { return }
+  with_tool(() => {
+    write_file("plan.json", json.encode(plan))
+    for words, conduct in farm { Exec.register("farm", conduct.script(), words) }
+    var earlier = 0, has_finished = false
+    for _ in 0..2 {
+      result = run_command(recorded_run)
+      sent: List<Words> = Exec.calls.map(call => copy call[1..])
+      expect sent.all(words => plan.allowed().has(words))
+      expect not has_finished or sent.size == earlier
+      check_report(plan, farm, sent, 3, result, earlier)
+
+      saved = run_command(saved_report)
+      expect saved.exit_code == result.exit_code
+      expect lasting_part(saved.stdout) == lasting_part(result.stdout)
+      expect not saved.stdout.contains("unreachable") and not saved.stdout.contains("have gone")
+      has_finished = not result.stdout.contains("Phones that have gone")
+      earlier = sent.size
+    }
+  })
+}
+
+// What a report says of runs, pairs and causes.
+fn lasting_part(report: Str) -> List<Text> {
+  text = report.replace("unreachable: no phone that can run it is left", "stopped early")
+  parts = text.split_text("\n\n")
+    .map(part => "{if part.starts_with("Build") { part.cut('\n').1 else "" } else { part }}")
+  parts.filter(part => not part.starts_with("Phones that have gone"))
 }

@@ -106,7 +106,6 @@ pub fn save(number: Int, ended: EndedRun, inquiries: [Progress]) -> Bool {
   }
 
   tasks.uncanceled(forever, () => record.add(ended, inquiries)) catch e {
-    // This can't wait for the report, since `pairs` may be killed before then.
     io.print_error("pairs: saving failed at run {number}: {e.unquoted()}")
     Keeper.put_back(:failed)
     return false

@@ -200,9 +200,8 @@ fn work(plan: Plan, patience: Patience, phone: Size) {
       )
     }
 
-    can_go_on = record.save(number, ended, Desk.progress(is_stopping))
+    if not record.save(number, ended, Desk.progress(is_stopping)) { return tasks.cancel_siblings() }
     report.print_progress(plan, number, combination, answer)
-    if not can_go_on { return tasks.cancel_siblings() }
     if has_gone { return }
     if not lost.is_empty() and tasks.sleep(patience.rest) is not :woke { return }
   }

@@ -28,8 +28,22 @@ END
 chmod +x farm
 
 # The phone that has gone has 30 + 72 pairs.
-code=0
-"$PROGRAM" run plan.json --farm ./farm > out 2> err || code=$?
-[ "$code" = 1 ]
-grep '^  language=c3, s9=c4 (failed in runs' out
-tail -n 1 out | grep -x '7668 pairs: 7547 covered, 1 failing, 102 untested, 18 forbidden'
+expect_report() {
+  summary=$1
+  shift
+  code=0
+  "$PROGRAM" "$@" plan.json > out 2> err || code=$?
+  [ "$code" = 1 ]
+  grep '^  language=c3, s9=c4 (failed in runs' out
+  tail -n 1 out | grep -x "7668 pairs: $summary, 18 forbidden"
+}
+
+without_c7='7547 covered, 1 failing, 102 untested'
+expect_report "$without_c7" run --farm ./farm
+expect_report "$without_c7" run --farm ./farm --record runs.txt --build 1
+expect_report "$without_c7" report --record runs.txt --build 1
+
+# When it's back, it's the only phone with anything to run.
+sed -i '/echo gone/d' farm
+expect_report '7649 covered, 1 failing, 0 untested' run --farm ./farm --record runs.txt --build 1
+if grep -v 'phone=c7,' err; then exit 1; fi
