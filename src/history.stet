@@ -26,8 +26,34 @@ pub type History {
   aside: List<SavedInquiry>,
 }
 
+// Whether each run was saved under this build and is allowed, and no such saved run is left out.
+pub spec fn are_counted(runs: [Run], plan: Plan, build: Str, entries: [Entry]) -> Bool {
+  (every run in runs {
+    plan.space.allows(run.combination)
+      and any entry in entries { entry.build == build and is_saved_as(run, entry, plan) }
+  })
+    and every entry in entries {
+      every combination: Combination {
+        if entry.build == build
+            and plan.is_named(combination, entry.choices)
+            and plan.space.allows(combination) {
+          any run in runs { is_saved_as(run, entry, plan) }
+        }
+      }
+    }
+}
+
+spec fn is_saved_as(run: Run, entry: Entry, plan: Plan) -> Bool {
+  plan.is_named(run.combination, entry.choices)
+    and run.outcome == entry.outcome
+    and run.note == (entry.note else "")
+}
+
 // The campaign that the build's saved runs have begun, and what it takes to save more of them.
 pub fn recall(plan: Plan, build: Str, entries: [Entry]) -> (Campaign, History) {
+  claim result.0.space == plan.space and every phone in result.0.phones { phone is :free }
+  claim are_counted(result.0.ledger.runs, plan, build, entries)
+
   own = entries.filter(entry => entry.build == build)
   var failed = Map<Int, Combination>(), failures = Map<Combination, Int>()
   for entry in own {
@@ -65,6 +91,16 @@ pub fn recall(plan: Plan, build: Str, entries: [Entry]) -> (Campaign, History) {
 
 // Returns none if the run is set aside. `failed` has the failed runs that count, by number.
 fn ended_run(plan: Plan, entry: Entry, failed: Map<Int, Combination>) -> EndedRun? {
+  claim if result is some(ended) {
+    plan.space.allows(ended.run.combination) and is_saved_as(ended.run, entry, plan)
+  }
+
+  claim if result is none {
+    every run: Combination {
+      not (plan.is_named(run, entry.choices) and plan.space.allows(run))
+    }
+  }
+
   combination = try plan.allowed_named(entry.choices)
   left_failing = entry.left_failing else []
   confirmed = pairs_in(combination).filter(pair => {
@@ -123,6 +159,8 @@ fn fingerprint_of(plan: Plan) -> Text {
 
 // The entry for the build's next run. `inquiries` are as that run has left them.
 pub fn History.next_entry(edit self, ended: EndedRun, inquiries: [Progress]) -> Entry {
+  claim result.build == @counts.build and is_saved_as(ended.run, result, @plan)
+
   run = ended.run
   @last_number += 1
   if run.outcome == :failed { _ = @failures.get_or_insert(run.combination, @last_number) }

@@ -94,6 +94,8 @@ fn run(plan: Plan, options: RunOptions) -> Exit {
     }
   }
 
+  claim if succeeds and options.record is not none { Shelf.has_failed returned false }
+
   // A report that couldn't be written is never a success.
   claim if succeeds { io.write_stdout returned _ and io.write_stdout never failed }
 
@@ -127,6 +129,13 @@ fn run(plan: Plan, options: RunOptions) -> Exit {
 fn report_saved(plan: Plan, options: ReportOptions) -> Exit {
   claim never uses programs
   claim never uses files except [files.read]
+  claim if succeeds {
+    any record.look_up(_, _, build) returned found {
+      build == options.build and is_exit_for(result, found.0.ledger.runs, plan.space)
+    }
+  }
+
+  claim if succeeds { io.write_stdout returned _ and io.write_stdout never failed }
 
   (saved, history) = record.look_up(options.record.path(), plan, options.build) catch e {
     fail Trouble { message: "{options.record.text()}: {e.reason}" }

@@ -219,8 +219,20 @@ pub fn Plan.setting_named(self, name: Str) -> Size? {
 
 // The combination's choice for each setting, by name.
 pub fn Plan.names_of(self, combination: [Size]) -> Map<Text, Text> {
+  require @space.allows(combination)
+  claim @is_named(combination, result)
+
   var names = Map<Text, Text>()
-  for at, setting in @settings { names[setting.name] = setting.choices[combination[at]] }
+  for at, setting in @settings {
+    invariant names.size == at
+    invariant every later in at..@settings.size { not names.has(@settings[later].name) }
+    invariant every done in 0..at {
+      names.get(@settings[done].name) == @settings[done].choices[combination[done]]
+    }
+
+    names[setting.name] = setting.choices[combination[at]]
+  }
+
   names
 }
 

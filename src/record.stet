@@ -3,7 +3,7 @@ import io
 import tasks
 import ./campaign { Campaign, EndedRun }
 import ./entries { Contents, heading }
-import ./history { History, recall }
+import ./history { History, are_counted, recall }
 import ./inquiry { Progress }
 import ./plan { Plan }
 
@@ -12,8 +12,17 @@ pub data Refusal { reason: Text }
 // No other `pairs run` can open the file until this is dropped.
 pub unique type Record { pub readonly history: History, log: io.Appender }
 
+// Whether the campaign has just the runs that count, of the entries that were read.
+pub spec fn is_recalled(campaign: Campaign, plan: Plan, build: Str) -> Bool {
+  campaign.space == plan.space and any entries.parse(_) returned contents {
+    are_counted(campaign.ledger.runs, plan, build, contents.entries)
+  }
+}
+
 // Opens the file to add to it, and returns the campaign that the build's saved runs have begun.
 pub fn open(path: Path, plan: Plan, build: Str) -> (Campaign, Record) {
+  claim if succeeds { is_recalled(result.0, plan, build) }
+
   (log, contents) = open_log(path) catch io.Error(e) {
     fail Refusal { reason: if e.reason is :busy { "another run is using it" } else { why(e) } }
   }
@@ -24,6 +33,8 @@ pub fn open(path: Path, plan: Plan, build: Str) -> (Campaign, Record) {
 
 // Takes no lock, so it works while runs are being saved.
 pub fn look_up(path: Path, plan: Plan, build: Str) -> (Campaign, History) {
+  claim if succeeds { is_recalled(result.0, plan, build) }
+
   contents = parse(io.read(path) catch e { fail Refusal { reason: why(e) } })
   if not contents.entries.any(entry => entry.build == build) {
     fail Refusal { reason: "it has no run of build {build}" }
@@ -63,6 +74,13 @@ fn why(e: io.Error) -> Text { "{e.reason}" }
 
 // Each entry is synced before the next is written, so that a power cut can only tear the last.
 fn Record.add(edit self, ended: EndedRun, inquiries: [Progress]) {
+  claim before io.Appender.add(_, written) {
+    last History.next_entry(_, ended, _) returned entry and written == entry.line().bytes
+  }
+
+  claim before io.Appender.sync(_) { io.Appender.add returned _ }
+  claim if succeeds { io.Appender.sync returned _ }
+
   @log.add(@history.next_entry(ended, inquiries).line())
   @log.sync()
 }
@@ -95,10 +113,13 @@ pub fn Shelf.has_failed(self) -> Bool { self is :failed }
 // Saves the run after those with lower numbers, even if the task is canceled. Returns false if
 // saving has failed, for this run or an earlier one.
 pub fn save(number: Int, ended: EndedRun, inquiries: [Progress]) -> Bool {
-  :ok(shelf) = tasks.uncanceled(forever, () => returned.wait_for_item(() => Keeper.lend(number)))
-    else panic("this wait can't be interrupted")
+  claim if result {
+    Record.add(_, ended, _) returned _ or wait_for_turn returned :no_record
+  }
 
-  var record = match take shelf {
+  claim never uses files except [io.Appender.add, io.Appender.sync]
+
+  var record = match wait_for_turn(number) {
     :holding(held, _) => held
     :no_record => return true
     :failed => return false
@@ -113,4 +134,10 @@ pub fn save(number: Int, ended: EndedRun, inquiries: [Progress]) -> Bool {
 
   Keeper.put_back(:holding(record, number + 1))
   true
+}
+
+fn wait_for_turn(number: Int) -> Shelf {
+  :ok(shelf) = tasks.uncanceled(forever, () => returned.wait_for_item(() => Keeper.lend(number)))
+    else panic("this wait can't be interrupted")
+  shelf
 }

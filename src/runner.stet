@@ -85,6 +85,7 @@ fn Dispatcher.finish(edit self, combination: Combination, answer: Answer) -> (En
     and (run.outcome == :passed) == (answer.verdict == :passed)
     and (run.outcome == :failed) == (answer.verdict == :failed)
   claim @campaign.phones == (old @campaign.phones).with_item_at(combination[phone_setting], :free)
+  claim @campaign.ledger.runs.last() == result.0.run and result.1 == @campaign.ledger.runs.size
 
   @rouse()
   ended = @campaign.finish(combination[phone_setting], answer.verdict.outcome, answer.note)
@@ -170,6 +171,14 @@ fn work(plan: Plan, patience: Patience, phone: Size) {
   // It's only given up after a lost run, and no other phone is given up in its place.
   claim before Desk.retire(retired, _) {
     retired == phone and last send returned answer and answer.verdict is :lost | :gone
+  }
+
+  // A run's progress line comes only after that run has been saved.
+  claim before report.print_progress(_, number, combination, _) {
+    last Desk.finish(combination, _) returned finished
+      and finished.1 == number
+      and last record.save(number, ended, _) returned true
+      and identical(ended, finished.0)
   }
 
   // The runs that its line speaks of are its last `max_losses`.
