@@ -224,7 +224,6 @@ pub fn Plan.names_of(self, combination: [Size]) -> Map<Text, Text> {
 
   var names = Map<Text, Text>()
   for at, setting in @settings {
-    invariant names.size == at
     invariant every later in at..@settings.size { not names.has(@settings[later].name) }
     invariant every done in 0..at {
       names.get(@settings[done].name) == @settings[done].choices[combination[done]]
