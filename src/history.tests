@@ -170,3 +170,24 @@ test "a run is set aside unless it's an allowed combination, with exactly the pl
   expect history.counts == Counts { build: "1", counted: 1, set_aside: 5, failed_aside: 2 }
   expect campaign.ledger.runs == [Run { combination: [0, 0], outcome: :passed }]
 }
+
+test "an outage is still known when it's carried on, even if every pass is set aside" {
+  settings = ["phone", "v", "w", "x", "y", "z"].map(name => `"` + name + `": ["1", "2", "3"]`)
+  source = `{"settings": {` + settings.join(", ") + "}"
+  var first = Session.new(source + "}", []), runs = 0
+  expect first.play(u32(each(0..5)), 2000, _ => {
+    runs += 1
+    if runs <= 5 { :passed } else { :failed }
+  })
+
+  again = Session.new(source + "}", first.entries)
+  expect again.campaign.diagnosis.is_outage()
+  expect again.findings() == first.findings() and not again.has_work()
+
+  passes = first.entries[..5].map(
+    entry => Map.of(entry.choices.keys(), name => (name, [entry.choices[name]]))
+  )
+  without = Session.new(source + `, "forbidden": ` + json.encode(passes) + "}", first.entries)
+  expect without.history.counts.set_aside == 5
+  expect without.causes() == "  no choice in particular, since no run has passed"
+}
