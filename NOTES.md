@@ -10,9 +10,9 @@
 3. The covered, failing, untested and forbidden counts add up exactly to the number of pairs.
 4. A pair is called forbidden only if no allowed combination contains it.
 5. A lost run loses no pair: it's tested later, as long as a phone that can test it is left.
-6. A phone gets one run at a time, and none once it has gone. Only a run's process group is killed
-   when it ends, so a process that has left the group, as under `setsid` or plain `timeout`, can
-   still be using the phone during the next run.
+6. A phone gets one run at a time, and none once it has gone, until the next `run`. Only a run's
+   process group is killed when it ends, so a process that has left the group, as under `setsid` or
+   plain `timeout`, can still be using the phone during the next run.
 7. Choices are never blamed for a failure if a passing run contained them all, at any time in the
    campaign. So a phone that breaks partway is reported as many narrow causes, and not as one.
 8. If the farm's program ends by itself, and the last line read is `failed`, the report has a failed

@@ -19,9 +19,12 @@ standard error and the report on standard output. Ctrl-C stops the runs, and sti
 | `--timeout TIME` | 15m | A run that takes longer is stopped, and lost |
 | `--rest TIME` | 30s | How long a phone rests after a lost run |
 | `--max-losses N` | 3 | A phone that loses this many runs in a row has gone |
+| `--record FILE` | | Save each run in this file, and carry on from those that it has |
+| `--build NAME` | | The app's build, in any printable text. It only goes with `--record` |
 
 The exit code is 0 if every allowed pair is covered and no run failed, 1 if any run failed, 3 if none
-did but pairs are left untested, and 2 for a bad plan or option, or a report that couldn't be written.
+did but pairs are left untested, and 2 for a bad plan, option or record, a run that couldn't be saved,
+or a report that couldn't be written.
 
 ## The plan
 
@@ -73,16 +76,69 @@ phone's line in the report, which gives the choices that all of those runs share
 It leaves out the phone and any setting with only one choice, and gives none if `--max-losses` is 1 or
 the farm said `gone`. Runs can also share a choice by chance, or because a restriction allows no other.
 
+## The record
+
+    out/pairs run demo/plan.json --farm demo/farm.sh --rest 1s --record runs.txt --build 4.2
+    out/pairs report demo/plan.json --record runs.txt --build 4.2
+
+`run` saves each run before it prints its progress line, and creates the file if it's missing or
+empty. Give the same command again after Ctrl-C, a reboot, a phone that went or a change to the plan,
+and it makes only the runs and probes that are missing. Every phone starts free. The build's saved
+runs come first in the report and count like any others, so a saved failure still gives exit code 1.
+Another build's runs count for nothing.
+
+Saved runs are matched to the plan by names. One that isn't an allowed combination of today's plan,
+with exactly its settings, is set aside until a plan allows it again. The report says how many:
+
+    Build 4.2: 1 earlier run counted, 3 set aside (2 failed)
+
+`report` prints the report of the saved runs, with the exit code that `run` would give for them. It
+starts nothing, writes nothing, and works while a `run` is using the file. No phone counts as gone.
+
+Both refuse a file that isn't a record, or has a damaged entry before its last. A last entry that was
+only partly saved doesn't count, and the next `run` cuts it off. `run` also refuses a file that it
+can't write or that another `run` is using, and `report` a missing file or a build with no saved run.
+If saving fails, the runs stop as they do on Ctrl-C, and the exit code is 2.
+
+The file has a heading, and then a line for each run: a JSON object, a space, and the CRC-32 of that
+JSON in hex. So an entry that's edited by hand is damaged, but all of a build's lines can be deleted
+while no `run` is using the file.
+
+    pairs record, form 1
+    {"build":"4.2","number":1,"outcome":"passed","choices":{"phone":"a","lang":"en"}} 943256b5
+    {"build":"4.2","number":2,"outcome":"lost","choices":{"phone":"a","lang":"ar"},"note":"taken back"} ef900dc2
+
+| Field | Meaning |
+|-|-|
+| `build`, `number` | The build, and the run's place among its runs, counting those that are set aside |
+| `outcome`, `choices`, `note` | `passed`, `failed` or `lost`, the choice for each setting, and any note |
+| `probe_of` | For a probe, the `number` of the failed run that it repeats or varies |
+| `left_failing` | The pairs that this run has left as failing, each by its two settings |
+| `inquiries` | If they've changed, all of the build's inquiries into failures, as this run left them |
+
+An inquiry has the `number` of a failed run as its `subject`, a checksum of the `plan`, a `status`
+(`open`, `ended` or `fruitless`), whether it `may_move` to a variation that also fails, and the `steps`
+that it's still owed.
+
 ## What's proved
 
-**From the farm to the record**
-- A run is recorded as passed or failed only if the farm said so of that very combination. Each run
+**From the farm to the list of runs**
+- A new run is recorded as passed or failed only if the farm said so of that very combination. Each run
   that's sent is recorded once, with its own answer, and one that got no answer is lost.
 - The farm says `failed` exactly when its program ended by itself, and the line that was kept of its
   output is that word, with or without a note. That holds even if the output was left open.
 - It says `passed` exactly when that line is `passed`, the program ended by itself with exit code 0,
   and its output was closed. Keeping the last line is only tested, and so are the notes, that `gone`
   stands with the output open, and stopping the program when its time is up.
+
+**The record**
+- Of the entries that were read from the file, one counts exactly when it's of this build, and its
+  names are an allowed combination with exactly the plan's settings. It keeps its outcome and note.
+  Reading the file, the runs' order and that none counts twice are only tested.
+- A progress line is printed only after its run's entry has been written and synced, unless that
+  run was told that there's no record. The entry has the run's choices, outcome and note. That `main`
+  hands over the record that it opened, and that an entry reads back, are only tested.
+- `pairs report` starts no program, and writes no file.
 
 **The pairs**
 - The report's four lists have every pair between them, and their counts add up exactly to the
@@ -119,10 +175,10 @@ the farm said `gone`. Runs can also share a choice by chance, or because a restr
   all of those were lost. That no shared choice is missed, and the line's wording, are only tested.
 
 **The exit code and the causes**
-- `pairs run` exits with 0 only if no run failed, any two choices that an allowed combination has
-  were together in a run that passed, and the report was written. It exits with 1 only if a run
-  failed, and with 3 only if none did and some such pair isn't covered. (`--help` and `pairs plan`
-  exit with 0 too.)
+- `pairs run` and `pairs report` exit with 0 only if no run failed, any two choices that an allowed
+  combination has were together in a run that passed, and the report was written. They exit with 1
+  only if a run failed, and with 3 only if none did and some such pair isn't covered. (`--help` and
+  `pairs plan` exit with 0 too.)
 - Each likely cause is clear of every passing run: none of them had all of its choices.
 
 The proofs take Stet's libraries as given, such as those that read JSON and run programs. They don't
@@ -131,7 +187,7 @@ say that the program never panics, or that it ends.
 ## What's checked as it runs
 
 A bug that broke one of these would stop the program, with exit code 101 and no report.
-- A run is allowed, both when it's sent and when its arguments are written.
+- A run is allowed when it's sent, when its arguments are written and when it's saved.
 - A phone that asks for a run is free, and a run that ends is the one that its phone was given.
 
 ## What's only tested
@@ -151,4 +207,8 @@ farms. Other tests use fake farms, simulated faults and real programs. Only thes
   narrow. A cause's line says which of its choices the probes didn't bear out.
 - That an outage is noticed, so that probes stop, and that one hanging choice or pair leaves no other
   pair untested. Restrictions or failures beside the hang still can.
+- That a `run` that carries on makes just what's missing, probes included, that a finished campaign
+  makes no more, and that `report` gives what the last `run` printed. The `Build` line.
+- That a record survives a kill, a power cut or a failing disk, that one `run` uses it at a time, that
+  damage is refused, and that the runs stop with exit code 2 if saving fails.
 - That few runs are needed. The design is greedy, and doesn't always find the fewest.
