@@ -58,7 +58,11 @@ pub fn Campaign.new(take space: Space) -> Campaign {
 
 // A campaign that has made these runs already, and has got this far with its inquiries.
 pub fn Campaign.resume(space: Space, earlier: [EndedRun], inquiries: [Progress]) -> Campaign {
-  require every ended in earlier { space.allows(ended.run.combination) }
+  proved require every ended in earlier { space.allows(ended.run.combination) }
+  proved require every ended in earlier {
+    every pair in ended.confirmed { pair.is_in(ended.run.combination) }
+  }
+
   claim result.space == space and result.ledger.runs == earlier.map(ended => ended.run)
   claim every phone in result.phones { phone is :free }
 
@@ -271,8 +275,8 @@ pub fn Campaign.finish(
 }
 
 fn Campaign.record(edit self, run: Run, confirmed: [Pair]) {
-  require @space.allows(run.combination)
-  require every pair in confirmed { pair.is_in(run.combination) }
+  proved require @space.allows(run.combination)
+  proved require every pair in confirmed { pair.is_in(run.combination) }
 
   @ledger.record(run)
   match run.outcome {
