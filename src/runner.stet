@@ -70,6 +70,9 @@ fn Dispatcher.next_order(edit self, phone: Size) -> Order? {
 
 fn Dispatcher.is_over(self) -> Bool {
   claim if result { @campaign.is_complete() } by { idle_means_complete(@campaign) }
+  claim if result {
+    every state in @campaign.phones { state is not :running(_) }
+  }
 
   every phone, state in @campaign.phones { state is :gone(_) or @idle.has(phone) }
 }
