@@ -1,8 +1,11 @@
 # Notes
 
 ## Open questions
-- **Should a campaign that ended in an outage be tried again?** Today it counts as finished if it
-  kept all its phones, so running it again makes no run. A new `--build` name starts afresh.
+- **Should a retest that wasn't made keep the exit code from being 0?** Today it doesn't, since the
+  rules for the exit code haven't changed. If every pair is covered and no run failed, the code is 0,
+  even with lines that say "not retested", as when a retest hangs until its phone is given up.
+- **Should a failure be retested after the plan has gained or lost a setting?** Today it isn't, since
+  no run can be exactly that combination. So such a change leaves every line as "not retested".
 
 ## Rules that must always hold
 1. A pair counts as covered only by a completed, passing run that contained both choices.
@@ -23,6 +26,9 @@
 11. With a record, a run whose progress line was printed is in it, however `pairs` ends, unless
     `pairs` has said that saving failed. No saved run is ever removed.
 12. A saved run counts only for its own build, and only if today's plan allows it.
+13. With `--retest OLD`, every combination that failed under OLD has exactly one line in the report's
+    section of retests.
+14. A retest's line says "passed" only if this build passed that very combination, and never failed it.
 
 ## Other rules
 - The farm is the team's own program, which makes one run on one phone.
@@ -57,10 +63,12 @@
 - A cause can have a choice that made no difference when it was varied, to keep it clear of the runs
   that passed. Its line then says that it "still failed without" that choice.
 - Later runs keep clear of known causes. A pair that can't is run anyway, and is left as failing
-  once such a run has failed.
+  once such a run has failed. A retest is made even if it has a known cause in it, or in an outage.
 - If three inquiries find no variation that passes, and no run passes meanwhile, that's taken for an
   outage. Until a run passes, failures aren't looked into, and each pair that's left is tried once.
   If none does, the report says that there was a possible outage.
+- A campaign that ended in an outage with all its phones has finished, so running it again makes no
+  run, unless `--retest` gives it some. A new `--build` name starts afresh.
 - After SIGINT, SIGTERM or SIGHUP, the runs in progress are lost, the report is printed, and the
   program ends by that signal, unless saving failed, which gives exit code 2. Without a record, the
   next `run` starts afresh.
@@ -74,3 +82,9 @@
   cuts it off. An entry that's missing from the middle of its build's, or repeated, is damage.
 - If saving fails, that's said at once, and nothing more is saved. A run that isn't saved gets no
   progress line, but it's in the report.
+- A failure of OLD that today's plan doesn't allow is never run. Its line says "not retested", even if
+  this build has a run of it that's set aside. Settings that the plan no longer has come last in it.
+- A probe that failed under OLD is retested like any other failed run, and so is a flaky run.
+- A phone's retests come before its probes too. A lost retest waits only for a run that the phone
+  hasn't also just lost, and if there's none, the retests come first again. It waits in the same way
+  if it was lost in an earlier `run`.
