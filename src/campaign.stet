@@ -20,6 +20,8 @@ pub type Campaign {
   pub readonly ledger: Ledger,
   pub readonly phones: List<Phone>,
   pub readonly diagnosis: Diagnosis = Diagnosis.new(),
+  // The combinations that have to pass or fail even if their pairs are covered, in order.
+  pub readonly retests: List<Combination>,
   open: Set<Pair>,
   // The pairs that couldn't be kept clear of a known cause, and failed when they were run anyway.
   confirmed: Set<Pair> = Set(),
@@ -47,17 +49,22 @@ pub type Campaign {
     every at, phone in old @phones { phone is not :gone(_) or @phones.get(at) == phone }
   }
 
-pub fn Campaign.new(take space: Space) -> Campaign {
+pub fn Campaign.new(take space: Space, take retests: List<Combination> = []) -> Campaign {
   claim result.space == old space and result.ledger.runs.is_empty()
   claim every phone in result.phones { phone is :free }
 
   open = Set.of(all_pairs(space.sizes).filter(pair => pair.example(space) is not none))
   phones = List.filled(space.sizes[phone_setting], Phone.free)
-  Campaign { space, reachable: space, ledger: Ledger.new(), phones, open }
+  Campaign { space, reachable: space, ledger: Ledger.new(), phones, retests, open }
 }
 
 // A campaign that has made these runs already, and has got this far with its inquiries.
-pub fn Campaign.resume(space: Space, earlier: [EndedRun], inquiries: [Progress]) -> Campaign {
+pub fn Campaign.resume(
+  space: Space,
+  earlier: [EndedRun],
+  inquiries: [Progress],
+  retests: [Combination] = [],
+) -> Campaign {
   proved require every ended in earlier { space.allows(ended.run.combination) }
   proved require every ended in earlier {
     every pair in ended.confirmed { pair.is_in(ended.run.combination) }
@@ -66,7 +73,7 @@ pub fn Campaign.resume(space: Space, earlier: [EndedRun], inquiries: [Progress])
   claim result.space == space and result.ledger.runs == earlier.map(ended => ended.run)
   claim every phone in result.phones { phone is :free }
 
-  var campaign = Campaign.new(space)
+  var campaign = Campaign.new(space, retests)
   for ended in earlier {
     campaign.record(ended.run, ended.confirmed)
     campaign.diagnosis.learn(ended.run, ended.probe_of)
@@ -118,7 +125,8 @@ pub fn Campaign.start(edit self, phone: Size) -> Combination? {
 
 // The most pressing run for the phone that isn't one of those to be avoided.
 inline fn Campaign.next_run(edit self, phone: Size, avoided: [Combination]) -> Combination? {
-  @diagnosis.send_probe(@ledger, @reachable.without(avoided), phone)
+  @next_retest(phone, avoided)
+    else @diagnosis.send_probe(@ledger, @reachable.without(avoided), phone)
     else @covering_run(phone, avoided)
     else @doubtful_run(phone, avoided)
 }
@@ -183,6 +191,16 @@ spec fn Campaign.has_no_doubtful_run_for(self, phone: Size) -> Bool {
       }
     }
   }
+}
+
+// Unlike other runs, a retest doesn't keep clear of the known causes.
+fn Campaign.next_retest(self, phone: Size, avoided: [Combination]) -> Combination? {
+  @retests.first_where(run => {
+    run.get(phone_setting) == phone
+      and not @ledger.has_completed(run)
+      and not avoided.has(run)
+      and @space.allows(run)
+  })
 }
 
 // A run that keeps clear of the known causes, and so should pass.

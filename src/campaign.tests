@@ -42,7 +42,16 @@ test "the end of one phone's run frees no other, and brings none back" {
 // Plays a campaign to its end, with the phones starting and finishing in a random order.
 // `outcome_of` returns none for a phone that goes.
 fn play(space: Space, seed: u32, outcome_of: fn(Combination) -> Outcome?) -> Campaign {
-  var campaign = Campaign.new(space), rng = random.new(seed)
+  play_on(Campaign.new(space), seed, outcome_of)
+}
+
+fn play_on(
+  take campaign: Campaign,
+  seed: u32,
+  outcome_of: fn(Combination) -> Outcome?,
+) -> Campaign {
+  space = copy campaign.space
+  var rng = random.new(seed)
   var phones = List<Size>.filled_by(campaign.phones.size, phone => phone)
   loop {
     rng.shuffle(edit phones)
@@ -310,4 +319,74 @@ test "a probe is still made after two signals have lost it" {
 
   expect causes_of(saved.campaign) == Set.of(faults)
   expect saved.campaign.ledger.times([0, 0, 0], :failed) >= 2
+}
+
+fn runs_on(campaign: Campaign, phone: Size) -> List<Combination> {
+  campaign.ledger.runs.map(run => run.combination).filter(run => run[0] == phone)
+}
+
+test "a phone makes its retests in order, before its probes and other runs" (seed: u32) {
+  retests: List<Combination> = [[1, 3, 2, 2], [0, 3, 1, 0], [1, 0, 0, 1], [1, 3, 0, 0]]
+  faults = [fault([(1, 3)])]
+  done = play_on(Campaign.new(bank, retests), seed, run => outcome_with(faults, run))
+  expect runs_on(done, 0)[0] == retests[1]
+  expect runs_on(done, 1).first_items(3) == [retests[0], retests[2], retests[3]]
+  expect causes_of(done) == Set.of(faults)
+}
+
+test "a lost retest waits until its phone has completed a run, or has no other" {
+  var losses_left = 3
+  done = play_on(Campaign.new(Space { sizes: [1, 3], rules: [] }, [[0, 2], [0, 1]]), 0, run => {
+    if run != [0, 2] or losses_left == 0 { return :passed }
+    losses_left -= 1
+    :lost
+  })
+
+  expect runs_on(done, 0).map(run => run[1]) == [2, 1, 2, 0, 2, 2]
+}
+
+test "a retest is made though its pairs are covered, and its failure is looked into" (seed: u32) {
+  var saved = Saved { campaign: Campaign.new(bank) }
+  saved.play_out([])
+  unseen = all_combinations(bank).filter(run => saved.campaign.ledger.times(run, :passed) == 0)
+  retest = unseen[seed % unseen.size]
+  made = saved.runs[0].run.combination
+  resumed = Campaign.resume(bank, saved.runs, [], [made, retest])
+  done = play_on(resumed, seed, run => if run == retest { :failed } else { :passed })
+  expect done.ledger.runs[saved.runs.size].combination == retest
+  expect done.ledger.times(made, :passed) == 1
+  expect done.diagnosis.causes.map(cause => cause.example) == [retest]
+}
+
+test "a retest is made even if a known cause is in it" {
+  faults = [fault([(1, 0)])]
+  var saved = Saved { campaign: Campaign.new(bank) }
+  saved.play_out(faults)
+  retests = all_combinations(bank).filter(run => run[1] == 0)
+  resumed = Campaign.resume(bank, saved.runs, saved.campaign.progress(false), retests)
+  done = play_on(resumed, 0, run => outcome_with(faults, run))
+  expect retests.all(run => done.ledger.times(run, :failed) > 0)
+  expect causes_of(done) == Set.of(faults)
+}
+
+test "whatever the runs do, each allowed retest is completed unless its phone has gone" (
+  sample: Sample,
+  seed: u32,
+  failure_rate: u8,
+) {
+  space = sample.space()
+  var rng = random.new(seed), retests = all_combinations(space)
+  rng.shuffle(edit retests)
+  retests.truncate(rng.below(20))
+  done = play_on(Campaign.new(space, retests), seed, _ => match rng.below(30) {
+    0 => none
+    1..=6 => :lost
+    else => if rng.below(255) < failure_rate { :failed } else { :passed }
+  })
+
+  for run in retests.filter(run => space.allows(run) and done.phones[run[0]] is :free) {
+    expect done.ledger.times(run, :passed) + done.ledger.times(run, :failed) > 0
+  }
+
+  expect done.diagnosis.unexplained.is_empty()
 }

@@ -13,14 +13,21 @@ pub type Ledger {
   pub readonly runs: List<Run> = [],
   passed: Set<Pair> = Set(),
   failed: Set<Pair> = Set(),
+  completed: Set<Combination> = Set(),
   // How many of the runs were made before this `pairs run` began.
   earlier: Size = 0,
 }
   claim every pair: Pair { @passed.has(pair) == was_in(@runs, pair, :passed) }
   claim every pair: Pair { @failed.has(pair) == was_in(@runs, pair, :failed) }
+  claim every run: Combination { @completed.has(run) == was_completed(@runs, run) }
 
 pub spec fn was_in(runs: [Run], pair: Pair, outcome: Outcome) -> Bool {
   any run in runs { run.outcome == outcome and pair.is_in(run.combination) }
+}
+
+// Whether a run of this very combination has passed or failed.
+pub spec fn was_completed(runs: [Run], combination: Combination) -> Bool {
+  any run in runs { run.outcome != :lost and run.combination == combination }
 }
 
 pub fn Ledger.new() -> Ledger {
@@ -38,10 +45,13 @@ pub fn Ledger.record(edit self, take run: Run) {
     :lost => {}
   }
 
+  if run.outcome != :lost { @completed.add(run.combination) }
   @runs.push(run)
 }
 
 pub fn Ledger.covers(self, pair: Pair) -> Bool { @passed.has(pair) }
+
+pub fn Ledger.has_completed(self, combination: Combination) -> Bool { @completed.has(combination) }
 
 pub fn Ledger.count(self, outcome: Outcome) -> Int { @runs.count(run => run.outcome == outcome) }
 
