@@ -8,6 +8,7 @@ import ./inquiry { Progress, Step }
 import ./ledger { Run }
 import ./pairs { pairs_in }
 import ./plan { Plan }
+import ./retests { Retests }
 import ./space { Choice, Combination }
 
 // What became of a build's saved runs.
@@ -15,6 +16,7 @@ pub data Counts { build: Text, counted: Size, set_aside: Size, failed_aside: Siz
 
 pub type History {
   pub readonly counts: Counts,
+  pub readonly retests: Retests?,
   plan: Plan,
   fingerprint: Text,
   last_number: Int,
@@ -50,7 +52,13 @@ spec fn is_saved_as(run: Run, entry: Entry, plan: Plan) -> Bool {
 }
 
 // The campaign that the build's saved runs have begun, and what it takes to save more of them.
-pub fn recall(plan: Plan, build: Str, entries: [Entry]) -> (Campaign, History) {
+// `retested` is the earlier build whose failures are to be run again.
+pub fn recall(
+  plan: Plan,
+  build: Str,
+  entries: [Entry],
+  retested: Text? = none,
+) -> (Campaign, History) {
   claim result.0.space == plan.space and every phone in result.0.phones { phone is :free }
   claim are_counted(result.0.ledger.runs, plan, build, entries)
 
@@ -85,8 +93,19 @@ pub fn recall(plan: Plan, build: Str, entries: [Entry]) -> (Campaign, History) {
     failed_aside: own.count(entry => entry.outcome == :failed) - failed.size,
   }
 
-  history = History { counts, plan, fingerprint, last_number: own.size, failures, inquiries, aside }
-  (Campaign.resume(plan.space, earlier, resumed), history)
+  retests = retested.map(name => Retests.of(name, entries))
+  history = History {
+    counts,
+    retests,
+    plan,
+    fingerprint,
+    last_number: own.size,
+    failures,
+    inquiries,
+    aside,
+  }
+
+  (Campaign.resume(plan.space, earlier, resumed, retests?.allowed(plan) else []), history)
 }
 
 // Returns none if the run is set aside. `failed` has the failed runs that count, by number.

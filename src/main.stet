@@ -5,7 +5,7 @@ import system
 import ./campaign { Campaign }
 import ./exits { Exit, exit_for, is_exit_for }
 import ./farm { Farm, ProgramFarm }
-import ./history { Counts }
+import ./history { History }
 import ./plan { Plan }
 import ./record { Keeper, Shelf }
 import ./report
@@ -70,7 +70,7 @@ fn preview(plan: Plan) -> Exit {
 }
 
 // The campaign that the record has begun, if there is one.
-fn begin(plan: Plan, options: RunOptions) -> (Campaign, Shelf, Counts?) {
+fn begin(plan: Plan, options: RunOptions) -> (Campaign, Shelf, History?) {
   if options.record is none and options.build is none {
     return (Campaign.new(plan.space), :no_record, none)
   }
@@ -81,8 +81,8 @@ fn begin(plan: Plan, options: RunOptions) -> (Campaign, Shelf, Counts?) {
     fail Trouble { message: "{file.text()}: {e.reason}" }
   }
 
-  counts = copy opened.history.counts
-  (begun, :holding(opened, counts.counted + 1), counts)
+  history = copy opened.history
+  (begun, :holding(opened, history.counts.counted + 1), history)
 }
 
 // A signal stops the runs, but what they've shown so far is still reported.
@@ -142,7 +142,7 @@ fn report_saved(plan: Plan, options: ReportOptions) -> Exit {
   }
 
   tally = saved.ledger.tally(plan.space)
-  print(report.results(plan, saved, tally, history.counts))
+  print(report.results(plan, saved, tally, history))
   exit_for(saved.ledger, plan.space, tally)
 }
 

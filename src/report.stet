@@ -3,10 +3,11 @@ import io
 import ./campaign { Campaign }
 import ./causes { Cause, likely_causes, varied_settings }
 import ./farm { Answer }
-import ./history { Counts }
+import ./history { Counts, History }
 import ./ledger { Ledger, Outcome, Run, Tally }
 import ./pairs { Pair, pairs_in }
 import ./plan { Plan, phone_setting }
+import ./retests { Names, Retests, finding }
 import ./space { Choice, Combination, Space }
 
 // The report of `pairs plan`, from a rehearsal in which every run passed.
@@ -22,7 +23,7 @@ pub fn preview(plan: Plan, ledger: Ledger) -> Text {
 }
 
 // The report of `pairs run` and `pairs report`. It has `saved` if there's a record.
-pub fn results(plan: Plan, campaign: Campaign, tally: Tally, saved: Counts? = none) -> Text {
+pub fn results(plan: Plan, campaign: Campaign, tally: Tally, saved: History? = none) -> Text {
   runs = campaign.ledger.runs
   passed_in = first_runs(runs, :passed)
   failed_in = first_runs(runs, :failed)
@@ -39,7 +40,8 @@ pub fn results(plan: Plan, campaign: Campaign, tally: Tally, saved: Counts? = no
     + section("Likely causes of failure", likely.map(cause => cause_line(plan, runs, cause)))
     + section("Failed runs with no likely cause", unexplained_lines(plan, campaign.ledger, likely))
     + section("Possible outage", outage_lines(campaign))
-    + (saved.map(counts => build_line(counts)) else "")
+    + (saved?.retests.map(retests => retest_section(plan, runs, retests)) else "")
+    + (saved.map(history => build_line(history.counts)) else "")
     + summary(campaign.ledger, tally)
 }
 
@@ -160,6 +162,22 @@ fn outage_lines(campaign: Campaign) -> List<Text> {
   last_pass = campaign.ledger.runs.find_last_where(run => run.outcome == :passed) else return []
   number = last_pass + 1
   ["No run has passed since run {number}, so later failures may not be due to their choices."]
+}
+
+fn retest_section(plan: Plan, runs: [Run], retests: Retests) -> Text {
+  lines = retests.failed.map(names => retest_line(plan, runs, names))
+  section("Retests of build {retests.build}", lines)
+}
+
+fn retest_line(plan: Plan, runs: [Run], names: Names) -> Text {
+  settings = names.keys().sorted_by(name => plan.setting_named(name) else plan.settings.size)
+  remark = match finding(plan, runs, names) {
+    :passed(number) => "passed in run {number}"
+    :failed(number) => "failed in run {number}"
+    :not_retested => "not retested"
+  }
+
+  "{settings.map(name => "{name}={names[name]}").join(", ")} ({remark})"
 }
 
 fn build_line(counts: Counts) -> Text {

@@ -1,4 +1,6 @@
 import random
+import ./entries { Entry }
+import ./history { recall }
 import ./space { Choice, Combination }
 
 const plan_source = `
@@ -113,4 +115,38 @@ test "a campaign that's stopped early says what it didn't get to" {
   expect report.contains("  1. phone=a, size=small, sign_in=pin (not looked into)\n")
   expect report.contains("  phone=a, size=big (stopped early)\n")
   expect report.ends_with("12 pairs: 0 covered, 6 failing, 5 untested, 1 forbidden\n")
+}
+
+test "each failure of the earlier build has a line, even if the plan no longer allows it" {
+  saved: List<(Text, Outcome, List<(Text, Text)>)> = [
+    ("1", :failed, [("phone", "b"), ("sign_in", "face"), ("size", "big")]),
+    ("1", :failed, [("phone", "a"), ("size", "big"), ("sign_in", "face")]),
+    ("1", :failed, [("phone", "a"), ("size", "big"), ("sign_in", "pin")]),
+    ("1", :failed, [("phone", "c"), ("size", "big"), ("sign_in", "pin")]),
+    ("1", :failed, [("phone", "a"), ("theme", "dark"), ("size", "big"), ("sign_in", "pin")]),
+    ("1", :failed, [("phone", "a"), ("size", "big")]),
+    ("2", :passed, [("phone", "a"), ("size", "big"), ("sign_in", "face")]),
+    ("2", :passed, [("phone", "a"), ("size", "big"), ("sign_in", "pin")]),
+    ("2", :failed, [("phone", "b"), ("size", "big"), ("sign_in", "face")]),
+  ]
+
+  plan = Plan.parse(plan_source)
+  entries = List.filled_by(saved.size, at => {
+    (build, outcome, names) = saved[at]
+    Entry { build, number: at + 1, outcome, choices: Map.of_pairs(names) }
+  })
+
+  (campaign, history) = recall(plan, "2", entries, "1")
+  expect campaign.retests == [[1, 1, 1], [0, 1, 0]]
+  expect results(plan, campaign, campaign.ledger.tally(plan.space), history).contains("""
+    Retests of build 1
+      phone=b, size=big, sign_in=face (failed in run 2)
+      phone=a, size=big, sign_in=face (not retested)
+      phone=a, size=big, sign_in=pin (passed in run 1)
+      phone=c, size=big, sign_in=pin (not retested)
+      phone=a, size=big, sign_in=pin, theme=dark (not retested)
+      phone=a, size=big (not retested)
+
+    Build 2: 2 earlier runs counted, 1 set aside
+    """)
 }
