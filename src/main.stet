@@ -28,11 +28,13 @@ data RunOptions {
   max_losses: Losses = 3,  // give up on a phone that loses this many runs in a row
   record: cli.File?,       // save each run in this file, and carry on from those that it has
   build: Build?,           // the app's build, which the runs are saved under
+  retest: Build?,          // run again what failed under this earlier build
 }
 
 data ReportOptions {
   record: cli.File,  // the file that the runs were saved in
   build: Build,      // the app's build, which they were saved under
+  retest: Build?,    // say what became of the failures of this earlier build
 }
 
 type Timeout = Duration where it > 0s, "has to be more than 0s"
@@ -46,10 +48,15 @@ fn is_build(name: Str) -> Bool {
 Command is cli.Cli
 
 RunOptions is cli.Cli {
-  farm as "--farm PROGRAM", record as "--record FILE", build as "--build NAME"
+  farm as "--farm PROGRAM",
+  record as "--record FILE",
+  build as "--build NAME",
+  retest as "--retest OLD"
 }
 
-ReportOptions is cli.Cli { record as "--record FILE", build as "--build NAME" }
+ReportOptions is cli.Cli {
+  record as "--record FILE", build as "--build NAME", retest as "--retest OLD"
+}
 
 data Trouble { message: Text }
 
@@ -69,15 +76,26 @@ fn preview(plan: Plan) -> Exit {
   :success
 }
 
+fn check_retest(build: Str, retest: Text?) {
+  if retest is some(other) and other == build {
+    fail Trouble { message: "--retest has to name another build than --build" }
+  }
+}
+
 // The campaign that the record has begun, if there is one.
 fn begin(plan: Plan, options: RunOptions) -> (Campaign, Shelf, History?) {
+  if options.retest is not none and (options.record is none or options.build is none) {
+    fail Trouble { message: "--retest needs --record and --build" }
+  }
+
   if options.record is none and options.build is none {
     return (Campaign.new(plan.space), :no_record, none)
   }
 
   (some(file), some(build)) = (options.record, options.build)
     else fail Trouble { message: "--record and --build only go together" }
-  (begun, opened) = record.open(file.path(), plan, build) catch e {
+  check_retest(build, options.retest)
+  (begun, opened) = record.open(file.path(), plan, build, options.retest) catch e {
     fail Trouble { message: "{file.text()}: {e.reason}" }
   }
 
@@ -130,14 +148,20 @@ fn report_saved(plan: Plan, options: ReportOptions) -> Exit {
   claim never uses programs
   claim never uses files except [files.read]
   claim if succeeds {
-    any record.look_up(_, _, build) returned found {
+    any record.look_up(_, _, build, _) returned found {
       build == options.build and is_exit_for(result, found.0.ledger.runs, plan.space)
     }
   }
 
   claim if succeeds { io.write_stdout returned _ and io.write_stdout never failed }
 
-  (saved, history) = record.look_up(options.record.path(), plan, options.build) catch e {
+  check_retest(options.build, options.retest)
+  (saved, history) = record.look_up(
+    options.record.path(),
+    plan,
+    options.build,
+    options.retest,
+  ) catch e {
     fail Trouble { message: "{options.record.text()}: {e.reason}" }
   }
 

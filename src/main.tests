@@ -6,6 +6,8 @@ import unix { SignalKind }
 import server/scenarios {
   CommandResult, main_host, read_file, run_command, start_command, write_file,
 }
+import ./entries { Entry, heading }
+import ./ledger { Outcome }
 import ./model { Conduct, TeamPlan, Words, draw_farm, listed, pairs_of, phones_given_up }
 
 const small_plan = `
@@ -787,4 +789,298 @@ fn lasting_part(report: Str) -> List<Text> {
   parts = text.split_text("\n\n")
     .map(part => "{if part.starts_with("Build") { part.cut('\n').1 else "" } else { part }}")
   parts.filter(part => not part.starts_with("Phones that have gone"))
+}
+
+// Each run has its build, its outcome and its choices as NAME=CHOICE words.
+fn write_record(runs: [(Text, Outcome, Text)]) {
+  var text: Text = heading, numbers = Map<Text, Int>()
+  for (build, outcome, words) in runs {
+    numbers.increment(build)
+    choices =
+      Map.of(words.words().list(), word => ("{word.cut('=').0}", "{word.cut('=').1 else ""}"))
+    text.add(Entry { build, number: numbers[build], outcome, choices }.line())
+  }
+
+  write_file("runs.txt", text)
+}
+
+test "an earlier build's failures are run first, once for each build, and reported" with scenarios {
+  with_tool(() => {
+    write_file("plan.json", `{"settings": {"phone": ["a"], "lang": ["en", "ar", "fr"]}}`)
+    write_record([
+      ("4.1", :failed, "phone=a lang=en"),
+      ("4.2", :lost, "phone=a lang=en"),
+      ("4.2", :failed, "phone=a lang=fr"),
+      ("4.2", :failed, "phone=a lang=ar"),
+      ("4.2", :failed, "phone=a lang=fr"),
+      ("4.2", :passed, "phone=a lang=ar"),
+      ("4.2", :passed, "phone=a lang=en"),
+    ])
+
+    for line in ["passed", "passed", "passed", "passed", "gone: taken back"] {
+      Exec.register_once("farm", saying(line))
+    }
+
+    expect_report("run plan.json --farm farm --rest 0s --build 4.3 --retest 4.2", 0, """
+      Runs
+        1. passed: phone=a, lang=fr
+        2. passed: phone=a, lang=ar
+        3. passed: phone=a, lang=en
+
+      Covered pairs
+        phone=a, lang=en (run 3)
+        phone=a, lang=ar (run 2)
+        phone=a, lang=fr (run 1)
+
+      Retests of build 4.2
+        phone=a, lang=fr (passed in run 1)
+        phone=a, lang=ar (passed in run 2)
+
+      Build 4.3: 0 earlier runs counted, 0 set aside
+      3 runs: 3 passed, 0 failed, 0 lost
+      3 pairs: 3 covered, 0 failing, 0 untested, 0 forbidden
+
+      """)
+
+    expect_report("run plan.json --farm farm --rest 0s --build 4.3 --retest 4.2", 0, """
+      Runs
+        1. passed: phone=a, lang=fr
+        2. passed: phone=a, lang=ar
+        3. passed: phone=a, lang=en
+
+      Covered pairs
+        phone=a, lang=en (run 3)
+        phone=a, lang=ar (run 2)
+        phone=a, lang=fr (run 1)
+
+      Retests of build 4.2
+        phone=a, lang=fr (passed in run 1)
+        phone=a, lang=ar (passed in run 2)
+
+      Build 4.3: 3 earlier runs counted, 0 set aside
+      3 runs: 3 passed, 0 failed, 0 lost
+      3 pairs: 3 covered, 0 failing, 0 untested, 0 forbidden
+
+      """)
+
+    expect_report("run plan.json --farm farm --rest 0s --build 4.4 --retest 4.2", 3, """
+      Runs
+        1. passed: phone=a, lang=fr
+        2. lost: phone=a, lang=ar (taken back)
+
+      Covered pairs
+        phone=a, lang=fr (run 1)
+
+      Untested pairs
+        phone=a, lang=en (unreachable: no phone that can run it is left)
+        phone=a, lang=ar (unreachable: no phone that can run it is left; lost in run 2)
+
+      Phones that have gone
+        a: taken back (run 2)
+
+      Retests of build 4.2
+        phone=a, lang=fr (passed in run 1)
+        phone=a, lang=ar (not retested)
+
+      Build 4.4: 0 earlier runs counted, 0 set aside
+      2 runs: 1 passed, 0 failed, 1 lost
+      3 pairs: 1 covered, 0 failing, 2 untested, 0 forbidden
+
+      """)
+
+    expect_report("report plan.json --build 4.4 --retest 4.2", 3, """
+      Runs
+        1. passed: phone=a, lang=fr
+        2. lost: phone=a, lang=ar (taken back)
+
+      Covered pairs
+        phone=a, lang=fr (run 1)
+
+      Untested pairs
+        phone=a, lang=en (stopped early)
+        phone=a, lang=ar (stopped early; lost in run 2)
+
+      Retests of build 4.2
+        phone=a, lang=fr (passed in run 1)
+        phone=a, lang=ar (not retested)
+
+      Build 4.4: 2 earlier runs counted, 0 set aside
+      2 runs: 1 passed, 0 failed, 1 lost
+      3 pairs: 1 covered, 0 failing, 2 untested, 0 forbidden
+
+      """)
+
+    // The option isn't remembered, and a build that had no failure gives no section.
+    for option in ["", "--retest 4.3"] {
+      result = run_command("report plan.json --record runs.txt --build 4.4 {option}")
+      expect result.exit_code == 3 and not result.stdout.contains("Retests")
+    }
+
+    expect Exec.calls.size == 5
+  })
+}
+
+fn write_failure_in_arabic() {
+  write_file("plan.json", `{"settings": {"phone": ["a"], "lang": ["en", "ar"]}}`)
+  write_record([("4.2", :passed, "phone=a lang=en"), ("4.2", :failed, "phone=a lang=ar")])
+}
+
+test "a retest that fails is looked into" with scenarios {
+  with_tool(() => {
+    write_failure_in_arabic()
+    Exec.register("farm", saying("failed: crash"), ["lang=ar"])
+    Exec.register("farm", saying("passed"))
+    expect_report("run plan.json --farm farm --rest 0s --build 4.3 --retest 4.2", 1, """
+      Runs
+        1. failed: phone=a, lang=ar (crash)
+        2. failed: phone=a, lang=ar (crash)
+        3. passed: phone=a, lang=en
+        4. failed: phone=a, lang=ar (crash)
+
+      Covered pairs
+        phone=a, lang=en (run 3)
+
+      Failing pairs
+        phone=a, lang=ar (run 1)
+
+      Likely causes of failure
+        lang=ar (failed in runs 1, 2, 4)
+
+      Retests of build 4.2
+        phone=a, lang=ar (failed in run 1)
+
+      Build 4.3: 0 earlier runs counted, 0 set aside
+      4 runs: 1 passed, 3 failed, 0 lost
+      2 pairs: 1 covered, 1 failing, 0 untested, 0 forbidden
+
+      """)
+  })
+}
+
+test "a retest that's lost is tried again after another run" with scenarios {
+  with_tool(() => {
+    write_failure_in_arabic()
+    Exec.register_once("farm", saying("lost: no signal"))
+    Exec.register("farm", saying("passed"))
+    expect_report("run plan.json --farm farm --rest 0s --build 4.3 --retest 4.2", 0, """
+      Runs
+        1. lost: phone=a, lang=ar (no signal)
+        2. passed: phone=a, lang=en
+        3. passed: phone=a, lang=ar
+
+      Covered pairs
+        phone=a, lang=en (run 2)
+        phone=a, lang=ar (run 3)
+
+      Retests of build 4.2
+        phone=a, lang=ar (passed in run 3)
+
+      Build 4.3: 0 earlier runs counted, 0 set aside
+      3 runs: 2 passed, 0 failed, 1 lost
+      2 pairs: 2 covered, 0 failing, 0 untested, 0 forbidden
+
+      """)
+  })
+}
+
+test "a build that has covered every pair makes just the retests that it hasn't passed"
+    with scenarios {
+  with_tool(() => {
+    write_file(
+      "plan.json",
+      `
+        {"settings": {"phone": ["a"], "lang": ["en", "ar"], "size": ["s", "l"], "theme": ["day", "night"]}}
+        `,
+    )
+    write_record([
+      ("4.2", :failed, "phone=a lang=ar size=l theme=night"),
+      ("4.2", :failed, "phone=a lang=ar size=l theme=day"),
+      ("4.3", :passed, "phone=a lang=en size=s theme=day"),
+      ("4.3", :passed, "phone=a lang=ar size=l theme=day"),
+      ("4.3", :passed, "phone=a lang=en size=l theme=night"),
+      ("4.3", :passed, "phone=a lang=ar size=s theme=night"),
+    ])
+
+    Exec.register("farm", saying("passed"))
+    expect run_command("run plan.json --farm farm --record runs.txt --build 4.3").exit_code == 0
+    expect Exec.calls.is_empty()
+    expect_report("run plan.json --farm farm --rest 0s --build 4.3 --retest 4.2", 0, """
+      Runs
+        1. passed: phone=a, lang=en, size=s, theme=day
+        2. passed: phone=a, lang=ar, size=l, theme=day
+        3. passed: phone=a, lang=en, size=l, theme=night
+        4. passed: phone=a, lang=ar, size=s, theme=night
+        5. passed: phone=a, lang=ar, size=l, theme=night
+
+      Covered pairs
+        phone=a, lang=en (run 1)
+        phone=a, lang=ar (run 2)
+        phone=a, size=s (run 1)
+        phone=a, size=l (run 2)
+        lang=en, size=s (run 1)
+        lang=en, size=l (run 3)
+        lang=ar, size=s (run 4)
+        lang=ar, size=l (run 2)
+        phone=a, theme=day (run 1)
+        phone=a, theme=night (run 3)
+        lang=en, theme=day (run 1)
+        lang=en, theme=night (run 3)
+        lang=ar, theme=day (run 2)
+        lang=ar, theme=night (run 4)
+        size=s, theme=day (run 1)
+        size=s, theme=night (run 4)
+        size=l, theme=day (run 2)
+        size=l, theme=night (run 3)
+
+      Retests of build 4.2
+        phone=a, lang=ar, size=l, theme=night (passed in run 5)
+        phone=a, lang=ar, size=l, theme=day (passed in run 2)
+
+      Build 4.3: 4 earlier runs counted, 0 set aside
+      5 runs: 5 passed, 0 failed, 0 lost
+      18 pairs: 18 covered, 0 failing, 0 untested, 0 forbidden
+
+      """)
+  })
+}
+
+test "--retest needs a record, and a build that isn't the one it names" with scenarios {
+  options = each(
+    "--retest 4.2",
+    "--retest 4.2 --record runs.txt",
+    "--retest 4.2 --build 4.3",
+    "--retest 4.2 --record runs.txt --build 4.2",
+    "--retest= --record runs.txt --build 4.2",
+  )
+  command = each("run plan.json --farm farm", "report plan.json")
+  has_record = each(true, false)
+  with_tool(() => {
+    if has_record { write_failure_in_arabic() }
+    before = read_file("runs.txt")
+    Exec.register("farm", saying("passed"))
+    result = run_command("{command} {options}")
+    expect result.exit_code == 2 and result.stdout == ""
+    expect read_file("runs.txt") == before and Exec.calls.is_empty()
+  })
+}
+
+test "a build to retest that has no run is refused, and even a torn file is left as it was"
+    with scenarios {
+  with_tool(() => {
+    Exec.register("farm", saying("passed"))
+    command = "{recorded_run} --retest 4.0"
+    expect run_command(command) == refusal("it has no run of build 4.0")
+    expect read_file("runs.txt") is none
+
+    write_failure_in_arabic()
+    whole = read_file("runs.txt") else ""
+    expect run_command("{saved_report} --retest 4.0") == refusal("it has no run of build 4.0")
+    for size in [0, 5, whole.size - 20, whole.size] {
+      write_file("runs.txt", whole.first_bytes(size))
+      expect run_command(command) == refusal("it has no run of build 4.0")
+      expect read_file("runs.txt") == whole.first_bytes(size)
+    }
+
+    expect Exec.calls.is_empty()
+  })
 }

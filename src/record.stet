@@ -20,33 +20,40 @@ pub spec fn is_recalled(campaign: Campaign, plan: Plan, build: Str) -> Bool {
 }
 
 // Opens the file to add to it, and returns the campaign that the build's saved runs have begun.
-pub fn open(path: Path, plan: Plan, build: Str) -> (Campaign, Record) {
+pub fn open(path: Path, plan: Plan, build: Str, retested: Text?) -> (Campaign, Record) {
   claim if succeeds { is_recalled(result.0, plan, build) }
 
-  (log, contents) = open_log(path) catch io.Error(e) {
+  (log, contents) = open_log(path, retested) catch io.Error(e) {
     fail Refusal { reason: if e.reason is :busy { "another run is using it" } else { why(e) } }
   }
 
-  (campaign, history) = recall(plan, build, contents.entries)
+  (campaign, history) = recall(plan, build, contents.entries, retested)
   (campaign, Record { history, log })
 }
 
 // Takes no lock, so it works while runs are being saved.
-pub fn look_up(path: Path, plan: Plan, build: Str) -> (Campaign, History) {
+pub fn look_up(path: Path, plan: Plan, build: Str, retested: Text?) -> (Campaign, History) {
   claim if succeeds { is_recalled(result.0, plan, build) }
 
   contents = parse(io.read(path) catch e { fail Refusal { reason: why(e) } })
-  if not contents.entries.any(entry => entry.build == build) {
-    fail Refusal { reason: "it has no run of build {build}" }
-  }
-
-  recall(plan, build, contents.entries)
+  check_saved(contents, build)
+  check_saved(contents, retested)
+  recall(plan, build, contents.entries, retested)
 }
 
-fn open_log(path: Path) -> (io.Appender, Contents) {
+fn check_saved(contents: Contents, build: Text?) {
+  if build is some(name) and not contents.entries.any(entry => entry.build == name) {
+    fail Refusal { reason: "it has no run of build {name}" }
+  }
+}
+
+// If the build to retest has no run, the file is neither created nor changed.
+fn open_log(path: Path, retested: Text?) -> (io.Appender, Contents) {
   existed = io.exists(path)
+  if not existed { check_saved(Contents {}, retested) }
   var log = io.open_appender(path, wait: 0s)
   contents = parse(log.file.read_all())
+  check_saved(contents, retested)
   {
     log.cut_to(contents.size)
     if contents.size == 0 { log.add(heading) }
