@@ -8,7 +8,10 @@ import server/scenarios {
 }
 import ./entries { Entry, heading }
 import ./ledger { Outcome }
-import ./model { Conduct, TeamPlan, Words, draw_farm, listed, pairs_of, phones_given_up }
+import ./model {
+  Conduct, TeamPlan, Words, check_retests, draw_farm, listed, pairs_of, phones_given_up,
+  retest_line,
+}
 
 const small_plan = `
   {
@@ -791,13 +794,13 @@ fn lasting_part(report: Str) -> List<Text> {
   parts.filter(part => not part.starts_with("Phones that have gone"))
 }
 
-// Each run has its build, its outcome and its choices as NAME=CHOICE words.
+// Each run has its build, its outcome and its choices as the report writes them.
 fn write_record(runs: [(Text, Outcome, Text)]) {
   var text: Text = heading, numbers = Map<Text, Int>()
   for (build, outcome, words) in runs {
     numbers.increment(build)
     choices =
-      Map.of(words.words().list(), word => ("{word.cut('=').0}", "{word.cut('=').1 else ""}"))
+      Map.of(words.split_text(", "), word => ("{word.cut('=').0}", "{word.cut('=').1 else ""}"))
     text.add(Entry { build, number: numbers[build], outcome, choices }.line())
   }
 
@@ -808,13 +811,13 @@ test "an earlier build's failures are run first, once for each build, and report
   with_tool(() => {
     write_file("plan.json", `{"settings": {"phone": ["a"], "lang": ["en", "ar", "fr"]}}`)
     write_record([
-      ("4.1", :failed, "phone=a lang=en"),
-      ("4.2", :lost, "phone=a lang=en"),
-      ("4.2", :failed, "phone=a lang=fr"),
-      ("4.2", :failed, "phone=a lang=ar"),
-      ("4.2", :failed, "phone=a lang=fr"),
-      ("4.2", :passed, "phone=a lang=ar"),
-      ("4.2", :passed, "phone=a lang=en"),
+      ("4.1", :failed, "phone=a, lang=en"),
+      ("4.2", :lost, "phone=a, lang=en"),
+      ("4.2", :failed, "phone=a, lang=fr"),
+      ("4.2", :failed, "phone=a, lang=ar"),
+      ("4.2", :failed, "phone=a, lang=fr"),
+      ("4.2", :passed, "phone=a, lang=ar"),
+      ("4.2", :passed, "phone=a, lang=en"),
     ])
 
     for line in ["passed", "passed", "passed", "passed", "gone: taken back"] {
@@ -922,7 +925,7 @@ test "an earlier build's failures are run first, once for each build, and report
 
 fn write_failure_in_arabic() {
   write_file("plan.json", `{"settings": {"phone": ["a"], "lang": ["en", "ar"]}}`)
-  write_record([("4.2", :passed, "phone=a lang=en"), ("4.2", :failed, "phone=a lang=ar")])
+  write_record([("4.2", :passed, "phone=a, lang=en"), ("4.2", :failed, "phone=a, lang=ar")])
 }
 
 test "a retest that fails is looked into" with scenarios {
@@ -993,12 +996,12 @@ test "a build that has covered every pair makes just the retests that it hasn't 
         `,
     )
     write_record([
-      ("4.2", :failed, "phone=a lang=ar size=l theme=night"),
-      ("4.2", :failed, "phone=a lang=ar size=l theme=day"),
-      ("4.3", :passed, "phone=a lang=en size=s theme=day"),
-      ("4.3", :passed, "phone=a lang=ar size=l theme=day"),
-      ("4.3", :passed, "phone=a lang=en size=l theme=night"),
-      ("4.3", :passed, "phone=a lang=ar size=s theme=night"),
+      ("4.2", :failed, "phone=a, lang=ar, size=l, theme=night"),
+      ("4.2", :failed, "phone=a, lang=ar, size=l, theme=day"),
+      ("4.3", :passed, "phone=a, lang=en, size=s, theme=day"),
+      ("4.3", :passed, "phone=a, lang=ar, size=l, theme=day"),
+      ("4.3", :passed, "phone=a, lang=en, size=l, theme=night"),
+      ("4.3", :passed, "phone=a, lang=ar, size=s, theme=night"),
     ])
 
     Exec.register("farm", saying("passed"))
@@ -1082,5 +1085,60 @@ test "a build to retest that has no run is refused, and even a torn file is left
     }
 
     expect Exec.calls.is_empty()
+  })
+}
+
+test "on a generated farm, each failure of a generated build is retested in turn, and has its line" (
+  seed: u32,
+) with scenarios {
+  var rng = random.new(seed)
+  plan = TeamPlan.draw(edit rng)
+  farm = draw_farm(edit rng, plan.combinations())
+  if plan.allowed().is_empty() { return }
+
+  // The earlier build had no restrictions, and was flaky.
+  all = plan.combinations()
+  old_runs =
+    List.filled_by(1 + rng.below(12), _ => (all[rng.below(all.size)], Outcome.all[rng.below(3)]))
+  failures = Set.of(old_runs.filter(run => run.1 == :failed).map(run => run.0)).keys()
+  retests = failures.filter(words => plan.allowed().has(words))
+  with_tool(() => {
+    write_file("plan.json", json.encode(plan))
+    write_record(old_runs.map(((words, outcome)) => ("4.1", outcome, words.join(", "))))
+    for words, conduct in farm { Exec.register("farm", conduct.script(), words) }
+    var earlier = 0, has_finished = false
+    for _ in 0..2 {
+      result = run_command("{recorded_run} --retest 4.1")
+      sent: List<Words> = Exec.calls.map(call => copy call[1..])
+      expect sent.all(words => plan.allowed().has(words))
+      expect not has_finished or sent.size == earlier
+      check_report(plan, farm, sent, 3, result, earlier)
+      check_retests(retests, farm, sent, phones_given_up(plan, farm, sent[earlier..], 3))
+
+      lines = failures.map(words => retest_line(words, run_lines(result.stdout)))
+      section = result.stdout.cut_text("Retests of build 4.1\n").1?.cut_text("\n\nBuild 4.2: ").0
+      expect section == if lines.is_empty() { none } else { lines.join("\n") }
+
+      saved = run_command("{saved_report} --retest 4.1")
+      expect saved.exit_code == result.exit_code
+      expect lasting_part(saved.stdout) == lasting_part(result.stdout)
+      has_finished = not result.stdout.contains("Phones that have gone")
+      earlier = sent.size
+    }
+  })
+}
+
+test "whatever fails, the retests are all made once the command is given again" with scenarios {
+  with_tool(() => {
+    write_file("plan.json", `{"settings": {"phone": ["a", "b"], "lang": ["en", "ar"]}}`)
+    write_record([("4.1", :failed, "phone=b, lang=ar"), ("4.1", :failed, "phone=a, lang=ar")])
+    before = read_file("runs.txt") else ""
+    Exec.register("farm", saying("passed"))
+    _ = simulate(() => run_command("{recorded_run} --retest 4.1"))
+
+    result = run_command("{recorded_run} --retest 4.1")
+    expect result.exit_code == 0 and (read_file("runs.txt") else "").starts_with(before)
+    expect listed(result.stdout, "Retests of build 4.1") == ["phone=b, lang=ar", "phone=a, lang=ar"]
+    expect result.stdout.count(" (passed in run ") == 2
   })
 }

@@ -142,3 +142,39 @@ pub fn listed(report: Str, title: Str) -> List<Text> {
   (_, some(rest)) = report.cut_text("\n{title}\n") else return []
   rest.cut_text("\n\n").0.lines().map(line => "{line.trim().cut_text(" (").0}")
 }
+
+// A run is its phone's first retest that's neither done nor just lost, if there's one. None is left
+// undone unless its phone was given up.
+pub fn check_retests(
+  retests: [Words],
+  farm: Map<Words, Conduct>,
+  sent: [Words],
+  given_up: Map<Text, Text>,
+) {
+  var owed = copy retests, just_lost = List<Words>()
+  for words in sent {
+    due = owed.first_where(each => each[0] == words[0] and not just_lost.has(each))
+    expect due is none or due == words
+    if farm[words] is :passes | :breaks {
+      owed.retain(each => each != words)
+      just_lost.retain(each => each[0] != words[0])
+    } else {
+      just_lost.push(words)
+    }
+  }
+
+  expect owed.all(words => given_up.has(words[0]))
+}
+
+// A combination's line among the retests. `runs` has the lines that the report lists under "Runs".
+pub fn retest_line(words: Words, runs: [Text]) -> Text {
+  combination = words.join(", ")
+  for outcome in ["failed", "passed"] {
+    for line in runs {
+      (number, rest) = line.cut_text(" (").0.cut_text(". ")
+      if rest == "{outcome}: {combination}" { return "  {combination} ({outcome} in run {number})" }
+    }
+  }
+
+  "  {combination} (not retested)"
+}

@@ -47,3 +47,11 @@ expect_report "$without_c7" report --record runs.txt --build 1
 sed -i '/echo gone/d' farm
 expect_report '7649 covered, 1 failing, 0 untested' run --farm ./farm --record runs.txt --build 1
 if grep -v 'phone=c7,' err; then exit 1; fi
+
+# The next build retests each failure, and they've all been mended.
+failures=$(sed -n 's/^  [0-9]*\. failed: //p' out | sort -u | wc -l)
+sed -i '/echo failed/d' farm
+"$PROGRAM" run plan.json --farm ./farm --record runs.txt --build 2 --retest 1 > out 2> err
+[ "$(grep -c ' (passed in run [0-9]*)$' out)" = "$failures" ]
+"$PROGRAM" report plan.json --record runs.txt --build 2 --retest 1 > out
+[ "$(grep -c ' (passed in run [0-9]*)$' out)" = "$failures" ]
