@@ -3,7 +3,7 @@
 import ./design { Designer }
 import ./diagnosis { Diagnosis, has_clearest_run, is_clearest }
 import ./inquiry { Progress }
-import ./ledger { Ledger, Outcome, Run, was_in }
+import ./ledger { Ledger, Outcome, Run, was_completed, was_in }
 import ./pairs { Pair, all_pairs, pairs_in }
 import ./plan { phone_setting }
 import ./space { Combination, Rule, Space, Term }
@@ -44,6 +44,7 @@ pub type Campaign {
   claim every failure in @diagnosis.failures { @ledger.has_failed(failure) }
   claim every failure in @diagnosis.unexplained { @diagnosis.failures.has(failure) }
   claim every method { @space == old @space and @phones.size == old @phones.size }
+  claim every method { @retests == old @retests }
   // A phone that has gone stays gone.
   claim every method {
     every at, phone in old @phones { phone is not :gone(_) or @phones.get(at) == phone }
@@ -51,6 +52,7 @@ pub type Campaign {
 
 pub fn Campaign.new(take space: Space, take retests: List<Combination> = []) -> Campaign {
   claim result.space == old space and result.ledger.runs.is_empty()
+  claim result.retests == old retests
   claim every phone in result.phones { phone is :free }
 
   open = Set.of(all_pairs(space.sizes).filter(pair => pair.example(space) is not none))
@@ -71,6 +73,7 @@ pub fn Campaign.resume(
   }
 
   claim result.space == space and result.ledger.runs == earlier.map(ended => ended.run)
+  claim result.retests == retests
   claim every phone in result.phones { phone is :free }
 
   var campaign = Campaign.new(space, retests)
@@ -114,6 +117,19 @@ pub fn Campaign.start(edit self, phone: Size) -> Combination? {
     }
   }
 
+  // The phone gets the first retest that it owes and hasn't just lost, and repeats no lost run
+  // before it.
+  claim every at, retest in @retests {
+    if (old @phones)[phone] is :free
+        and @owes(phone, retest)
+        and not @ledger.has_just_lost(retest) {
+      result is some(run)
+        and @retests[..=at].has(run)
+        and @owes(phone, run)
+        and not @ledger.has_just_lost(run)
+    }
+  }
+
   if @phones[phone] is not :free { return none }
   lost = @ledger.losing_streak(phone)
   var next = @next_run(phone, lost)
@@ -132,18 +148,30 @@ inline fn Campaign.next_run(edit self, phone: Size, avoided: [Combination]) -> C
 }
 
 // Whether the phone can test no wanted pair clear of the known causes, and isn't the best place for
-// one that no phone can.
+// one that no phone can, and owes no retest.
 pub spec fn Campaign.has_nothing_for(self, phone: Size) -> Bool {
-  @has_no_clear_run_for(phone) and @has_no_doubtful_run_for(phone)
+  @has_no_clear_run_for(phone)
+    and @has_no_doubtful_run_for(phone)
+    and every retest in @retests { not @owes(phone, retest) }
 }
 
-// Whether each pair that a phone that's left can run has been in a run that passed or failed.
+// Whether the retest is allowed and names the phone, and hasn't yet passed or failed.
+spec fn Campaign.owes(self, phone: Size, retest: Combination) -> Bool {
+  @space.allows(retest)
+    and retest.get(phone_setting) == phone
+    and not was_completed(@ledger.runs, retest)
+}
+
+// Whether each pair and each retest that a phone that's left can run has passed or failed.
 pub spec fn Campaign.is_complete(self) -> Bool {
-  every pair: Pair {
+  (every pair: Pair {
     if pair.is_allowed(@reachable) {
       was_in(@ledger.runs, pair, :passed) or was_in(@ledger.runs, pair, :failed)
     }
-  }
+  })
+    and every retest in @retests {
+      if @reachable.allows(retest) { was_completed(@ledger.runs, retest) }
+    }
 }
 
 // The phones can't all leave a pair to each other.

@@ -51,6 +51,21 @@ spec fn is_saved_as(run: Run, entry: Entry, plan: Plan) -> Bool {
     and run.note == (entry.note else "")
 }
 
+// Whether the history has each failure of the earlier build, and the campaign those that are
+// allowed.
+pub spec fn are_retested(
+  campaign: Campaign,
+  history: History,
+  plan: Plan,
+  retested: Text?,
+  entries: [Entry],
+) -> Bool {
+  retests = history.retests else return retested is none and campaign.retests.is_empty()
+  retested == retests.build
+    and retests.is_from(entries)
+    and retests.are_allowed(campaign.retests, plan)
+}
+
 // The campaign that the build's saved runs have begun, and what it takes to save more of them.
 // `retested` is the earlier build whose failures are to be run again.
 pub fn recall(
@@ -61,6 +76,7 @@ pub fn recall(
 ) -> (Campaign, History) {
   claim result.0.space == plan.space and every phone in result.0.phones { phone is :free }
   claim are_counted(result.0.ledger.runs, plan, build, entries)
+  claim are_retested(result.0, result.1, plan, retested, entries)
 
   own = entries.filter(entry => entry.build == build)
   var failed = Map<Int, Combination>(), failures = Map<Combination, Int>()

@@ -3,7 +3,7 @@ import io
 import tasks
 import ./campaign { Campaign, EndedRun }
 import ./entries { Contents, heading }
-import ./history { History, are_counted, recall }
+import ./history { History, are_counted, are_retested, recall }
 import ./inquiry { Progress }
 import ./plan { Plan }
 
@@ -12,16 +12,25 @@ pub data Refusal { reason: Text }
 // No other `pairs run` can open the file until this is dropped.
 pub unique type Record { pub readonly history: History, log: io.Appender }
 
-// Whether the campaign has just the runs that count, of the entries that were read.
-pub spec fn is_recalled(campaign: Campaign, plan: Plan, build: Str) -> Bool {
+// Whether the campaign has just the runs that count and the retests, of the entries that were read.
+pub spec fn is_recalled(
+  campaign: Campaign,
+  history: History,
+  plan: Plan,
+  build: Str,
+  retested: Text?,
+) -> Bool {
   campaign.space == plan.space and any entries.parse(_) returned contents {
     are_counted(campaign.ledger.runs, plan, build, contents.entries)
+      and are_retested(campaign, history, plan, retested, contents.entries)
   }
 }
 
 // Opens the file to add to it, and returns the campaign that the build's saved runs have begun.
 pub fn open(path: Path, plan: Plan, build: Str, retested: Text?) -> (Campaign, Record) {
-  claim if succeeds { is_recalled(result.0, plan, build) }
+  claim if succeeds {
+    is_recalled(result.0, result.1.history, plan, build, retested)
+  }
 
   (log, contents) = open_log(path, retested) catch io.Error(e) {
     fail Refusal { reason: if e.reason is :busy { "another run is using it" } else { why(e) } }
@@ -33,7 +42,7 @@ pub fn open(path: Path, plan: Plan, build: Str, retested: Text?) -> (Campaign, R
 
 // Takes no lock, so it works while runs are being saved.
 pub fn look_up(path: Path, plan: Plan, build: Str, retested: Text?) -> (Campaign, History) {
-  claim if succeeds { is_recalled(result.0, plan, build) }
+  claim if succeeds { is_recalled(result.0, result.1, plan, build, retested) }
 
   contents = parse(io.read(path) catch e { fail Refusal { reason: why(e) } })
   check_saved(contents, build)

@@ -1,5 +1,3 @@
-import ./ledger { Outcome }
-
 const plan_source = `
   {"settings": {"lang": ["en", "ar", "fr"], "phone": ["a"]}, "forbidden": [{"lang": ["fr"]}]}
   `

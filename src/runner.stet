@@ -31,6 +31,7 @@ type Dispatcher { campaign: Campaign, idle: Set<Size> = Set() }
     @campaign.phones.get(phone) is some(:free) and @campaign.has_nothing_for(phone)
   }
   claim every method { @campaign.space == old @campaign.space }
+  claim every method { @campaign.retests == old @campaign.retests }
   // Only `finish` records a run, and nothing brings back a phone that has gone.
   claim every method except [finish] { @campaign.ledger.runs == old @campaign.ledger.runs }
   claim every method {
@@ -51,7 +52,7 @@ fn Dispatcher.next_order(edit self, phone: Size) -> Order? {
     @campaign.phones == old @campaign.phones
   }
 
-  // No phone is sent away while a run is out, or while a pair that could be run is untested.
+  // No phone is sent away while a run is out, or while a pair or a retest could still be run.
   claim if result is some(:leave) {
     @campaign.is_complete() and every state in @campaign.phones { state is not :running(_) }
   }
