@@ -390,3 +390,16 @@ test "whatever the runs do, each allowed retest is completed unless its phone ha
 
   expect done.diagnosis.unexplained.is_empty()
 }
+
+test "a lost retest waits for a probe too" {
+  var campaign = Campaign.new(Space { sizes: [1, 3], rules: [] }, [[0, 2], [0, 1]])
+  for (choice, outcome) in [
+    (2, Outcome.failed),
+    (1, Outcome.lost),
+    (2, Outcome.failed),
+    (1, Outcome.passed),
+  ] {
+    expect campaign.start(0) is some(run) and run[1] == choice
+    campaign.finish(0, outcome)
+  }
+}
