@@ -21,6 +21,7 @@ standard error and the report on standard output. Ctrl-C stops the runs, and sti
 | `--max-losses N` | 3 | A phone that loses this many runs in a row has gone |
 | `--record FILE` | | Save each run in this file, and carry on from those that it has |
 | `--build NAME` | | The app's build, in any printable text. It only goes with `--record` |
+| `--retest OLD` | | Run again what failed under OLD, another build in the record |
 
 The exit code is 0 if every allowed pair is covered and no run failed, 1 if any run failed, 3 if none
 did but pairs are left untested, and 2 for a bad plan, option or record, a run that couldn't be saved,
@@ -85,7 +86,7 @@ the farm said `gone`. Runs can also share a choice by chance, or because a restr
 empty. Give the same command again after Ctrl-C, a reboot, a phone that went or a change to the plan,
 and it makes only the runs and probes that are missing. Every phone starts free. The build's saved
 runs come first in the report and count like any others, so a saved failure still gives exit code 1.
-Another build's runs count for nothing.
+Another build's runs count for nothing, though `--retest` can run its failures again.
 
 Saved runs are matched to the plan by names. One that isn't an allowed combination of today's plan,
 with exactly its settings, is set aside until a plan allows it again. The report says how many:
@@ -120,6 +121,31 @@ An inquiry has the `number` of a failed run as its `subject`, a checksum of the 
 (`open`, `ended` or `fruitless`), whether it `may_move` to a variation that also fails, and the `steps`
 that it's still owed.
 
+## Retests
+
+    out/pairs run demo/plan.json --farm demo/farm.sh --record runs.txt --build 4.3 --retest 4.2
+    out/pairs report demo/plan.json --record runs.txt --build 4.3 --retest 4.2
+
+A new build can cover every pair without running the combination that broke the last one. With
+`--retest OLD`, each combination that has a failed run under OLD is run again, unless this build has
+already passed or failed it. A phone makes its retests before its other runs, in the order in which
+they first failed. A lost one is tried again once its phone has completed another run, or has no other.
+
+A retest is an ordinary run of this build: it's saved, it covers pairs, and its failure is looked
+into. The report ends with a line for each of OLD's failures, in that same order:
+
+    Retests of build 4.2
+      phone=a, lang=fr (passed in run 1)
+      phone=a, lang=ar (failed in run 2)
+      phone=b, lang=ar (not retested)
+
+A line gives this build's first failed run of exactly that combination, or else its first passing one.
+One that today's plan doesn't allow, with exactly its settings, isn't run, and says "not retested".
+**Such a line doesn't change the exit code,** whatever kept the retest from being made.
+
+The option isn't remembered, so give it each time. It's refused without `--record` and `--build`, or
+if OLD is this build or has no saved run. The file is then neither created nor changed.
+
 ## What's proved
 
 **From the farm to the list of runs**
@@ -139,6 +165,16 @@ that it's still owed.
   run was told that there's no record. The entry has the run's choices, outcome and note. That `main`
   hands over the record that it opened, and that an entry reads back, are only tested.
 - `pairs report` starts no program, and writes no file.
+
+**Retests**
+- Of the entries that were read, each combination that failed under OLD is listed exactly once, and
+  no other is. The campaign's retests are those of them that the plan allows. Their order, and printing
+  a line for each that's listed, are only tested.
+- A free phone that owes a retest, other than one that it has just lost, is given the first such.
+- The phones are told to stop only when each retest on a phone that's left has passed or failed.
+- A retest is found to have passed only if a counted run of that very combination passed, and none
+  failed. The run that's named is the first that failed, or else the first that passed. If the plan
+  allows it, it's found to be not retested only if there's neither. The line's wording is only tested.
 
 **The pairs**
 - The report's four lists have every pair between them, and their counts add up exactly to the
@@ -211,4 +247,6 @@ farms. Other tests use fake farms, simulated faults and real programs. Only thes
   makes no more, and that `report` gives what the last `run` printed. The `Build` line.
 - That a record survives a kill, a power cut or a failing disk, that one `run` uses it at a time, that
   damage is refused, and that the runs stop with exit code 2 if saving fails.
+- That a retest isn't made again once it has passed or failed, that a lost one waits for the
+  phone's probes too, that its failure is looked into, and the refusals of `--retest`.
 - That few runs are needed. The design is greedy, and doesn't always find the fewest.
