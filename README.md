@@ -132,7 +132,7 @@ already passed or failed it. A phone makes its retests before its other runs, in
 they first failed. A lost one is tried again once its phone has completed another run, or has no other.
 
 A retest is an ordinary run of this build: it's saved, it covers pairs, and its failure is looked
-into. The report ends with a line for each of OLD's failures, in that same order:
+into. The report's last section has a line for each of OLD's failures, in that same order:
 
     Retests of build 4.2
       phone=a, lang=fr (passed in run 1)
