@@ -148,6 +148,10 @@ if OLD is this build or has no saved run. The file is then neither created nor c
 
 ## What's proved
 
+With a record, "a run" here means one that counts, whether it's new or saved. One that's set aside
+doesn't, even if it failed. It's proved which saved runs count and which retests are owed, but **it's
+only tested that `pairs run` then starts from them,** and saves its runs in that record.
+
 **From the farm to the list of runs**
 - A new run is recorded as passed or failed only if the farm said so of that very combination. Each run
   that's sent is recorded once, with its own answer, and one that got no answer is lost.
@@ -158,23 +162,23 @@ if OLD is this build or has no saved run. The file is then neither created nor c
   stands with the output open, and stopping the program when its time is up.
 
 **The record**
-- Of the entries that were read from the file, one counts exactly when it's of this build, and its
-  names are an allowed combination with exactly the plan's settings. It keeps its outcome and note.
-  Reading the file, the runs' order and that none counts twice are only tested.
-- A progress line is printed only after its run's entry has been written and synced, unless that
-  run was told that there's no record. The entry has the run's choices, outcome and note. That `main`
-  hands over the record that it opened, and that an entry reads back, are only tested.
+- A saved run counts exactly when it's of this build, and is an allowed combination with exactly the
+  plan's settings. It keeps its outcome and note. Reading the file, the runs' order and that none
+  counts twice are only tested.
+- With a record, a run's progress line is printed only after its choices, outcome and note have been
+  written and synced. That they read back, under the same build, is only tested.
 - `pairs report` starts no program, and writes no file.
 
 **Retests**
-- Of the entries that were read, each combination that failed under OLD is listed exactly once, and
-  no other is. The campaign's retests are those of them that the plan allows. Their order, and printing
-  a line for each that's listed, are only tested.
-- A free phone that owes a retest, other than one that it has just lost, is given the first such.
-- The phones are told to stop only when each retest on a phone that's left has passed or failed.
-- A retest is found to have passed only if a counted run of that very combination passed, and none
-  failed. The run that's named is the first that failed, or else the first that passed. If the plan
-  allows it, it's found to be not retested only if there's neither. The line's wording is only tested.
+- Each combination that failed under OLD is listed exactly once, and no other is. The retests are
+  those that the plan allows. Their order, and printing a line for each, are only tested.
+- A free phone is given the first retest that it owes, passing over any that it has lost since it last
+  completed a run.
+- Unless a signal comes or saving fails, the phones aren't stopped until each retest has passed or
+  failed, or its phone has gone.
+- A retest is "passed" only if a run of that very combination passed, and none failed. Its line names
+  the first run that failed, or else the first that passed. One that the plan allows is "not retested"
+  only if there's neither. The line's wording is only tested.
 
 **The pairs**
 - The report's four lists have every pair between them, and their counts add up exactly to the
@@ -192,15 +196,16 @@ if OLD is this build or has no saved run. The file is then neither created nor c
   an allowed one. The line that turns those arguments into a command is only tested.
 
 **Lost runs**
-- The pairs that are wanted are exactly the allowed ones that aren't covered, apart from those in a
-  run that's out, or in a failure that has no cause yet.
+- Each allowed pair is wanted until it's covered, however many runs are lost. It's only put off while
+  it's in a run that's out, or in a failed run. That a failed run's other pairs are wanted again once
+  its cause is found is only tested.
 - A free phone is refused a run only if it can test no wanted pair without a known cause of failure.
   A pair that no phone can keep clear of the causes is still offered to one, until it has failed.
   During an outage, when every run seems to fail, no run counts as clear.
-- Until a phone completes a run, it isn't given one that it has lost, if it could test a wanted pair
-  in some other run that's clear of the known causes.
-- The phones are told to stop only when no run is out, and each pair that the remaining phones can
-  run has been in a run that passed or failed. That they get that far is only tested.
+- Until a phone completes a run, it isn't given one that it has just lost, if it has an untried one
+  with a wanted pair and no known cause. That the new run avoids the lost one's choices is only tested.
+- Unless a signal comes or saving fails, the phones aren't stopped until no run is out, and each pair
+  that the remaining phones can run has passed or failed. That they get that far is only tested.
 
 **Phones**
 - A run is given only to a phone that's free, and names that phone. Starting a run, ending one or
@@ -214,7 +219,7 @@ if OLD is this build or has no saved run. The file is then neither created nor c
 - `pairs run` and `pairs report` exit with 0 only if no run failed, any two choices that an allowed
   combination has were together in a run that passed, and the report was written. They exit with 1
   only if a run failed, and with 3 only if none did and some such pair isn't covered. (`--help` and
-  `pairs plan` exit with 0 too.)
+  `pairs plan` exit with 0 too.) A 0 doesn't say that the retests were made.
 - Each likely cause is clear of every passing run: none of them had all of its choices.
 
 The proofs take Stet's libraries as given, such as those that read JSON and run programs. They don't
@@ -242,11 +247,13 @@ farms. Other tests use fake farms, simulated faults and real programs. Only thes
   restrictions, several faults at once, a flaky app or a breakdown can leave one too wide or too
   narrow. A cause's line says which of its choices the probes didn't bear out.
 - That an outage is noticed, so that probes stop, and that one hanging choice or pair leaves no other
-  pair untested. Restrictions or failures beside the hang still can.
+  pair untested. Restrictions or failures beside the hang still can. So can `--retest`: retests that
+  hang can use up a phone before it has covered anything.
 - That a `run` that carries on makes just what's missing, probes included, that a finished campaign
   makes no more, and that `report` gives what the last `run` printed. The `Build` line.
 - That a record survives a kill, a power cut or a failing disk, that one `run` uses it at a time, that
   damage is refused, and that the runs stop with exit code 2 if saving fails.
 - That a retest isn't made again once it has passed or failed, that a lost one waits for the
   phone's probes too, that its failure is looked into, and the refusals of `--retest`.
-- That few runs are needed. The design is greedy, and doesn't always find the fewest.
+- That few runs are needed. The design is greedy, and doesn't always find the fewest. A phone that
+  passes a run and then fails every later one can cost thousands (see REVIEWS.md).
