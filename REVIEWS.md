@@ -64,3 +64,101 @@ Each was seen, and follows the ticket, README.md or NOTES.md, but could hurt a u
 7. **A pair can stay failing although it would pass.** With a fault of three choices, the probe that
    would have cleared a pair was lost twice, and the pair's last try repeated the run that had failed.
    A later `run` made nothing. The cause's line did say "couldn't vary alone".
+
+## 2027-01-09, second review, at bbe60c9
+
+**Tried, on the built program.** Outages that end, settings that restrictions tie together (phone and
+OS), faults that span many choices, 100 phones, 300 settings, and 30 builds that each retest the last.
+3,000 generated histories of up to eight commands, with flaky farms, plans that change back and forth,
+and records cut between entries: none panicked or hung, `report` agreed with `run`, and a finished
+campaign made no more runs. A terminal, with Ctrl-Z, two Ctrl-Cs, a hangup and password prompts. The
+farm's environment, few file descriptors, and pauses while the farm prints up to 1 MB. Odd options and
+last lines, a 20 MB note, and a note with every Unicode character.
+
+### Bug 1: after an outage ends, sound choices are blamed with no warning, and never run again
+
+**Input.** The app has no fault. Its server is down for the first 16 runs, and then comes back.
+
+    echo '{"settings": {"phone": ["a"], "lang": ["en", "de", "ar"], "size": ["s", "m", "xl"],
+      "sign": ["pw", "face"]}}' > plan.json
+    cat > farm <<'END'
+    #!/bin/sh
+    echo >> calls
+    if [ "$(wc -l < calls)" -le 16 ]; then echo 'failed: no server'; else echo passed; fi
+    END
+    chmod +x farm
+    rm -f calls runs.txt; tmp/main run plan.json --farm ./farm --record runs.txt --build 1
+
+**The right answer.** Exit code 1, and either no cause, or a warning that the causes rest only on runs
+from before anything passed. One more run with `sign=face` would have cleared it. README.md allows a
+breakdown to leave a cause too wide or too narrow, but here there's no fault to be near, and nothing
+tells the reader. If the server stays down one run longer, the report blames "no choice in particular".
+
+**What it did,** every time. Runs 1 to 16 failed, and 17 to 23 passed, none of them with `sign=face`.
+It left 9 of 29 pairs as failing and mentioned no outage. The same command then made no more runs.
+
+    Likely causes of failure
+      sign=face (failed in runs 5, 6, 7, 8, 10, 12, 14, 16)
+      lang=en, size=s (failed in runs 1, 2, 9; couldn't vary alone: sign)
+      lang=de, size=s (failed in runs 3, 8, 13)
+
+The first and last lines read just as a real fault's do. The table counts campaigns with no fault, over
+a range of outage lengths, in which the outage ended in time for a run to pass.
+
+| Plan | Outage | Campaigns | A cause with no caveat | Pairs left failing |
+|-|-|-|-|-|
+| demo/plan.json | from run 1 | 500 | in 34 | in 133, up to 13 |
+| demo/plan.json | from run 6 | 214 | in 77 | in 100, up to 5 |
+| 12 phones, 20 languages, 8 settings of 4 | from run 1 | 90 | in 9 | in 37, up to 60 |
+
+On the last plan, one choice stayed blamed through 381 passing runs, without being tried in any.
+
+### Bug 2 (small): after a signal during a rest, the probes that were passed over are never made
+
+**Input.** `size=m` fails. One probe is lost twice, and Ctrl-C comes while the phone rests.
+
+    echo '{"settings": {"phone": ["a"], "lang": ["en", "ar"], "size": ["s", "m", "xl"],
+      "sign": ["pw", "face"]}}' > plan.json
+    cat > farm <<'END'
+    #!/bin/sh
+    case "$*" in
+      *ar\ size=m\ sign=pw) if [ -e shaky ]; then echo lost; else echo failed; fi ;;
+      *size=m*) echo failed ;;
+      *) echo passed ;;
+    esac
+    END
+    chmod +x farm
+    run='tmp/main run plan.json --farm ./farm --record runs.txt --build 1 --rest 2s'
+    rm -f runs.txt; touch shaky; timeout -s INT 3 $run
+    rm shaky; $run
+
+**The right answer.** The second `run` makes that probe, and gives `size=m` with no caveat. NOTES.md
+says that if "a signal had come, it also makes the probes that were passed over, even those that had
+been lost twice". It does so if the signal comes during the next run instead.
+
+**What it did.** It made five other runs, and gave `size=m (…; couldn't vary alone: lang)`. A third
+`run` made none.
+
+### The first review's bug is wider than one phone
+
+On the 12-phone plan above, which needs 240 runs, a choice other than the phone that breaks at run
+10 cost 1,376 runs and gave 51 causes. An outage from run 11 in which one run in 20 still passes cost
+2,593 to 3,166 runs and gave 104 to 141 causes. A total outage cost 558.
+
+### For the owner to decide
+
+Each was seen, and breaks no written rule, but could hurt a user.
+
+1. **A failure whose note has a line break can end in exit code 0.** `failed: crash`, followed by a
+   line of stack trace, is a lost run. Other runs then covered the pairs of a three-choice fault. Color
+   codes around `failed`, or a progress bar's `\r` before it, also make it lost.
+2. **A test runner's last line `passed: 0, failed: 3` is a pass,** if the script exits with 0.
+3. **`--retest 1 --retest 2` drops build 1 without a word.** Its failure got no line in the report.
+4. **Retests pile up while a bug stays unmended.** With one failing choice on the 12-phone plan, and each
+   build retesting the last, they grew from 131 to 845 in 30 builds, and the runs from 374 to 1,146.
+5. **One pair that hangs is tried over and over.** On that plan it cost 136 lost runs, or 34 phone-hours
+   at the default `--timeout`.
+6. **A farm's program that's stopped has one second to clean up,** which README.md doesn't say. A
+   `trap` that took two seconds to hand back the phone was killed first.
+7. **Many causes on a very large plan take minutes to work out.** With 100 phones, 40 languages and an
+   instant farm, 50 broken phones took 260 s for 6,602 runs, against 2 s for 4,000 if all pass.
