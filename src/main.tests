@@ -1142,3 +1142,95 @@ test "whatever fails, the retests are all made once the command is given again" 
     expect result.stdout.count(" (passed in run ") == 2
   })
 }
+
+test "a retest that's always lost gives exit code 3, though every pair is covered" with scenarios {
+  with_tool(() => {
+    write_file(
+      "plan.json",
+      `
+        {"settings": {"phone": ["a"], "lang": ["en", "ar"], "size": ["s", "l"], "theme": ["day", "night"]}}
+        `,
+    )
+    write_record([
+      ("1", :failed, "phone=a, lang=ar, size=l, theme=night"),
+      ("2", :passed, "phone=a, lang=en, size=s, theme=day"),
+      ("2", :passed, "phone=a, lang=ar, size=l, theme=day"),
+      ("2", :passed, "phone=a, lang=en, size=l, theme=night"),
+      ("2", :passed, "phone=a, lang=ar, size=s, theme=night"),
+    ])
+
+    Exec.register("farm", saying("lost: no reply"))
+    stdout = """
+      Runs
+        1. passed: phone=a, lang=en, size=s, theme=day
+        2. passed: phone=a, lang=ar, size=l, theme=day
+        3. passed: phone=a, lang=en, size=l, theme=night
+        4. passed: phone=a, lang=ar, size=s, theme=night
+        5. lost: phone=a, lang=ar, size=l, theme=night (no reply)
+        6. lost: phone=a, lang=ar, size=l, theme=night (no reply)
+        7. lost: phone=a, lang=ar, size=l, theme=night (no reply)
+
+      Covered pairs
+        phone=a, lang=en (run 1)
+        phone=a, lang=ar (run 2)
+        phone=a, size=s (run 1)
+        phone=a, size=l (run 2)
+        lang=en, size=s (run 1)
+        lang=en, size=l (run 3)
+        lang=ar, size=s (run 4)
+        lang=ar, size=l (run 2)
+        phone=a, theme=day (run 1)
+        phone=a, theme=night (run 3)
+        lang=en, theme=day (run 1)
+        lang=en, theme=night (run 3)
+        lang=ar, theme=day (run 2)
+        lang=ar, theme=night (run 4)
+        size=s, theme=day (run 1)
+        size=s, theme=night (run 4)
+        size=l, theme=day (run 2)
+        size=l, theme=night (run 3)
+
+      Phones that have gone
+        a: it lost 3 runs in a row, all with lang=ar, size=l, theme=night
+
+      Retests of build 1
+        phone=a, lang=ar, size=l, theme=night (not retested)
+
+      Build 2: 4 earlier runs counted, 0 set aside
+      7 runs: 4 passed, 0 failed, 3 lost
+      18 pairs: 18 covered, 0 failing, 0 untested, 0 forbidden
+
+      """
+    expect_report("run plan.json --farm farm --rest 0s --build 2 --retest 1", 3, stdout)
+
+    gone = "Phones that have gone\n  a: it lost 3 runs in a row, all with lang=ar, size=l, theme=night\n\n"
+    saved = stdout.replace(gone, "").replace("4 earlier runs", "7 earlier runs")
+    expect_report("report plan.json --build 2 --retest 1", 3, saved)
+    expect run_command("report plan.json --record runs.txt --build 2").exit_code == 0
+  })
+}
+
+test "only a retest that the plan allows can keep the exit code from being 0" with scenarios {
+  (failure, exit_code): (Text, Int) = each(
+    ("phone=a, lang=en, net=w", 3),
+    ("phone=a, lang=en", 0),
+    ("phone=a, lang=en, net=w, size=s", 0),
+    ("phone=a, lang=de, net=w", 0),
+  )
+
+  with_tool(() => {
+    write_file(
+      "plan.json",
+      `{"settings": {"phone": ["a", "b"], "lang": ["en", "fr"], "net": ["w", "c"]}}`,
+    )
+    write_record([("4.1", :failed, failure)])
+    Exec.register("farm", saying("lost"), ["phone=a", "lang=en", "net=w"])
+    Exec.register("farm", saying("passed"))
+    for command in [recorded_run, saved_report] {
+      result = run_command("{command} --retest 4.1")
+      expect result.stdout.contains("  {failure} (not retested)\n")
+      expect result.stdout.ends_with("12 pairs: 12 covered, 0 failing, 0 untested, 0 forbidden\n")
+      expect result.exit_code == exit_code
+    }
+  })
+}
