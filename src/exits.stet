@@ -10,12 +10,16 @@ pub table Exit | code: u8 {
   incomplete   | 3
 }
 
-pub spec fn is_exit_for(exit: Exit, runs: [Run], space: Space) -> Bool {
+pub spec fn is_exit_for(exit: Exit, runs: [Run], space: Space, retests: [Combination]) -> Bool {
   has_failure = any run in runs { run.outcome == :failed }
+  is_done = covers_all(runs, space) and every retest in retests {
+    any run in runs { run.outcome == :passed and run.combination == retest }
+  }
+
   match exit {
-    :success => not has_failure and covers_all(runs, space)
+    :success => not has_failure and is_done
     :failures => has_failure
-    :incomplete => not has_failure and not covers_all(runs, space)
+    :incomplete => not has_failure and not is_done
     :trouble => false
   }
 }
@@ -40,10 +44,11 @@ spec fn passed_together(runs: [Run], combination: [Size], first: Size, second: S
   }
 }
 
-pub fn exit_for(ledger: Ledger, space: Space, tally: Tally) -> Exit {
+// `retests` has those that the plan allows.
+pub fn exit_for(ledger: Ledger, space: Space, tally: Tally, retests: [Combination]) -> Exit {
   proved require ledger.supports(space, tally)
   proved require every pair: Pair { tally.has(pair) == pair.belongs_to(space.sizes) }
-  claim is_exit_for(result, ledger.runs, space)
+  claim is_exit_for(result, ledger.runs, space, retests)
 
   if ledger.count(:failed) > 0 { return :failures }
   if not tally.untested.is_empty() { return :incomplete }

@@ -107,8 +107,9 @@ fn begin(plan: Plan, options: RunOptions) -> (Campaign, Shelf, History?) {
 fn run(plan: Plan, options: RunOptions) -> Exit {
   claim runner.run_campaign.calls.size <= 1
   claim if succeeds {
-    any runner.run_campaign(planned, _, _) returned done {
-      planned.space == plan.space and is_exit_for(result, done.ledger.runs, plan.space)
+    any runner.run_campaign(planned, _, begun) returned done {
+      planned.space == plan.space
+        and is_exit_for(result, done.ledger.runs, plan.space, begun.retests)
     }
   }
 
@@ -141,15 +142,17 @@ fn run(plan: Plan, options: RunOptions) -> Exit {
   }
 
   if received is some(signal) { Signals.exit_with_signal(signal) }
-  exit_for(done.ledger, plan.space, tally)
+  exit_for(done.ledger, plan.space, tally, begun.retests)
 }
 
 fn report_saved(plan: Plan, options: ReportOptions) -> Exit {
   claim never uses programs
   claim never uses files except [files.read]
   claim if succeeds {
-    any record.look_up(_, _, build, _) returned found {
-      build == options.build and is_exit_for(result, found.0.ledger.runs, plan.space)
+    any record.look_up(_, _, build, retested) returned found {
+      build == options.build
+        and retested == options.retest
+        and is_exit_for(result, found.0.ledger.runs, plan.space, found.0.retests)
     }
   }
 
@@ -167,7 +170,7 @@ fn report_saved(plan: Plan, options: ReportOptions) -> Exit {
 
   tally = saved.ledger.tally(plan.space)
   print(report.results(plan, saved, tally, history))
-  exit_for(saved.ledger, plan.space, tally)
+  exit_for(saved.ledger, plan.space, tally, saved.retests)
 }
 
 fn main() -> u8 {

@@ -386,6 +386,7 @@ fn check_report(
   max_losses: Int,
   result: CommandResult,
   earlier: Size = 0,
+  retests: [Words] = [],
 ) {
   passes = sent.filter(words => farm[words] == :passes)
   failures = sent.filter(words => farm[words] == :breaks)
@@ -407,8 +408,8 @@ fn check_report(
       + "{untested.size} untested, {forbidden.size} forbidden\n"
   )
   expect report.lines().last()?.cut(' ').0 == "{all.size}"
-  expect result.exit_code
-    == if not failures.is_empty() { 1 } else if untested.is_empty() { 0 } else { 3 }
+  is_done = untested.is_empty() and retests.all(words => passes.has(words))
+  expect result.exit_code == if not failures.is_empty() { 1 } else if is_done { 0 } else { 3 }
 
   // A pair is left untested only if every phone that could run it has been given up.
   given_up = phones_given_up(plan, farm, sent[earlier..], max_losses)
@@ -1112,7 +1113,7 @@ test "on a generated farm, each failure of a generated build is retested in turn
       sent: List<Words> = Exec.calls.map(call => copy call[1..])
       expect sent.all(words => plan.allowed().has(words))
       expect not has_finished or sent.size == earlier
-      check_report(plan, farm, sent, 3, result, earlier)
+      check_report(plan, farm, sent, 3, result, earlier, retests)
       check_retests(retests, farm, sent, phones_given_up(plan, farm, sent[earlier..], 3))
 
       lines = failures.map(words => retest_line(words, run_lines(result.stdout)))
