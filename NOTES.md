@@ -1,11 +1,7 @@
 # Notes
 
 ## Open questions
-- **Should a retest that wasn't made keep the exit code from being 0?** Today it doesn't, since the
-  rules for the exit code haven't changed. If every pair is covered and no run failed, the code is 0,
-  even with lines that say "not retested", as when a retest hangs until its phone is given up.
-- **Should a failure be retested after the plan has gained or lost a setting?** Today it isn't, since
-  no run can be exactly that combination. So such a change leaves every line as "not retested".
+None.
 
 ## Rules that must always hold
 1. A pair counts as covered only by a completed, passing run that contained both choices.
@@ -29,6 +25,7 @@
 13. With `--retest OLD`, every combination that failed under OLD has exactly one line in the report's
     section of retests.
 14. A retest's line says "passed" only if this build passed that very combination, and never failed it.
+15. With `--retest`, the exit code is 0 only if every retest that the plan allows has passed.
 
 ## Other rules
 - The farm is the team's own program, which makes one run on one phone.

@@ -23,9 +23,9 @@ standard error and the report on standard output. Ctrl-C stops the runs, and sti
 | `--build NAME` | | The app's build, in any printable text. It only goes with `--record` |
 | `--retest OLD` | | Run again what failed under OLD, another build in the record |
 
-The exit code is 0 if every allowed pair is covered and no run failed, 1 if any run failed, 3 if none
-did but pairs are left untested, and 2 for a bad plan, option or record, a run that couldn't be saved,
-or a report that couldn't be written.
+The exit code is 0 if every allowed pair is covered, every allowed retest has passed and no run failed.
+It's 1 if any run failed, 3 if none did but pairs or retests are left untested, and 2 for a bad plan,
+option or record, a run that couldn't be saved, or a report that couldn't be written.
 
 ## The plan
 
@@ -140,8 +140,9 @@ into. The report's last section has a line for each of OLD's failures, in that s
       phone=b, lang=ar (not retested)
 
 A line gives this build's first failed run of exactly that combination, or else its first passing one.
-One that today's plan doesn't allow, with exactly its settings, isn't run, and says "not retested".
-**Such a line doesn't change the exit code,** whatever kept the retest from being made.
+If no run failed, a retest that hasn't passed gives exit code 3. But one that today's plan doesn't
+allow, with exactly its settings, isn't run. It says "not retested", and **doesn't change the exit
+code.** That's so of them all once the plan has gained or lost a setting.
 
 The option isn't remembered, so give it each time. It's refused without `--record` and `--build`, or
 if OLD is this build or has no saved run. The file is then neither created nor changed.
@@ -217,9 +218,9 @@ only tested that `pairs run` then starts from them,** and saves its runs in that
 
 **The exit code and the causes**
 - `pairs run` and `pairs report` exit with 0 only if no run failed, any two choices that an allowed
-  combination has were together in a run that passed, and the report was written. They exit with 1
-  only if a run failed, and with 3 only if none did and some such pair isn't covered. (`--help` and
-  `pairs plan` exit with 0 too.) A 0 doesn't say that the retests were made.
+  combination has were together in a run that passed, each retest that the plan allows has passed,
+  and the report was written. They exit with 1 only if a run failed, and with 3 only if none did and
+  some such pair or retest hasn't passed. (`--help` and `pairs plan` exit with 0 too.)
 - Each likely cause is clear of every passing run: none of them had all of its choices.
 
 The proofs take Stet's libraries as given, such as those that read JSON and run programs. They don't

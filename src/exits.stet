@@ -52,6 +52,7 @@ pub fn exit_for(ledger: Ledger, space: Space, tally: Tally, retests: [Combinatio
 
   if ledger.count(:failed) > 0 { return :failures }
   if not tally.untested.is_empty() { return :incomplete }
+  if not retests.all(retest => ledger.has_completed(retest)) { return :incomplete }
   proof covered_pairs_cover_all(ledger.runs, space)
   :success
 }
