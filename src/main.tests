@@ -1235,3 +1235,35 @@ test "only a retest that the plan allows can keep the exit code from being 0" wi
     }
   })
 }
+
+test "a saved failure still counts if the record lacks its last line end" with scenarios {
+  with_tool(() => {
+    write_failure_in_arabic()
+    whole = read_file("runs.txt") else ""
+    write_file("runs.txt", whole.trim_end())
+    expect run_command(saved_report).exit_code == 1 and read_file("runs.txt") == whole.trim_end()
+
+    Exec.register("farm", saying("passed"))
+    stdout = """
+      Runs
+        1. passed: phone=a, lang=en
+        2. failed: phone=a, lang=ar
+        3. passed: phone=a, lang=ar
+
+      Covered pairs
+        phone=a, lang=en (run 1)
+        phone=a, lang=ar (run 3)
+
+      Failed runs with no likely cause
+        2. phone=a, lang=ar (flaky: it has also passed)
+
+      Build 4.2: 2 earlier runs counted, 0 set aside
+      3 runs: 2 passed, 1 failed, 0 lost
+      2 pairs: 2 covered, 0 failing, 0 untested, 0 forbidden
+
+      """
+    expect_report("run plan.json --farm farm --rest 0s --build 4.2", 1, stdout)
+    expect_report("report plan.json --build 4.2", 1, stdout.replace("2 earlier", "3 earlier"))
+    expect (read_file("runs.txt") else "").starts_with(whole)
+  })
+}
