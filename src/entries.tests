@@ -26,9 +26,14 @@ test "any build's name and any note read back" (build: Text, note: Text?) {
 test "a file that's cut off anywhere, or ends in zeros, has just its whole entries" {
   whole = file_of(samples())
   for size in 0..=whole.size {
-    lines = whole[..size].count(byte => byte == '\n')
-    entries = copy samples()[..max(lines - 1, 0)]
-    expected = Contents { entries, size: if lines == 0 { 0 } else { file_of(entries).size } }
+    // An entry is whole once it has its checksum.
+    count = [1, 2, 3].count(each => file_of(samples()[..each]).size - 1 <= size)
+    entries = copy samples()[..count]
+    expected = Contents {
+      entries,
+      size: if size < heading.size { 0 } else { min(file_of(entries).size, size) },
+    }
+
     expect parse(whole[..size]) == expected
     if size < whole.size { expect parse(concat([whole[..size], [u8(0)]])) == expected }
   }
@@ -60,6 +65,7 @@ test "an entry that's missing or repeated is damage, but a whole build can be le
   all = samples()
   expect parse(file_of(all[1..])) fails Damage.at_line(3)
   expect parse(file_of(all + all[2..])) fails Damage.at_line(5)
+  expect parse(file_of(all + all[2..]).trim_end()) fails Damage.at_line(5)
   expect parse(file_of([all[0], all[2]])).entries.size == 2
 }
 

@@ -735,7 +735,7 @@ test "report leaves a partly saved run in the file, and run makes it again" with
     Exec.register("farm", saying("passed"))
     expect run_command(recorded_run).exit_code == 0
     whole = read_file("runs.txt") else ""
-    torn = whole.first_bytes(whole.size - each(1, 20))
+    torn = whole.first_bytes(whole.size - each(2, 20))
     write_file("runs.txt", torn)
     expect run_command(saved_report).exit_code == 3 and read_file("runs.txt") == torn
     expect run_command(recorded_run).exit_code == 0 and read_file("runs.txt") == whole
@@ -1264,6 +1264,37 @@ test "a saved failure still counts if the record lacks its last line end" with s
       """
     expect_report("run plan.json --farm farm --rest 0s --build 4.2", 1, stdout)
     expect_report("report plan.json --build 4.2", 1, stdout.replace("2 earlier", "3 earlier"))
+    expect (read_file("runs.txt") else "").starts_with(whole)
+  })
+}
+
+test "wherever a record is cut off, a run keeps each entry that has its checksum" with scenarios {
+  with_tool(() => {
+    write_failure_in_arabic()
+    whole = read_file("runs.txt") else ""
+    Exec.register("farm", saying("passed"))
+    for size in heading.size..=whole.size {
+      cut = whole.first_bytes(size)
+      write_file("runs.txt", cut)
+      expect run_command(recorded_run.replace("4.2", "4.3")).exit_code == 0
+      expect run_command(saved_report.replace("4.2", "4.3")).exit_code == 0
+      kept = (read_file("runs.txt") else "").lines()
+        .filter(line => not line.contains(`"4.3"`))
+        .join("\n")
+      expect kept == whole.lines().filter(line => cut.contains(line)).join("\n")
+    }
+  })
+}
+
+test "whatever fails, no saved run is dropped, with or without its line end" with scenarios {
+  ending = each("\n", "", "\u{0}")
+  with_tool(() => {
+    write_failure_in_arabic()
+    whole = read_file("runs.txt") else ""
+    write_file("runs.txt", "{whole.trim_end()}{ending}")
+    Exec.register("farm", saying("passed"))
+    _ = simulate(() => run_command(recorded_run))
+    expect run_command(recorded_run).exit_code == 1
     expect (read_file("runs.txt") else "").starts_with(whole)
   })
 }
