@@ -20,7 +20,7 @@ None.
 10. A phone's line in the report names a choice only if every one of the lost runs that it counts
     had that choice.
 11. With a record, a run whose progress line was printed is in it, however `pairs` ends, unless
-    `pairs` has said that saving failed. No saved run is ever removed.
+    `pairs` has said that saving failed. A run that was saved whole is never dropped from the record.
 12. A saved run counts only for its own build, and only if today's plan allows it.
 13. With `--retest OLD`, every combination that failed under OLD has exactly one line in the report's
     section of retests.
@@ -75,8 +75,9 @@ None.
   A failed probe of a run that's set aside is looked into like any other failure.
 - A cause that's owed probes is still reported, and kept clear of, until they've been made.
 - Saved losses count against no phone and no probe, but a phone's next run still steers away from them.
-- A last entry that's damaged, or lacks its line end, is taken to be partly saved, and the next `run`
-  cuts it off. An entry that's missing from the middle of its build's, or repeated, is damage.
+- A last entry that's incomplete or damaged is taken to be partly saved, and the next `run` cuts it
+  off. One with a single zero byte in place of its line end, as a power cut can leave it, is whole.
+  An entry that's missing from the middle of its build's, or repeated, is damage.
 - If saving fails, that's said at once, and nothing more is saved. A run that isn't saved gets no
   progress line, but it's in the report.
 - A failure of OLD that today's plan doesn't allow is never run. Its line says "not retested", even if

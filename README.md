@@ -97,8 +97,9 @@ with exactly its settings, is set aside until a plan allows it again. The report
 starts nothing, writes nothing, and works while a `run` is using the file. No phone counts as gone.
 
 Both refuse a file that isn't a record, or has a damaged entry before its last. A last entry that was
-only partly saved doesn't count, and the next `run` cuts it off. `run` also refuses a file that it
-can't write or that another `run` is using, and `report` a missing file or a build with no saved run.
+only partly saved doesn't count, and the next `run` cuts it off. One that lacks only its line end
+counts, and the next `run` adds that. `run` also refuses a file that it can't write or that another
+`run` is using, and `report` a missing file or a build with no saved run.
 If saving fails, the runs stop as they do on Ctrl-C, and the exit code is 2.
 
 The file has a heading, and then a line for each run: a JSON object, a space, and the CRC-32 of that
@@ -253,7 +254,8 @@ farms. Other tests use fake farms, simulated faults and real programs. Only thes
 - That a `run` that carries on makes just what's missing, probes included, that a finished campaign
   makes no more, and that `report` gives what the last `run` printed. The `Build` line.
 - That a record survives a kill, a power cut or a failing disk, that one `run` uses it at a time, that
-  damage is refused, and that the runs stop with exit code 2 if saving fails.
+  damage is refused, that no whole entry is dropped, and that the runs stop with exit code 2 if saving
+  fails.
 - That a retest isn't made again once it has passed or failed, that a lost one waits for the
   phone's probes too, that its failure is looked into, and the refusals of `--retest`.
 - That few runs are needed. The design is greedy, and doesn't always find the fewest. A phone that

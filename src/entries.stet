@@ -44,7 +44,8 @@ pub fn Entry.line(self) -> Text {
 
 pub fn checksum(text: [u8]) -> Text { Int(crc.crc32(0, text)).hex(8) }
 
-// `size` is how many bytes are whole. Any after those were only partly saved.
+// `size` is how many bytes are whole, though the last entry may lack its line end. Any after those
+// were only partly saved.
 pub data Contents { entries: List<Entry> = [], size: Size = 0 }
 
 pub type Damage = not_a_record | at_line(Int)
@@ -57,13 +58,13 @@ pub fn parse(source: [u8]) -> Contents {
 
   var entries = List<Entry>(), size = heading.size, counts = Map<Text, Int>()
   while not is_torn_entry(source[size..]) {
-    line = source[size..].cut('\n').0
+    (line, after) = cut_line(source[size..])
     damage = Damage.at_line(entries.size + 2)
     entry = json.try_decode<Entry>(checked_text(line) else fail damage) else fail damage
     counts.increment(entry.build)
     if entry.number != counts[entry.build] { fail damage }
     entries.push(entry)
-    size += line.size + 1
+    size += line.size + if after is none { 0 } else { 1 }
   }
 
   Contents { entries, size }
@@ -77,12 +78,17 @@ fn is_torn_heading(source: [u8]) -> Bool {
 // Whether the rest of a file is at most one entry, and that one isn't whole. Two entries whose line
 // end was damaged look like one line, and the first of them mustn't be dropped.
 fn is_torn_entry(rest: [u8]) -> Bool {
-  (line, after) = rest.cut('\n')
-  if after is some(more) and (not more.is_empty() or checked_text(line) is not none) {
-    return false
-  }
-
+  (line, after) = cut_line(rest)
+  if after is some(more) and not more.is_empty() { return false }
+  if checked_text(line) is not none { return false }
   line.is_empty() or not line[1..].contains(entry_start)
+}
+
+// The first line, and what follows its line end if it has one. If the power is cut while a missing
+// line end is being added, a zero can be left in its place.
+fn cut_line(rest: [u8]) -> ([u8], [u8]?) {
+  (line, after) = rest.cut('\n')
+  if after is none { (line.strip_suffix([0]) else line, none) } else { (line, after) }
 }
 
 // The line's JSON, if its checksum is right.

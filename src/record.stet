@@ -61,11 +61,17 @@ fn open_log(path: Path, retested: Text?) -> (io.Appender, Contents) {
   existed = io.exists(path)
   if not existed { check_saved(Contents {}, retested) }
   var log = io.open_appender(path, wait: 0s)
-  contents = parse(log.file.read_all())
+  source = log.file.read_all()
+  contents = parse(source)
   check_saved(contents, retested)
   {
     log.cut_to(contents.size)
-    if contents.size == 0 { log.add(heading) }
+    if contents.size == 0 {
+      log.add(heading)
+    } else if source[contents.size - 1] != '\n' {
+      log.add("\n")
+    }
+
     log.sync()
   } catch e {
     if not existed and contents.size == 0 { io.remove(path) }
