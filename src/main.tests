@@ -1298,3 +1298,72 @@ test "whatever fails, no saved run is dropped, with or without its line end" wit
     expect (read_file("runs.txt") else "").starts_with(whole)
   })
 }
+
+test "retests that hang leave as many pairs covered as there are without them" with scenarios {
+  with_tool(() => {
+    write_file(
+      "plan.json",
+      `{"settings": {"phone": ["a"], "lang": ["en", "ar"], "size": ["s", "m", "l"], "sign": ["pw", "face"]}}`,
+    )
+    Exec.register("old", saying("failed"), ["lang=ar"])
+    Exec.register("old", saying("passed"))
+    expect run_command("run plan.json --farm old --record runs.txt --build 1").exit_code == 1
+
+    Exec.register("farm", saying("lost"), ["lang=ar"])
+    Exec.register("farm", saying("passed"))
+    result = run_command("{recorded_run} {each("", "--retest 1")}")
+    expect result.stdout.ends_with("23 pairs: 17 covered, 0 failing, 6 untested, 0 forbidden\n")
+    expect result.exit_code == 3
+  })
+}
+
+test "another run follows a lost retest, and then the retest that was lost least" with scenarios {
+  with_tool(() => {
+    write_file(
+      "plan.json",
+      `{"settings": {"phone": ["a"], "lang": ["en", "ar"], "size": ["s", "m", "l"]}}`,
+    )
+    write_record([
+      ("1", :failed, "phone=a, lang=ar, size=s"),
+      ("1", :failed, "phone=a, lang=ar, size=m"),
+      ("1", :failed, "phone=a, lang=ar, size=l"),
+    ])
+
+    for _ in 0..2 { Exec.register_once("farm", saying("lost"), ["lang=ar"]) }
+    Exec.register("farm", saying("passed"))
+    expect_report("run plan.json --farm farm --rest 0s --build 2 --retest 1", 0, """
+      Runs
+        1. lost: phone=a, lang=ar, size=s
+        2. passed: phone=a, lang=en, size=m
+        3. lost: phone=a, lang=ar, size=m
+        4. passed: phone=a, lang=en, size=s
+        5. passed: phone=a, lang=ar, size=l
+        6. passed: phone=a, lang=ar, size=s
+        7. passed: phone=a, lang=ar, size=m
+        8. passed: phone=a, lang=en, size=l
+
+      Covered pairs
+        phone=a, lang=en (run 2)
+        phone=a, lang=ar (run 5)
+        phone=a, size=s (run 4)
+        phone=a, size=m (run 2)
+        phone=a, size=l (run 5)
+        lang=en, size=s (run 4)
+        lang=en, size=m (run 2)
+        lang=en, size=l (run 8)
+        lang=ar, size=s (run 6)
+        lang=ar, size=m (run 7)
+        lang=ar, size=l (run 5)
+
+      Retests of build 1
+        phone=a, lang=ar, size=s (passed in run 6)
+        phone=a, lang=ar, size=m (passed in run 7)
+        phone=a, lang=ar, size=l (passed in run 5)
+
+      Build 2: 0 earlier runs counted, 0 set aside
+      8 runs: 6 passed, 0 failed, 2 lost
+      11 pairs: 11 covered, 0 failing, 0 untested, 0 forbidden
+
+      """)
+  })
+}
