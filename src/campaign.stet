@@ -3,7 +3,7 @@
 import ./design { Designer }
 import ./diagnosis { Diagnosis, has_clearest_run, is_clearest }
 import ./inquiry { Progress }
-import ./ledger { Ledger, Outcome, Run, was_completed, was_in }
+import ./ledger { Ledger, Outcome, Run, times_lost, was_completed, was_in }
 import ./pairs { Pair, all_pairs, pairs_in }
 import ./plan { phone_setting }
 import ./space { Combination, Rule, Space, Term }
@@ -117,16 +117,32 @@ pub fn Campaign.start(edit self, phone: Size) -> Combination? {
     }
   }
 
-  // The phone gets the first retest that it owes and hasn't just lost, and repeats no lost run
-  // before it.
+  // Unless it has just lost one, the phone gets a retest if it owes any.
+  claim every retest in @retests {
+    if (old @phones)[phone] is :free and @owes(phone, retest) and not @has_lost_retest(phone) {
+      result is some(run) and @is_retest(phone, run)
+    }
+  }
+
+  // If it has, retests don't use it up while it has another run to try.
+  claim if result is some(run) and @is_retest(phone, run) and @has_lost_retest(phone) {
+    every other: Combination {
+      if (old self).is_clear_run_for(phone, other) {
+        @is_retest(phone, other) or @ledger.has_just_lost(other)
+      }
+    }
+  }
+
+  // Of the retests that it hasn't just lost, it gets the first of those that were lost least, and
+  // it repeats no lost run before them.
   claim every at, retest in @retests {
-    if (old @phones)[phone] is :free
-        and @owes(phone, retest)
-        and not @ledger.has_just_lost(retest) {
-      result is some(run)
-        and @retests[..=at].has(run)
-        and @owes(phone, run)
-        and not @ledger.has_just_lost(run)
+    if result is some(run) and @owes(phone, retest) and not @ledger.has_just_lost(retest) {
+      not @ledger.has_just_lost(run)
+        and if @is_retest(phone, run) {
+          times_lost(@ledger.runs, run) < times_lost(@ledger.runs, retest)
+            or (times_lost(@ledger.runs, run) == times_lost(@ledger.runs, retest)
+              and @retests[..=at].has(run))
+        }
     }
   }
 
@@ -160,6 +176,15 @@ spec fn Campaign.owes(self, phone: Size, retest: Combination) -> Bool {
   @space.allows(retest)
     and retest.get(phone_setting) == phone
     and not was_completed(@ledger.runs, retest)
+}
+
+spec fn Campaign.is_retest(self, phone: Size, run: Combination) -> Bool {
+  @retests.has(run) and @owes(phone, run)
+}
+
+// Whether the phone has lost a retest, and has completed no run since.
+spec fn Campaign.has_lost_retest(self, phone: Size) -> Bool {
+  any retest in @retests { @owes(phone, retest) and @ledger.has_just_lost(retest) }
 }
 
 // Whether each pair and each retest that a phone that's left can run has passed or failed.

@@ -179,9 +179,15 @@ test "failures are looked into again once an outage is over" {
 }
 
 // Each run that has the hang in it is lost, and a phone is given up at its third loss in a row.
-fn play_with_hang(space: Space, hang: Fault, faults: [Fault], seed: u32) -> Campaign {
+fn play_with_hang(
+  space: Space,
+  hang: Fault,
+  faults: [Fault],
+  seed: u32,
+  retests: [Combination] = [],
+) -> Campaign {
   var losses = List<Int>.filled(space.sizes[0], 0)
-  play(space, seed, run => {
+  play_on(Campaign.new(space, retests), seed, run => {
     is_lost = hang.all(choice => choice.is_in(run))
     losses[run[0]] = if is_lost { losses[run[0]] + 1 } else { 0 }
     if losses[run[0]] == 3 { none } else if is_lost { :lost } else { outcome_with(faults, run) }
@@ -218,10 +224,12 @@ test "any one pair or choice that hangs the app leaves no other pair untested" {
   space =
     each(bank, Space { sizes: [2, 3, 2, 2], rules: [] }, Space { sizes: [3, 2, 2], rules: [] })
   seed = u32(each(0..4))
+  is_retested = each(false, true)
   for pair in all_pairs(space.sizes) {
     hangs: List<Fault> = [[pair.first, pair.second], [pair.first], [pair.second]]
     for hang in hangs {
-      done = play_with_hang(space, hang, [], seed)
+      hanging = all_combinations(space).filter(run => hang.all(choice => choice.is_in(run)))
+      done = play_with_hang(space, hang, [], seed, if is_retested { hanging } else { [] })
       expect Set.of(done.ledger.tally(space).covered)
         == pairs_where(space, run => not hang.all(choice => choice.is_in(run)))
     }
@@ -342,7 +350,7 @@ test "a lost retest waits until its phone has completed a run, or has no other" 
     :lost
   })
 
-  expect runs_on(done, 0).map(run => run[1]) == [2, 1, 2, 0, 2, 2]
+  expect runs_on(done, 0).map(run => run[1]) == [2, 0, 1, 2, 2, 2]
 }
 
 test "a retest is made though its pairs are covered, and its failure is looked into" (seed: u32) {

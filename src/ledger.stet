@@ -30,6 +30,10 @@ pub spec fn was_completed(runs: [Run], combination: Combination) -> Bool {
   any run in runs { run.outcome != :lost and run.combination == combination }
 }
 
+pub spec fn times_lost(runs: [Run], combination: Combination) -> Int {
+  runs.count(run => run.outcome == :lost and run.combination == combination)
+}
+
 pub fn Ledger.new() -> Ledger {
   claim result.runs.is_empty()
 

@@ -143,22 +143,29 @@ pub fn listed(report: Str, title: Str) -> List<Text> {
   rest.cut_text("\n\n").0.lines().map(line => "{line.trim().cut_text(" (").0}")
 }
 
-// A run is its phone's first retest that's neither done nor just lost, if there's one. None is left
-// undone unless its phone was given up.
+// A phone that owes retests makes one, unless it has just lost one. That's the first of those lost
+// least, among those that it hasn't just lost. None is left undone unless its phone was given up.
 pub fn check_retests(
   retests: [Words],
   farm: Map<Words, Conduct>,
   sent: [Words],
   given_up: Map<Text, Text>,
 ) {
-  var owed = copy retests, just_lost = List<Words>()
+  var owed = copy retests, lost = List<Words>(), just_lost = List<Words>()
   for words in sent {
-    due = owed.first_where(each => each[0] == words[0] and not just_lost.has(each))
-    expect due is none or due == words
+    own = owed.filter(each => each[0] == words[0])
+    due = own
+      .filter(each => not just_lost.has(each))
+      .sorted_by(each => lost.count(run => run == each))
+    if own.has(words) or not own.any(each => just_lost.has(each)) {
+      expect due.is_empty() or due[0] == words
+    }
+
     if farm[words] is :passes | :breaks {
       owed.retain(each => each != words)
       just_lost.retain(each => each[0] != words[0])
     } else {
+      lost.push(words)
       just_lost.push(words)
     }
   }
