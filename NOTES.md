@@ -83,6 +83,8 @@ None.
 - A failure of OLD that today's plan doesn't allow is never run. Its line says "not retested", even if
   this build has a run of it that's set aside. Settings that the plan no longer has come last in it.
 - A probe that failed under OLD is retested like any other failed run, and so is a flaky run.
-- A phone's retests come before its probes too. A lost retest waits only for a run that the phone
-  hasn't also just lost, and if there's none, the retests come first again. It waits in the same way
-  if it was lost in an earlier `run`.
+- A phone's retests come before its probes too, and wait for them after a lost retest. They wait in
+  the same way if it was lost in an earlier `run`. A run of a combination that's still to be retested
+  is a retest, and so takes its turn among them.
+- A run that a phone has lost since it last completed one still comes after all of its others. So a
+  retest goes ahead of another run that was just lost, and of a retest that was, however seldom.

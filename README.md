@@ -129,11 +129,13 @@ that it's still owed.
 
 A new build can cover every pair without running the combination that broke the last one. With
 `--retest OLD`, each combination that has a failed run under OLD is run again, unless this build has
-already passed or failed it. A phone makes its retests before its other runs, in the order in which
-they first failed. A lost one is tried again once its phone has completed another run, or has no other.
+already passed or failed it. A phone makes its retests before its other runs. But once it has lost
+one, its other runs come first until it has completed a run. Among its retests, the one that was lost
+least often under this build comes first, and ties go in the order in which they first failed.
 
 A retest is an ordinary run of this build: it's saved, it covers pairs, and its failure is looked
-into. The report's last section has a line for each of OLD's failures, in that same order:
+into. The report's last section has a line for each of OLD's failures, in the order in which they first
+failed:
 
     Retests of build 4.2
       phone=a, lang=fr (passed in run 1)
@@ -174,8 +176,9 @@ only tested that `pairs run` then starts from them,** and saves its runs in that
 **Retests**
 - Each combination that failed under OLD is listed exactly once, and no other is. The retests are
   those that the plan allows. Their order, and printing a line for each, are only tested.
-- A free phone is given the first retest that it owes, passing over any that it has lost since it last
-  completed a run.
+- A free phone that owes a retest is given one, unless it has lost one since it last completed a run.
+  Then it gets none while it has another run with a wanted pair and no known cause, which it hasn't
+  also lost since. Of the retests that it hasn't lost since, it gets the first of those lost least.
 - Unless a signal comes or saving fails, the phones aren't stopped until each retest has passed or
   failed, or its phone has gone.
 - A retest is "passed" only if a run of that very combination passed, and none failed. Its line names
@@ -249,8 +252,8 @@ farms. Other tests use fake farms, simulated faults and real programs. Only thes
   restrictions, several faults at once, a flaky app or a breakdown can leave one too wide or too
   narrow. A cause's line says which of its choices the probes didn't bear out.
 - That an outage is noticed, so that probes stop, and that one hanging choice or pair leaves no other
-  pair untested. Restrictions or failures beside the hang still can. So can `--retest`: retests that
-  hang can use up a phone before it has covered anything.
+  pair untested. Restrictions or failures beside the hang still can. So can `--retest`, if a pair's
+  only runs are retests that come after those that hang.
 - That a `run` that carries on makes just what's missing, probes included, that a finished campaign
   makes no more, and that `report` gives what the last `run` printed. The `Build` line.
 - That a record survives a kill, a power cut or a failing disk, that one `run` uses it at a time, that

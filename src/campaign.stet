@@ -157,8 +157,16 @@ pub fn Campaign.start(edit self, phone: Size) -> Combination? {
 
 // The most pressing run for the phone that isn't one of those to be avoided.
 inline fn Campaign.next_run(edit self, phone: Size, avoided: [Combination]) -> Combination? {
-  @next_retest(phone, avoided)
-    else @diagnosis.send_probe(@ledger, @reachable.without(avoided), phone)
+  owed = @owed_retests(phone)
+  retest = @least_lost(owed, avoided) else return @other_run(phone, avoided)
+
+  // What failed before may hang now, and retests can't steer away from it as other runs do.
+  if not @ledger.losing_streak(phone).any(run => owed.has(run)) { return retest }
+  @other_run(phone, avoided + owed) else retest
+}
+
+inline fn Campaign.other_run(edit self, phone: Size, avoided: [Combination]) -> Combination? {
+  @diagnosis.send_probe(@ledger, @reachable.without(avoided), phone)
     else @covering_run(phone, avoided)
     else @doubtful_run(phone, avoided)
 }
@@ -247,13 +255,14 @@ spec fn Campaign.has_no_doubtful_run_for(self, phone: Size) -> Bool {
 }
 
 // Unlike other runs, a retest doesn't keep clear of the known causes.
-fn Campaign.next_retest(self, phone: Size, avoided: [Combination]) -> Combination? {
-  @retests.first_where(run => {
-    run.get(phone_setting) == phone
-      and not @ledger.has_completed(run)
-      and not avoided.has(run)
-      and @space.allows(run)
+fn Campaign.owed_retests(self, phone: Size) -> List<Combination> {
+  @retests.filter(run => {
+    run.get(phone_setting) == phone and not @ledger.has_completed(run) and @space.allows(run)
   })
+}
+
+fn Campaign.least_lost(self, runs: [Combination], avoided: [Combination]) -> Combination? {
+  runs.filter(run => not avoided.has(run)).min_by(run => @ledger.times_lost(run))
 }
 
 // A run that keeps clear of the known causes, and so should pass.

@@ -411,3 +411,13 @@ test "a lost retest waits for a probe too" {
     campaign.finish(0, outcome)
   }
 }
+
+test "a retest's saved losses count toward its turn, and toward its phone's wait" {
+  (outcomes, next): (List<Outcome>, Size) = each(([:lost, :passed], 1), ([:passed, :lost], 3))
+  earlier = outcomes.map(outcome => {
+    EndedRun { run: Run { combination: [0, if outcome == :lost { 2 } else { 0 }], outcome } }
+  })
+
+  var campaign = Campaign.resume(Space { sizes: [1, 4], rules: [] }, earlier, [], [[0, 2], [0, 1]])
+  expect campaign.start(0) == [0, next]
+}

@@ -14,12 +14,14 @@ pub type Ledger {
   passed: Set<Pair> = Set(),
   failed: Set<Pair> = Set(),
   completed: Set<Combination> = Set(),
+  lost: Map<Combination, Int> = Map(),
   // How many of the runs were made before this `pairs run` began.
   earlier: Size = 0,
 }
   claim every pair: Pair { @passed.has(pair) == was_in(@runs, pair, :passed) }
   claim every pair: Pair { @failed.has(pair) == was_in(@runs, pair, :failed) }
   claim every run: Combination { @completed.has(run) == was_completed(@runs, run) }
+  claim every run: Combination { (@lost.get(run) else 0) == times_lost(@runs, run) }
 
 pub spec fn was_in(runs: [Run], pair: Pair, outcome: Outcome) -> Bool {
   any run in runs { run.outcome == outcome and pair.is_in(run.combination) }
@@ -46,7 +48,7 @@ pub fn Ledger.record(edit self, take run: Run) {
   match run.outcome {
     :passed => @passed.extend(pairs_in(run.combination))
     :failed => @failed.extend(pairs_in(run.combination))
-    :lost => {}
+    :lost => @lost.increment(run.combination)
   }
 
   if run.outcome != :lost { @completed.add(run.combination) }
@@ -63,6 +65,9 @@ pub fn Ledger.count(self, outcome: Outcome) -> Int { @runs.count(run => run.outc
 pub fn Ledger.times(self, combination: [Size], outcome: Outcome) -> Int {
   @runs.count(run => run.outcome == outcome and run.combination == combination)
 }
+
+// This counts the saved losses too.
+pub fn Ledger.times_lost(self, combination: Combination) -> Int { @lost.get(combination) else 0 }
 
 pub fn Ledger.forget_losses(edit self) { @earlier = @runs.size }
 
