@@ -178,6 +178,24 @@ test "failures are looked into again once an outage is over" {
   expect causes_of(campaign).has(faults[0])
 }
 
+test "whenever an outage begins and ends, nothing is blamed if a run has passed since" (
+  sample: Sample,
+  seed: u32,
+) {
+  space = sample.space()
+  var rng = random.new(seed), runs = 0
+  first = 1 + rng.below(10)
+  last = first + rng.below(40)
+  done = play(space, seed, _ => {
+    runs += 1
+    if first <= runs <= last { :failed } else { :passed }
+  })
+
+  if runs > last {
+    expect done.diagnosis.causes.is_empty() and done.open.is_empty()
+  }
+}
+
 // Each run that has the hang in it is lost, and a phone is given up at its third loss in a row.
 fn play_with_hang(
   space: Space,

@@ -9,6 +9,23 @@ pub fn Cause.is_in(self, combination: [Size]) -> Bool {
   @choices.all(choice => choice.is_in(combination))
 }
 
+pub spec fn Cause.failed_in(self, run: Run) -> Bool {
+  run.outcome == :failed and @is_in(run.combination)
+}
+
+// Whether a run has passed since the cause's last failed run, and none passed between its failed
+// runs. So no pass has one of those runs both before and after it, and some pass has one before.
+pub spec fn Cause.is_in_doubt(self, runs: [Run]) -> Bool {
+  (any at, run in runs {
+    run.outcome == :passed and any earlier in 0..at { @failed_in(runs[earlier]) }
+  })
+    and every at, run in runs {
+      not (run.outcome == :passed
+        and (any earlier in 0..at { @failed_in(runs[earlier]) })
+        and any later in at + 1..runs.size { @failed_in(runs[later]) })
+    }
+}
+
 // A rule that keeps runs clear of this cause.
 pub fn Cause.rule(self) -> Rule {
   claim every run: Combination { result.forbids(run) == @is_in(run) }

@@ -1,6 +1,6 @@
 import random
 import ./ledger { Outcome }
-import ./model { TeamPlan }
+import ./model { TeamPlan, check_doubts }
 import ./report
 
 // One `pairs run`, and the record that it adds to.
@@ -105,8 +105,10 @@ test "whatever happens and however the plan changes, a record gives what was las
     entries = session.entries
     again = Session.new(source, entries)
     expect again.findings() == session.findings()
+    findings = again.findings()
+    in_doubt = check_doubts(findings.join("\n\n"), findings[0].lines().map(line => "{line}"))
     if has_ended and session.campaign.phones.all(phone => phone is :free) {
-      expect not again.has_work()
+      expect again.has_work() == (in_doubt > 0)
     }
   }
 }

@@ -9,8 +9,8 @@ import server/scenarios {
 import ./entries { Entry, heading }
 import ./ledger { Outcome }
 import ./model {
-  Conduct, TeamPlan, Words, check_retests, draw_farm, listed, pairs_of, phones_given_up,
-  retest_line,
+  Conduct, TeamPlan, Words, check_doubts, check_retests, draw_farm, listed, pairs_of,
+  phones_given_up, retest_line,
 }
 
 const small_plan = `
@@ -415,6 +415,9 @@ fn check_report(
   given_up = phones_given_up(plan, farm, sent[earlier..], max_losses)
   expect listed(report, "Phones that have gone").sorted() == given_up.values().sorted()
   expect not untested.has_any(pairs_of(plan.allowed().filter(words => not given_up.has(words[0]))))
+
+  // A cause is only left in doubt if a phone has been given up, since no probe here is lost.
+  expect check_doubts(report, run_lines(report)) == 0 or not given_up.is_empty()
 
   // Each cause was in a run that failed and in none that passed.
   causes = listed(report, "Likely causes of failure")

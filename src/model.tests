@@ -185,3 +185,32 @@ pub fn retest_line(words: Words, runs: [Text]) -> Text {
 
   "  {combination} (not retested)"
 }
+
+// Each cause's line ends with the warning just if its failed runs have a pass after them, and none
+// between them. `runs` has the lines that the report lists under "Runs". Returns those in doubt.
+pub fn check_doubts(report: Str, runs: [Text]) -> Int {
+  (_, some(rest)) = report.cut_text("\nLikely causes of failure\n") else return 0
+  var in_doubt = 0
+  for line in rest.cut_text("\n\n").0.lines() {
+    choices = line.trim().cut_text(" (").0.split_text(", ")
+    story = runs
+      .map(run => {
+        (outcome, words) = run.cut_text(" (").0.cut_text(": ")
+        has_cause = choices.all(choice => (words else "").split_text(", ").has(choice))
+        if outcome.ends_with("passed") {
+          "P"
+        } else if outcome.ends_with("failed") and has_cause {
+          "F"
+        } else {
+          ""
+        }
+      })
+      .join("")
+
+    is_in_doubt = story.contains("FP") and not story.trim_chars("P").contains("P")
+    expect line.ends_with("; may have been an outage)") == is_in_doubt
+    if is_in_doubt { in_doubt += 1 }
+  }
+
+  in_doubt
+}

@@ -104,6 +104,10 @@ fn shared_choices(space: Space, runs: [Combination]) -> List<Choice> {
 }
 
 fn cause_line(plan: Plan, runs: [Run], cause: Cause) -> Text {
+  claim if not cause.choices.is_empty() and cause.is_in_doubt(runs) {
+    result.ends_with("; may have been an outage)")
+  }
+
   if cause.choices.is_empty() { return "no choice in particular, since no run has passed" }
 
   choices = cause.choices.sorted_by(choice => choice.setting).map(choice => plan.label(choice))
