@@ -26,6 +26,7 @@ None.
     section of retests.
 14. A retest's line says "passed" only if this build passed that very combination, and never failed it.
 15. With `--retest`, the exit code is 0 only if every retest that the plan allows has passed.
+16. A cause that's in doubt is never reported without its warning.
 
 ## Other rules
 - The farm is the team's own program, which makes one run on one phone.
@@ -65,7 +66,10 @@ None.
   outage. Until a run passes, failures aren't looked into, and each pair that's left is tried once.
   If none does, the report says that there was a possible outage.
 - A campaign that ended in an outage with all its phones has finished, so running it again makes no
-  run, unless `--retest` gives it some. A new `--build` name starts afresh.
+  run, unless `--retest` or a cause in doubt gives it some. A new `--build` name starts afresh.
+- A phone probes a cause that's in doubt only when it has no other run, even in an outage. If that
+  probe is lost or its phone has gone, another of the cause's failed runs is tried. If none can be
+  made, the cause stays in doubt, and each later `run` tries again.
 - After SIGINT, SIGTERM or SIGHUP, the runs in progress are lost, the report is printed, and the
   program ends by that signal, unless saving failed, which gives exit code 2. Without a record, the
   next `run` starts afresh.

@@ -77,6 +77,19 @@ phone's line in the report, which gives the choices that all of those runs share
 It leaves out the phone and any setting with only one choice, and gives none if `--max-losses` is 1 or
 the farm said `gone`. Runs can also share a choice by chance, or because a restriction allows no other.
 
+## Outages that end
+
+If the app's server is down for a while, sound choices can look guilty. So a cause is *in doubt* if a
+run has passed since its last failed run, and none passed between its failed runs. Before the campaign
+ends, one of those failed runs is repeated as a probe, even if the campaign was saved and had finished.
+Until such a run passes or fails, the cause's line ends with a warning:
+
+    lang=en, size=s (failed in runs 1, 2, 7; may have been an outage)
+
+This can miss an outage that lets some runs pass, one that comes back in time to fail the probe, and
+one that ends after the campaign's last run. It also misses an outage of just some phones, if others
+pass meanwhile. The cause then has no such warning.
+
 ## The record
 
     out/pairs run demo/plan.json --farm demo/farm.sh --rest 1s --record runs.txt --build 4.2
@@ -226,6 +239,8 @@ only tested that `pairs run` then starts from them,** and saves its runs in that
   and the report was written. They exit with 1 only if a run failed, and with 3 only if none did and
   some such pair or retest hasn't passed. (`--help` and `pairs plan` exit with 0 too.)
 - Each likely cause is clear of every passing run: none of them had all of its choices.
+- The line for a cause that's in doubt ends with its warning, unless it names no choice, which is only
+  so if nothing has passed. That no other line has the warning, and printing the lines, are only tested.
 
 The proofs take Stet's libraries as given, such as those that read JSON and run programs. They don't
 say that the program never panics, or that it ends.
@@ -254,8 +269,9 @@ farms. Other tests use fake farms, simulated faults and real programs. Only thes
 - That an outage is noticed, so that probes stop, and that one hanging choice or pair leaves no other
   pair untested. Restrictions or failures beside the hang still can. So can `--retest`, if a pair's
   only runs are retests that come after those that hang.
+- That a cause in doubt is probed, so that one total outage that has ended leaves nothing blamed.
 - That a `run` that carries on makes just what's missing, probes included, that a finished campaign
-  makes no more, and that `report` gives what the last `run` printed. The `Build` line.
+  makes no more unless a cause is in doubt, and that `report` gives what the last `run` printed. The `Build` line.
 - That a record survives a kill, a power cut or a failing disk, that one `run` uses it at a time, that
   damage is refused, that no whole entry is dropped, and that the runs stop with exit code 2 if saving
   fails.

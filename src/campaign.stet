@@ -3,7 +3,7 @@
 import ./design { Designer }
 import ./diagnosis { Diagnosis, has_clearest_run, is_clearest }
 import ./inquiry { Progress }
-import ./ledger { Ledger, Outcome, Run, times_lost, was_completed, was_in }
+import ./ledger { Ledger, Outcome, Run, losses_of, was_completed, was_in }
 import ./pairs { Pair, all_pairs, pairs_in }
 import ./plan { phone_setting }
 import ./space { Combination, Rule, Space, Term }
@@ -139,8 +139,8 @@ pub fn Campaign.start(edit self, phone: Size) -> Combination? {
     if result is some(run) and @owes(phone, retest) and not @ledger.has_just_lost(retest) {
       not @ledger.has_just_lost(run)
         and if @is_retest(phone, run) {
-          times_lost(@ledger.runs, run) < times_lost(@ledger.runs, retest)
-            or (times_lost(@ledger.runs, run) == times_lost(@ledger.runs, retest)
+          losses_of(@ledger.runs, run) < losses_of(@ledger.runs, retest)
+            or (losses_of(@ledger.runs, run) == losses_of(@ledger.runs, retest)
               and @retests[..=at].has(run))
         }
     }
@@ -165,10 +165,12 @@ inline fn Campaign.next_run(edit self, phone: Size, avoided: [Combination]) -> C
   @other_run(phone, avoided + owed) else retest
 }
 
+// A probe for a cause that's in doubt comes last, since the runs before it often settle the doubt.
 inline fn Campaign.other_run(edit self, phone: Size, avoided: [Combination]) -> Combination? {
   @diagnosis.send_probe(@ledger, @reachable.without(avoided), phone)
     else @covering_run(phone, avoided)
     else @doubtful_run(phone, avoided)
+    else @diagnosis.send_doubt_probe(@ledger, @reachable.without(avoided), phone)
 }
 
 // Whether the phone can test no wanted pair clear of the known causes, and isn't the best place for

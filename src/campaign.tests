@@ -439,3 +439,24 @@ test "a retest's saved losses count toward its turn, and toward its phone's wait
   var campaign = Campaign.resume(Space { sizes: [1, 4], rules: [] }, earlier, [], [[0, 2], [0, 1]])
   expect campaign.start(0) == [0, next]
 }
+
+test "one phone at a time probes a cause in doubt, and another takes over if it goes" {
+  runs: List<(Combination, Outcome)> = [
+    ([0, 0], :failed),
+    ([1, 0], :failed),
+    ([0, 1], :passed),
+    ([1, 1], :passed),
+  ]
+  earlier = runs.map(((combination, outcome)) => {
+    confirmed = if outcome == :failed { pairs_in(combination) } else { [] }
+    EndedRun { run: Run { combination, outcome }, confirmed }
+  })
+
+  inquiry = Progress { subject: [0, 0], status: :ended, may_move: true, steps: [] }
+  var campaign = Campaign.resume(Space { sizes: [2, 2], rules: [] }, earlier, [inquiry])
+  expect campaign.start(0) == [0, 0] and campaign.start(1) is none
+  campaign.finish(0, :lost)
+  campaign.retire(0, "gone")
+  expect campaign.start(1) == [1, 0]
+  expect campaign.finish(1, :failed).probe_of == [1, 0] and campaign.start(1) is none
+}

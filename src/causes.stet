@@ -9,7 +9,7 @@ pub fn Cause.is_in(self, combination: [Size]) -> Bool {
   @choices.all(choice => choice.is_in(combination))
 }
 
-pub spec fn Cause.failed_in(self, run: Run) -> Bool {
+pub fn Cause.failed_in(self, run: Run) -> Bool {
   run.outcome == :failed and @is_in(run.combination)
 }
 
@@ -24,6 +24,16 @@ pub spec fn Cause.is_in_doubt(self, runs: [Run]) -> Bool {
         and (any earlier in 0..at { @failed_in(runs[earlier]) })
         and any later in at + 1..runs.size { @failed_in(runs[later]) })
     }
+}
+
+// Whether one outage, which has ended, could account for all of the cause's failed runs.
+pub fn Cause.may_be_outage(self, runs: [Run]) -> Bool {
+  claim result == @is_in_doubt(runs)
+
+  first = runs.find_where(run => @failed_in(run)) else return false
+  last = runs.find_last_where(run => @failed_in(run)) else return false
+  runs[first..last].all(run => run.outcome != :passed)
+    and runs[last..].any(run => run.outcome == :passed)
 }
 
 // A rule that keeps runs clear of this cause.

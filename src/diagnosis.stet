@@ -1,7 +1,7 @@
 // Sees that each failure is explained. It holds one inquiry at a time, since failures that come
 // together often share a cause, and the first inquiry then explains the rest.
 import ./causes { Cause, likely_causes }
-import ./inquiry { Inquiry, Progress }
+import ./inquiry { Inquiry, Progress, can_probe }
 import ./ledger { Ledger, Run }
 import ./pairs { Pair }
 import ./plan { phone_setting }
@@ -21,6 +21,9 @@ pub type Diagnosis {
   pub readonly causes: List<Cause> = [],
   // The causes that probes keep clear of. One that's still owed probes would rule out its own.
   settled_causes: List<Cause> = [],
+  // The causes that an outage could account for, and the probes that are out to settle that.
+  in_doubt: List<Cause> = [],
+  doubt_probes: Set<Combination> = Set(),
   // The failures that have no cause yet, and haven't been seen to pass either.
   pub readonly unexplained: List<Combination> = [],
 }
@@ -102,6 +105,7 @@ pub fn Diagnosis.receive(edit self, run: Run) -> Combination? {
   }
 
   var probe_of: Combination? = none
+  if @doubt_probes.swap_remove(run.combination) { probe_of = run.combination }
   if edit @current() is some(inquiry) {
     subject = copy inquiry.subject
     if inquiry.receive(run) { probe_of = subject }
@@ -143,6 +147,7 @@ pub fn Diagnosis.update(edit self, ledger: Ledger, reachable: Space) {
   loop {
     examples = @examples()
     @causes = likely_causes(ledger.runs, examples)
+    @in_doubt = @causes.filter(cause => cause.may_be_outage(ledger.runs))
 
     // A cause with no choices explains every failure, so each pair that's left is just tried once.
     if @is_outage() {
@@ -198,4 +203,34 @@ pub fn Diagnosis.send_probe(
   if probe[phone_setting] != phone { return none }
   inquiry.mark_sent(probe)
   probe
+}
+
+// Returns a failed run of a cause that's in doubt, if this phone is to repeat it.
+pub fn Diagnosis.send_doubt_probe(
+  edit self,
+  ledger: Ledger,
+  reachable: Space,
+  phone: Size,
+) -> Combination? {
+  claim if result is some(probe) {
+    reachable.allows(probe) and probe.get(phone_setting) == phone
+  }
+
+  probes = @in_doubt.filter_map(cause => @doubt_probe(cause, ledger, reachable))
+  probe = try probes.first_where(each => each[phone_setting] == phone)
+  @doubt_probes.add(probe)
+  probe
+}
+
+// Returns none while a probe is out for the cause.
+fn Diagnosis.doubt_probe(self, cause: Cause, ledger: Ledger, reachable: Space) -> Combination? {
+  claim if result is some(probe) { reachable.allows(probe) }
+
+  if @doubt_probes.any(probe => cause.is_in(probe)) { return none }
+  failed = ledger.runs.filter(run => cause.failed_in(run)).map(run => run.combination)
+
+  // Another cause could make the probe fail. If the example passes, nothing is left of this one.
+  failed.filter(each => can_probe(each, ledger, reachable)).min_by(each => {
+    (ledger.times_lost(each), @causes.count(known => known.is_in(each)), each != cause.example)
+  })
 }

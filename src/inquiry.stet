@@ -102,13 +102,17 @@ pub fn Inquiry.next_probe(self, ledger: Ledger, space: Space) -> Combination? {
 
   if @sent is not none { return none }
   candidates = @candidates(try @steps.first(), ledger, space)
-  usable = candidates.filter(each => space.allows(each) and ledger.losses(each) < max_probe_losses)
+  usable = candidates.filter(each => can_probe(each, ledger, space))
 
   // The more of a probe's pairs are covered, the less likely it is to bring in a fault of its own.
   usable.min_by(each => {
     covered = pairs_in(each).count(pair => ledger.covers(pair))
     (ledger.times(each, :failed), ledger.times(each, :lost), -covered)
   })
+}
+
+pub fn can_probe(combination: Combination, ledger: Ledger, space: Space) -> Bool {
+  space.allows(combination) and ledger.losses(combination) < max_probe_losses
 }
 
 // The runs that would serve for the step, whether or not they can be made.

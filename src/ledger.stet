@@ -21,7 +21,7 @@ pub type Ledger {
   claim every pair: Pair { @passed.has(pair) == was_in(@runs, pair, :passed) }
   claim every pair: Pair { @failed.has(pair) == was_in(@runs, pair, :failed) }
   claim every run: Combination { @completed.has(run) == was_completed(@runs, run) }
-  claim every run: Combination { (@lost.get(run) else 0) == times_lost(@runs, run) }
+  claim every run: Combination { (@lost.get(run) else 0) == losses_of(@runs, run) }
 
 pub spec fn was_in(runs: [Run], pair: Pair, outcome: Outcome) -> Bool {
   any run in runs { run.outcome == outcome and pair.is_in(run.combination) }
@@ -32,7 +32,7 @@ pub spec fn was_completed(runs: [Run], combination: Combination) -> Bool {
   any run in runs { run.outcome != :lost and run.combination == combination }
 }
 
-pub spec fn times_lost(runs: [Run], combination: Combination) -> Int {
+pub spec fn losses_of(runs: [Run], combination: Combination) -> Int {
   runs.count(run => run.outcome == :lost and run.combination == combination)
 }
 

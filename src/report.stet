@@ -113,12 +113,13 @@ fn cause_line(plan: Plan, runs: [Run], cause: Cause) -> Text {
   choices = cause.choices.sorted_by(choice => choice.setting).map(choice => plan.label(choice))
   var numbers = List<Text>()
   for at, run in runs {
-    if run.outcome == :failed and cause.is_in(run.combination) { numbers.push("{at + 1}") }
+    if cause.failed_in(run) { numbers.push("{at + 1}") }
   }
 
   evidence = "failed in {if numbers.size == 1 { "run" } else { "runs" }} {numbers.join(", ")}"
   caveats = caveat("couldn't vary alone", unvaried_names(plan, runs, cause))
     + caveat("still failed without", doubted_labels(plan, runs, cause))
+    + if cause.may_be_outage(runs) { "; may have been an outage" } else { "" }
   "{choices.join(", ")} ({evidence}{caveats})"
 }
 
