@@ -416,6 +416,9 @@ fn check_report(
   expect listed(report, "Phones that have gone").sorted() == given_up.values().sorted()
   expect not untested.has_any(pairs_of(plan.allowed().filter(words => not given_up.has(words[0]))))
 
+  // These faults last, however many there are.
+  expect not report.contains("Possible breakdowns")
+
   // A cause is only left in doubt if a phone has been given up, since no probe here is lost.
   expect check_doubts(report, run_lines(report)) == 0 or not given_up.is_empty()
 

@@ -1,6 +1,8 @@
+import json
 import random
 import ./entries { Entry }
 import ./history { recall }
+import ./model { listed }
 import ./space { Choice, Combination }
 
 const plan_source = `
@@ -149,4 +151,40 @@ test "each failure of the earlier build has a line, even if the plan no longer a
 
     Build 2: 2 earlier runs counted, 1 set aside
     """)
+}
+
+fn plan_of(sizes: [Size]) -> Plan {
+  settings = Map.of(List.filled_by(sizes.size, at => at), at => {
+    (if at == 0 { "phone" } else { "s{at}" }, List.filled_by(sizes[at], index => "c{index}"))
+  })
+
+  Plan.parse(`{"settings": ` + json.encode(settings) + "}")
+}
+
+test "whichever choice breaks down and whenever, it costs few runs and few false causes" (
+  seed: u32,
+) {
+  // This has 20,480 combinations, and takes 27 runs if all goes well.
+  plan = plan_of([5, 4, 4, 4, 4, 4, 4])
+  var rng = random.new(seed), passes_left = 1 + rng.below(4), runs = 0
+  broken = Choice { setting: rng.below(7), index: rng.below(4) }
+  done = play(plan, 200, run => {
+    runs += 1
+    expect runs <= 150
+    if broken.is_in(run) { passes_left -= 1 }
+    if broken.is_in(run) and passes_left < 0 { :failed } else { :passed }
+  })
+
+  tally = done.ledger.tally(plan.space)
+  expect tally.untested.is_empty()
+  expect tally.failing.all(pair => pair.first == broken or pair.second == broken)
+
+  report = results(plan, done, tally)
+  causes = listed(report, "Likely causes of failure")
+  breakdowns = listed(report, "Possible breakdowns")
+  if breakdowns.is_empty() {
+    expect causes.size <= 3
+  } else {
+    expect breakdowns == ["{plan.label(broken)} may have broken down"] and causes.is_empty()
+  }
 }
