@@ -13,7 +13,8 @@ None.
    process group is killed when it ends, so a process that has left the group, as under `setsid` or
    plain `timeout`, can still be using the phone during the next run.
 7. Choices are never blamed for a failure if a passing run contained them all, at any time in the
-   campaign. So a phone that breaks partway is reported as many narrow causes, and not as one.
+   campaign. So a choice that breaks partway is reported as a possible breakdown or as a few narrow
+   causes, and never as a cause by itself.
 8. If the farm's program ends by itself, and the last line read is `failed`, the report has a failed
    run and the exit code isn't 0.
 9. A run that was stopped, or that left its output open, never covers a pair.
@@ -65,6 +66,11 @@ None.
 - If three inquiries find no variation that passes, and no run passes meanwhile, that's taken for an
   outage. Until a run passes, failures aren't looked into, and each pair that's left is tried once.
   If none does, the report says that there was a possible outage.
+- The repeat that tests for a breakdown is an ordinary run. It comes before its phone's probes, and is
+  tried however often it's lost.
+- A breakdown takes the place of the causes that its own failures gave, and those runs are listed as
+  "possible breakdown". A cause that was found before it, with a variation that passed with the choice,
+  stays.
 - A campaign that ended in an outage with all its phones has finished, so running it again makes no
   run, unless `--retest` or a cause in doubt gives it some. A new `--build` name starts afresh.
 - A phone probes a cause that's in doubt only when it has no other run, even in an outage. If that

@@ -90,6 +90,24 @@ This can miss an outage that lets some runs pass, one that comes back in time to
 one that ends after the campaign's last run. It also misses an outage of just some phones, if others
 pass meanwhile. The cause then has no such warning.
 
+## Breakdowns
+
+A phone or another choice can stop working partway, as when a screen locks. It has passed, so it can't
+be a cause, and each of its failures looks like a new fault. So **once three failures with a choice have
+been looked into since it last passed, while other runs did pass, a run that passed with it is repeated.
+If that fails, the choice may have broken down:**
+
+    Possible breakdowns
+      phone=moto-g may have broken down (no run with it has passed since run 2)
+
+Its failures are then no longer looked into, other runs keep clear of it, and each of its pairs that's
+left is tried once. If any run with it passes, the breakdown is over.
+
+The rule has limits. A breakdown that gives fewer than three such failures is reported as a few narrow
+causes. A choice that still passes now and then isn't noticed, and can cost thousands of runs. Choices
+that restrictions tie together are all named. If the repeat hasn't been made, as when its phone has
+gone, it takes six such failures to name a choice, and six lasting faults can then look the same.
+
 ## The record
 
     out/pairs run demo/plan.json --farm demo/farm.sh --rest 1s --record runs.txt --build 4.2
@@ -277,5 +295,6 @@ farms. Other tests use fake farms, simulated faults and real programs. Only thes
   fails.
 - That a retest isn't made again once it has passed or failed, that a lost one waits for the
   phone's probes too, that its failure is looked into, and the refusals of `--retest`.
-- That few runs are needed. The design is greedy, and doesn't always find the fewest. A phone that
-  passes a run and then fails every later one can cost thousands (see REVIEWS.md).
+- That few runs are needed. The design is greedy, and doesn't always find the fewest.
+- That a choice that breaks down is named, at the cost of a few hundred runs, and that lasting faults
+  are still found.

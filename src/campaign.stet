@@ -166,11 +166,23 @@ inline fn Campaign.next_run(edit self, phone: Size, avoided: [Combination]) -> C
 }
 
 // A probe for a cause that's in doubt comes last, since the runs before it often settle the doubt.
-inline fn Campaign.other_run(edit self, phone: Size, avoided: [Combination]) -> Combination? {
-  @diagnosis.send_probe(@ledger, @reachable.without(avoided), phone)
+fn Campaign.other_run(edit self, phone: Size, avoided: [Combination]) -> Combination? {
+  claim if result is some(run) {
+    @reachable.allows(run) and run.get(phone_setting) == phone and not avoided.has(run)
+  }
+
+  claim if result is none {
+    every run: Combination { avoided.has(run) or not @is_clear_run_for(phone, run) }
+  }
+
+  claim if result is none and avoided.is_empty() { @has_no_doubtful_run_for(phone) }
+
+  usable = @reachable.without(avoided)
+  @diagnosis.suspect_repeat(@ledger, usable, phone)
+    else @diagnosis.send_probe(@ledger, usable, phone)
     else @covering_run(phone, avoided)
     else @doubtful_run(phone, avoided)
-    else @diagnosis.send_doubt_probe(@ledger, @reachable.without(avoided), phone)
+    else @diagnosis.send_doubt_probe(@ledger, usable, phone)
 }
 
 // Whether the phone can test no wanted pair clear of the known causes, and isn't the best place for

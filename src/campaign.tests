@@ -460,3 +460,74 @@ test "one phone at a time probes a cause in doubt, and another takes over if it 
   expect campaign.start(1) == [1, 0]
   expect campaign.finish(1, :failed).probe_of == [1, 0] and campaign.start(1) is none
 }
+
+const roomy = Space { sizes: [4, 4, 4, 4, 4, 4, 4], rules: [] }
+const shaky = Choice { setting: 3, index: 0 }
+
+fn broken_of(campaign: Campaign) -> List<Choice> {
+  campaign.diagnosis.breakdowns().map(each => each.choice)
+}
+
+test "a fault is still found beside a breakdown" (seed: u32) {
+  faults = [fault([(1, 1), (2, 2)])]
+  var has_passed = false
+  done = play(roomy, seed, run => {
+    outcome = if has_passed and shaky.is_in(run) { :failed } else { outcome_with(faults, run) }
+    if outcome == :passed and shaky.is_in(run) { has_passed = true }
+    outcome
+  })
+
+  expect broken_of(done) == [shaky] and done.ledger.runs.size <= 200
+  expect causes_of(done) == Set.of([faults[0], fault([(shaky.setting, shaky.index)])])
+}
+
+// The choice passes once, and the phone that it passed on then goes.
+fn play_with_no_repeat(space: Space, seed: u32) -> Campaign {
+  var doomed: Size? = none
+  play(space, seed, run => {
+    if doomed == run[0] { return none }
+    if not shaky.is_in(run) { return :passed }
+    if doomed is not none { return :failed }
+    doomed = run[0]
+    :passed
+  })
+}
+
+test "a breakdown whose pass can't be repeated is named, unless it gives under six causes" (
+  seed: u32,
+) {
+  done = play_with_no_repeat(roomy, seed)
+  expect done.ledger.runs.size <= 200
+  expect broken_of(done) == [shaky]
+    or (broken_of(done).is_empty() and done.diagnosis.causes.size < 6)
+}
+
+test "on a wide plan, a breakdown whose pass can't be repeated ends within 400 runs" {
+  done = play_with_no_repeat(Space { sizes: List<Size>.filled(15, 4), rules: [] }, u32(each(0..3)))
+  expect broken_of(done) == [shaky] and done.ledger.runs.size <= 400
+}
+
+test "a choice with many faults has its pass repeated, and isn't taken to have broken down" {
+  // The choice works with just the first of ten languages.
+  space = Space { sizes: [1, 2, 10], rules: [] }
+  faults = List.filled_by(9, at => fault([(1, 0), (2, at + 1)]))
+  done = play(space, 0, run => outcome_with(faults, run))
+  expect done.ledger.times([0, 0, 0], :passed) > 1 and broken_of(done).is_empty()
+  expect causes_of(done) == Set.of(faults)
+}
+
+test "a breakdown is still known after a restart, until a run with the choice passes" {
+  var saved = Saved { campaign: Campaign.new(roomy) }, has_passed = false
+  for turn in 0..1000 {
+    _ = saved.turn(turn % 4, run => {
+      if shaky.is_in(run) and replace(edit has_passed, true) { :failed } else { :passed }
+    })
+
+    if not broken_of(saved.campaign).is_empty() { break }
+  }
+
+  saved.restart(false)
+  expect broken_of(saved.campaign) == [shaky]
+  saved.play_out([])
+  expect broken_of(saved.campaign).is_empty()
+}

@@ -1,6 +1,6 @@
 // Works out which choices of a failed run are likely to have made it fail.
 import ./ledger { Run }
-import ./space { Choice, Combination, Rule, Term }
+import ./space { Choice, Combination, Rule, Term, choices_of }
 
 // Some of the choices of `example`, a combination that failed.
 pub data Cause { choices: List<Choice>, example: Combination }
@@ -71,7 +71,7 @@ spec fn is_unrefuted(cause: Cause, runs: [Run]) -> Bool {
 fn likely_cause(runs: [Run], example: [Size]) -> Cause? {
   claim if result is some(cause) { is_unrefuted(cause, runs) and cause.is_in(cause.example) }
 
-  choices = List.filled_by(example.size, setting => Choice { setting, index: example[setting] })
+  choices = choices_of(example)
   passes = runs.filter(run => run.outcome == :passed)
   failures = runs.filter(run => run.outcome == :failed)
   blamed = varied_settings(passes, example)

@@ -1,5 +1,6 @@
 // Sees that each failure is explained. It holds one inquiry at a time, since failures that come
 // together often share a cause, and the first inquiry then explains the rest.
+import ./breakdowns { Suspect, find_suspects, has_passed_with }
 import ./causes { Cause, likely_causes }
 import ./inquiry { Inquiry, Progress, can_probe }
 import ./ledger { Ledger, Run }
@@ -24,6 +25,7 @@ pub type Diagnosis {
   // The causes that an outage could account for, and the probes that are out to settle that.
   in_doubt: List<Cause> = [],
   doubt_probes: Set<Combination> = Set(),
+  suspects: List<Suspect> = [],
   // The failures that have no cause yet, and haven't been seen to pass either.
   pub readonly unexplained: List<Combination> = [],
 }
@@ -36,8 +38,20 @@ pub fn Diagnosis.is_outage(self) -> Bool {
 }
 
 // The subjects that inquiries ended with.
-pub fn Diagnosis.examples(self) -> List<Combination> {
+fn Diagnosis.subjects(self) -> List<Combination> {
   @inquiries.filter(each => each.status != :open).map(each => each.subject)
+}
+
+// The subjects that give causes. One that a breakdown accounts for doesn't.
+pub fn Diagnosis.examples(self) -> List<Combination> {
+  @subjects().filter(subject => not @is_from_breakdown(subject))
+}
+
+// The choices that may have broken down. Each lasts until a run with it passes.
+pub fn Diagnosis.breakdowns(self) -> List<Suspect> { @suspects.filter(each => each.is_broken()) }
+
+fn Diagnosis.is_from_breakdown(self, subject: Combination) -> Bool {
+  @suspects.any(each => each.is_broken() and each.subjects.has(subject))
 }
 
 fn Diagnosis.current(self) -> edit Inquiry? {
@@ -145,24 +159,32 @@ pub fn Diagnosis.update(edit self, ledger: Ledger, reachable: Space) {
   claim every failure in @unexplained { @failures.has(failure) }
 
   loop {
+    subjects = @subjects()
+    @suspects = find_suspects(ledger.runs, subjects)
     examples = @examples()
     @causes = likely_causes(ledger.runs, examples)
     @in_doubt = @causes.filter(cause => cause.may_be_outage(ledger.runs))
 
+    // Runs keep clear of a choice that has broken down, and its failures aren't looked into.
+    broken = @breakdowns().map(each => each.as_cause())
+    @causes.extend(broken)
+
     // A cause with no choices explains every failure, so each pair that's left is just tried once.
     if @is_outage() {
-      @causes.push(Cause { choices: [], example: examples[examples.size - 1] })
+      @causes.push(Cause { choices: [], example: subjects[subjects.size - 1] })
     }
 
     @unexplained =
       @failures.keys().filter(each => { not @explains(each) and ledger.times(each, :passed) == 0 })
 
     if @current() is none { @inquiries.push(@next_inquiry() else return) }
-    settled = @inquiries.filter(each => each.is_settled()).map(each => each.subject)
+    settled = @inquiries
+      .filter(each => each.is_settled() and not @is_from_breakdown(each.subject))
+      .map(each => each.subject)
     @settled_causes = if settled.size == examples.size {
       @causes
     } else {
-      likely_causes(ledger.runs, settled)
+      likely_causes(ledger.runs, settled) + broken
     }
 
     space = @probe_space(reachable)
@@ -233,4 +255,26 @@ fn Diagnosis.doubt_probe(self, cause: Cause, ledger: Ledger, reachable: Space) -
   failed.filter(each => can_probe(each, ledger, reachable)).min_by(each => {
     (ledger.times_lost(each), @causes.count(known => known.is_in(each)), each != cause.example)
   })
+}
+
+// Returns a run that passed with a suspect choice, if this phone is to repeat it. If it passes
+// again, the choice's failures are due to faults, and are looked into as before.
+pub fn Diagnosis.suspect_repeat(
+  self,
+  ledger: Ledger,
+  reachable: Space,
+  phone: Size,
+) -> Combination? {
+  claim if result is some(run) { reachable.allows(run) and run.get(phone_setting) == phone }
+
+  for suspect in @suspects {
+    if suspect.has_relapsed { continue }
+    pass = ledger.runs.last_where(run => {
+      has_passed_with(run, suspect.choice) and reachable.allows(run.combination)
+    }) else continue
+
+    if pass.combination[phone_setting] == phone { return pass.combination }
+  }
+
+  none
 }

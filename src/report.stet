@@ -1,5 +1,6 @@
 // What the commands print. The summary comes last, where it stays on the screen.
 import io
+import ./breakdowns { Suspect }
 import ./campaign { Campaign }
 import ./causes { Cause, likely_causes, varied_settings }
 import ./farm { Answer }
@@ -8,7 +9,7 @@ import ./ledger { Ledger, Outcome, Run, Tally }
 import ./pairs { Pair, pairs_in }
 import ./plan { Plan, phone_setting }
 import ./retests { Names, Retests, finding }
-import ./space { Choice, Combination, Space }
+import ./space { Choice, Combination, Space, choices_of }
 
 // The report of `pairs plan`, from a rehearsal in which every run passed.
 pub fn preview(plan: Plan, ledger: Ledger) -> Text {
@@ -31,6 +32,7 @@ pub fn results(plan: Plan, campaign: Campaign, tally: Tally, saved: History? = n
   reachable = campaign.reachable
   untested = tally.untested.map(pair => untested_line(plan, pair, reachable, lost_in.get(pair)))
   likely = likely_causes(runs, campaign.diagnosis.examples())
+  broken = campaign.diagnosis.breakdowns()
   section("Runs", List.filled_by(runs.size, at => run_line(plan, at + 1, runs[at])))
     + section("Covered pairs", tally.covered.map(pair => tested_line(plan, pair, passed_in)))
     + section("Forbidden pairs", tally.forbidden.map(pair => forbidden_line(plan, pair)))
@@ -38,7 +40,11 @@ pub fn results(plan: Plan, campaign: Campaign, tally: Tally, saved: History? = n
     + section("Failing pairs", tally.failing.map(pair => tested_line(plan, pair, failed_in)))
     + section("Phones that have gone", gone_lines(plan, campaign))
     + section("Likely causes of failure", likely.map(cause => cause_line(plan, runs, cause)))
-    + section("Failed runs with no likely cause", unexplained_lines(plan, campaign.ledger, likely))
+    + section(
+      "Failed runs with no likely cause",
+      unexplained_lines(plan, campaign.ledger, likely, broken),
+    )
+    + section("Possible breakdowns", broken.map(each => breakdown_line(plan, each)))
     + section("Possible outage", outage_lines(campaign))
     + (saved?.retests.map(retests => retest_section(plan, runs, retests)) else "")
     + (saved.map(history => build_line(history.counts)) else "")
@@ -95,8 +101,7 @@ fn shared_choices(space: Space, runs: [Combination]) -> List<Choice> {
   }
 
   [first, _, ..] = runs else return []
-  choices = List.filled_by(first.size, setting => Choice { setting, index: first[setting] })
-  choices.filter(choice => {
+  choices_of(first).filter(choice => {
     choice.setting != phone_setting
       and space.sizes[choice.setting] > 1
       and runs.all(run => choice.is_in(run))
@@ -148,16 +153,28 @@ fn doubted_labels(plan: Plan, runs: [Run], cause: Cause) -> List<Text> {
   doubted.sorted_by(choice => choice.setting).map(choice => plan.label(choice))
 }
 
-fn unexplained_lines(plan: Plan, ledger: Ledger, likely: [Cause]) -> List<Text> {
+fn unexplained_lines(plan: Plan, ledger: Ledger, likely: [Cause], broken: [Suspect]) -> List<Text> {
   var lines = List<Text>()
   for at, run in ledger.runs {
     if run.outcome != :failed or likely.any(cause => cause.is_in(run.combination)) { continue }
     is_flaky = ledger.times(run.combination, :passed) > 0
-    reason = if is_flaky { "flaky: it has also passed" } else { "not looked into" }
+    reason = if broken.any(each => at > each.last_pass and each.choice.is_in(run.combination)) {
+      "possible breakdown"
+    } else if is_flaky {
+      "flaky: it has also passed"
+    } else {
+      "not looked into"
+    }
+
     lines.push("{at + 1}. {describe(plan, run.combination)} ({reason})")
   }
 
   lines
+}
+
+fn breakdown_line(plan: Plan, broken: Suspect) -> Text {
+  "{plan.label(broken.choice)} may have broken down "
+    + "(no run with it has passed since run {broken.last_pass + 1})"
 }
 
 fn outage_lines(campaign: Campaign) -> List<Text> {

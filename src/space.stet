@@ -13,6 +13,10 @@ pub fn Choice.is_in(self, combination: [Size]) -> Bool {
   @setting < combination.size and combination[@setting] == @index
 }
 
+pub fn choices_of(combination: [Size]) -> List<Choice> {
+  List.filled_by(combination.size, setting => Choice { setting, index: combination[setting] })
+}
+
 // Matches a combination that has any of these choices for the setting.
 pub data Term { setting: Size, indexes: List<Size> }
 
