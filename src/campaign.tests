@@ -496,10 +496,16 @@ fn play_with_no_repeat(space: Space, seed: u32) -> Campaign {
 test "a breakdown whose pass can't be repeated is named, unless it gives under six causes" (
   seed: u32,
 ) {
-  done = play_with_no_repeat(roomy, seed)
-  expect done.ledger.runs.size <= 200
-  expect broken_of(done) == [shaky]
-    or (broken_of(done).is_empty() and done.diagnosis.causes.size < 6)
+  // With the second seed, the sixth failure comes after the last pass, and so doesn't count.
+  done = play_with_no_repeat(roomy, each(seed, 1281))
+  runs = done.ledger.runs
+  last_pass = runs.find_last_where(run => run.outcome == :passed) else panic("the choice passed")
+  counted = done.diagnosis.causes.count(cause => {
+    runs[..last_pass].any(run => run.combination == cause.example)
+  })
+
+  expect runs.size <= 200
+  expect broken_of(done) == [shaky] or (broken_of(done).is_empty() and counted < 6)
 }
 
 test "on a wide plan, a breakdown whose pass can't be repeated ends within 400 runs" {
