@@ -161,9 +161,7 @@ fn plan_of(sizes: [Size]) -> Plan {
   Plan.parse(`{"settings": ` + json.encode(settings) + "}")
 }
 
-test "whichever choice breaks down and whenever, it costs few runs and few false causes" (
-  seed: u32,
-) {
+test "whichever choice breaks down and whenever, it's named, and costs few runs" (seed: u32) {
   // This has 20,480 combinations, and takes 27 runs if all goes well.
   plan = plan_of([5, 4, 4, 4, 4, 4, 4])
   var rng = random.new(seed), passes_left = 1 + rng.below(4), runs = 0
@@ -180,11 +178,6 @@ test "whichever choice breaks down and whenever, it costs few runs and few false
   expect tally.failing.all(pair => pair.first == broken or pair.second == broken)
 
   report = results(plan, done, tally)
-  causes = listed(report, "Likely causes of failure")
-  breakdowns = listed(report, "Possible breakdowns")
-  if breakdowns.is_empty() {
-    expect causes.size <= 3
-  } else {
-    expect breakdowns == ["{plan.label(broken)} may have broken down"] and causes.is_empty()
-  }
+  expect listed(report, "Possible breakdowns") == ["{plan.label(broken)} may have broken down"]
+  expect listed(report, "Likely causes of failure").is_empty()
 }
