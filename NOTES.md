@@ -1,7 +1,13 @@
 # Notes
 
 ## Open questions
-None.
+- **Should a phone repeat a run that it has just lost, ahead of a retest that it hasn't?** Today it
+  doesn't, even where "other runs first" or "lost least often first" would say so, since that could use
+  it up on one hang.
+- **Should the record be copied after a failed sync?** Today it isn't. If a sync fails, cutting that
+  entry off fails too, and the power is cut later, that entry can be lost although the next `run` has
+  counted it, and so can up to 4 KB after it. That breaks rule 11. The next `run` can't tell that it
+  happened, so each one would have to copy the file.
 
 ## Rules that must always hold
 1. A pair counts as covered only by a completed, passing run that contained both choices.
@@ -96,5 +102,5 @@ None.
 - A phone's retests come before its probes too, and wait for them after a lost retest. They wait in
   the same way if it was lost in an earlier `run`. A run of a combination that's still to be retested
   is a retest, and so takes its turn among them.
-- A run that a phone has lost since it last completed one still comes after all of its others. So a
-  retest goes ahead of another run that was just lost, and of a retest that was, however seldom.
+- A run that a phone has lost since it last completed one comes after all those that it hasn't,
+  whether or not they're retests, and however often each was lost before.

@@ -129,9 +129,11 @@ starts nothing, writes nothing, and works while a `run` is using the file. No ph
 
 Both refuse a file that isn't a record, or has a damaged entry before its last. A last entry that was
 only partly saved doesn't count, and the next `run` cuts it off. One that lacks only its line end
-counts, and the next `run` adds that. `run` also refuses a file that it can't write or that another
-`run` is using, and `report` a missing file or a build with no saved run.
-If saving fails, the runs stop as they do on Ctrl-C, and the exit code is 2.
+counts, and the next `run` adds that.
+
+`run` also refuses a file that it can't write or that another `run` is using, and `report` a missing
+file or a build with no saved run. If saving fails, the runs stop as they do on Ctrl-C, and the exit
+code is 2.
 
 The file has a heading, and then a line for each run: a JSON object, a space, and the CRC-32 of that
 JSON in hex. So an entry that's edited by hand is damaged, but all of a build's lines can be deleted
@@ -237,7 +239,8 @@ only tested that `pairs run` then starts from them,** and saves its runs in that
   its cause is found is only tested.
 - A free phone is refused a run only if it can test no wanted pair without a known cause of failure.
   A pair that no phone can keep clear of the causes is still offered to one, until it has failed.
-  During an outage, when every run seems to fail, no run counts as clear.
+  During an outage, when every run seems to fail, no run counts as clear. Nor does one with a choice
+  that may have broken down.
 - Until a phone completes a run, it isn't given one that it has just lost, if it has an untried one
   with a wanted pair and no known cause. That the new run avoids the lost one's choices is only tested.
 - Unless a signal comes or saving fails, the phones aren't stopped until no run is out, and each pair
@@ -289,10 +292,11 @@ farms. Other tests use fake farms, simulated faults and real programs. Only thes
   only runs are retests that come after those that hang.
 - That a cause in doubt is probed, so that one total outage that has ended leaves nothing blamed.
 - That a `run` that carries on makes just what's missing, probes included, that a finished campaign
-  makes no more unless a cause is in doubt, and that `report` gives what the last `run` printed. The `Build` line.
+  makes no more unless a cause is in doubt, and that `report` gives what the last `run` printed. The
+  `Build` line.
 - That a record survives a kill, a power cut or a failing disk, that one `run` uses it at a time, that
   damage is refused, that no whole entry is dropped, and that the runs stop with exit code 2 if saving
-  fails.
+  fails. One case is known not to hold: see the open question on a failed sync in NOTES.md.
 - That a retest isn't made again once it has passed or failed, that a lost one waits for the
   phone's probes too, that its failure is looked into, and the refusals of `--retest`.
 - That few runs are needed. The design is greedy, and doesn't always find the fewest.
