@@ -1,14 +1,5 @@
 # Notes
 
-## Open questions
-- **Should a phone repeat a run that it has just lost, ahead of a retest that it hasn't?** Today it
-  doesn't, even where "other runs first" or "lost least often first" would say so, since that could use
-  it up on one hang.
-- **Should the record be copied after a failed sync?** Today it isn't. If a sync fails, cutting that
-  entry off fails too, and the power is cut later, that entry can be lost although the next `run` has
-  counted it, and so can up to 4 KB after it. That breaks rule 11. The next `run` can't tell that it
-  happened, so each one would have to copy the file.
-
 ## Rules that must always hold
 1. A pair counts as covered only by a completed, passing run that contained both choices.
 2. A forbidden combination is never sent to a phone.
@@ -28,6 +19,9 @@
     had that choice.
 11. With a record, a run whose progress line was printed is in it, however `pairs` ends, unless
     `pairs` has said that saving failed. A run that was saved whole is never dropped from the record.
+    This has one limit, since the record isn't copied after a failed sync. If a sync fails, cutting
+    that entry off fails too, and the power is cut later, that entry can be lost although the next
+    `run` has counted it, and so can up to 4 KB after it.
 12. A saved run counts only for its own build, and only if today's plan allows it.
 13. With `--retest OLD`, every combination that failed under OLD has exactly one line in the report's
     section of retests.
@@ -85,8 +79,10 @@
 - After SIGINT, SIGTERM or SIGHUP, the runs in progress are lost, the report is printed, and the
   program ends by that signal, unless saving failed, which gives exit code 2. Without a record, the
   next `run` starts afresh.
-- A `run` that carries on takes up each inquiry where it stopped. If a phone had gone or a signal
-  had come, it also makes the probes that were passed over, even those that had been lost twice.
+- A `run` that carries on takes up each inquiry where it stopped. If a phone had gone, or a signal had
+  come during a run, it also makes the probes that were passed over, even those that had been lost
+  twice. A signal during a rest saves nothing, unless another phone has a run out, so those probes
+  then stay unmade.
 - Under a changed plan, each cause is also varied in the settings that no counted run varies alone.
   A failed probe of a run that's set aside is looked into like any other failure.
 - A cause that's owed probes is still reported, and kept clear of, until they've been made.

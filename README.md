@@ -135,6 +135,10 @@ counts, and the next `run` adds that.
 file or a build with no saved run. If saving fails, the runs stop as they do on Ctrl-C, and the exit
 code is 2.
 
+There's one known way to lose a saved run. If a sync fails, cutting that entry off fails too, and the
+power is cut later, that entry can be lost although the next `run` has counted it, and so can up to
+4 KB after it.
+
 The file has a heading, and then a line for each run: a JSON object, a space, and the CRC-32 of that
 JSON in hex. So an entry that's edited by hand is damaged, but all of a build's lines can be deleted
 while no `run` is using the file.
@@ -296,7 +300,7 @@ farms. Other tests use fake farms, simulated faults and real programs. Only thes
   `Build` line.
 - That a record survives a kill, a power cut or a failing disk, that one `run` uses it at a time, that
   damage is refused, that no whole entry is dropped, and that the runs stop with exit code 2 if saving
-  fails. One case is known not to hold: see the open question on a failed sync in NOTES.md.
+  fails. One case is known not to hold: see the failed sync under "The record".
 - That a retest isn't made again once it has passed or failed, that a lost one waits for the
   phone's probes too, that its failure is looked into, and the refusals of `--retest`.
 - That few runs are needed. The design is greedy, and doesn't always find the fewest.
