@@ -1,7 +1,7 @@
 // Tells a choice that has stopped working, such as a phone whose screen has locked, from one with
 // several faults. A cause has to be clear of the runs that passed, so each inquiry into a breakdown
 // explains only a few combinations, and they would go on until nearly all had been run.
-import ./causes { Cause, varied_settings }
+import ./causes { varied_settings }
 import ./ledger { Run }
 import ./space { Choice, Combination, choices_of }
 
@@ -24,9 +24,6 @@ pub data Suspect {
 }
 
 pub fn Suspect.is_broken(self) -> Bool { @has_relapsed or @inquiries >= inquiries_for_breakdown }
-
-// For keeping runs clear of the choice. It's never reported as a cause, since it has passed.
-pub fn Suspect.as_cause(self) -> Cause { Cause { choices: [@choice], example: @subjects[0] } }
 
 // `subjects` has those of the inquiries that have ended.
 pub fn find_suspects(runs: [Run], subjects: [Combination]) -> List<Suspect> {

@@ -1,7 +1,9 @@
 // Decides what each phone runs next. There's no fixed schedule: a run is designed at the moment
 // that a phone is free, from the pairs that are still wanted then.
+import ./causes { is_unrefuted }
 import ./design { Designer }
-import ./diagnosis { Diagnosis, has_clearest_run, is_clearest }
+import ./diagnosis { Diagnosis }
+import ./hazards { clear_part, clearest_part, has_clearest_run, is_clearest }
 import ./inquiry { Progress }
 import ./ledger { Ledger, Outcome, Run, losses_of, was_completed, was_in }
 import ./pairs { Pair, all_pairs, pairs_in }
@@ -23,7 +25,7 @@ pub type Campaign {
   // The combinations that have to pass or fail even if their pairs are covered, in order.
   pub readonly retests: List<Combination>,
   open: Set<Pair>,
-  // The pairs that couldn't be kept clear of a known cause, and failed when they were run anyway.
+  // The pairs that couldn't be kept clear of a hazard, and failed when they were run anyway.
   confirmed: Set<Pair> = Set(),
 }
   claim @space.sizes.get(phone_setting) == @phones.size and @reachable.sizes == @space.sizes
@@ -43,6 +45,8 @@ pub type Campaign {
   claim every pair in @confirmed { was_in(@ledger.runs, pair, :failed) }
   claim every failure in @diagnosis.failures { @ledger.has_failed(failure) }
   claim every failure in @diagnosis.unexplained { @diagnosis.failures.has(failure) }
+  // The causes are never out of date, so the report can't blame choices that have passed together.
+  claim every cause in @diagnosis.causes { is_unrefuted(cause, @ledger.runs) }
   claim every method { @space == old @space and @phones.size == old @phones.size }
   claim every method { @retests == old @retests }
   // A phone that has gone stays gone.
@@ -78,7 +82,8 @@ pub fn Campaign.resume(
 
   var campaign = Campaign.new(space, retests)
   for ended in earlier {
-    campaign.record(ended.run, ended.confirmed)
+    campaign.ledger.record(ended.run)
+    settle_pairs(edit campaign.open, edit campaign.confirmed, ended.run, ended.confirmed)
     campaign.diagnosis.learn(ended.run, ended.probe_of)
   }
 
@@ -185,7 +190,7 @@ fn Campaign.other_run(edit self, phone: Size, avoided: [Combination]) -> Combina
     else @diagnosis.send_doubt_probe(@ledger, usable, phone)
 }
 
-// Whether the phone can test no wanted pair clear of the known causes, and isn't the best place for
+// Whether the phone can test no wanted pair clear of the hazards, and isn't the best place for
 // one that no phone can, and owes no retest.
 pub spec fn Campaign.has_nothing_for(self, phone: Size) -> Bool {
   @has_no_clear_run_for(phone)
@@ -234,7 +239,7 @@ pub proof fn idle_means_complete(campaign: Campaign) {
       was_in(campaign.ledger.runs, pair, :passed) or was_in(campaign.ledger.runs, pair, :failed)
     }
   } by {
-    has_clearest_run(pair, campaign.reachable, campaign.diagnosis.causes)
+    has_clearest_run(pair, campaign.reachable, campaign.diagnosis.hazards)
   }
 }
 
@@ -242,7 +247,7 @@ spec fn Campaign.has_no_clear_run_for(self, phone: Size) -> Bool {
   every run: Combination { not @is_clear_run_for(phone, run) }
 }
 
-// Whether the phone can make the run, and it has a wanted pair and no known cause in it.
+// Whether the phone can make the run, and it has a wanted pair and no hazard in it.
 spec fn Campaign.is_clear_run_for(self, phone: Size, run: Combination) -> Bool {
   @reachable.allows(run)
     and run.get(phone_setting) == phone
@@ -250,7 +255,7 @@ spec fn Campaign.is_clear_run_for(self, phone: Size, run: Combination) -> Bool {
     and any pair: Pair { @wants(pair) and pair.is_in(run) }
 }
 
-// Whether each run for the pair on the phones that are left has a known cause in it.
+// Whether each run for the pair on the phones that are left has a hazard in it.
 spec fn Campaign.is_blocked(self, pair: Pair) -> Bool {
   every run: Combination {
     if @reachable.allows(run) and pair.is_in(run) { @diagnosis.explains(run) }
@@ -262,13 +267,13 @@ spec fn Campaign.has_no_doubtful_run_for(self, phone: Size) -> Bool {
     if @wants(pair) and @is_blocked(pair) and not @confirmed.has(pair) {
       every run: Combination {
         not (run.get(phone_setting) == phone
-          and is_clearest(run, pair, @reachable, @diagnosis.causes))
+          and is_clearest(run, pair, @reachable, @diagnosis.hazards))
       }
     }
   }
 }
 
-// Unlike other runs, a retest doesn't keep clear of the known causes.
+// Unlike other runs, a retest doesn't keep clear of the hazards.
 fn Campaign.owed_retests(self, phone: Size) -> List<Combination> {
   @retests.filter(run => {
     run.get(phone_setting) == phone and not @ledger.has_completed(run) and @space.allows(run)
@@ -279,14 +284,14 @@ fn Campaign.least_lost(self, runs: [Combination], avoided: [Combination]) -> Com
   runs.filter(run => not avoided.has(run)).min_by(run => @ledger.times_lost(run))
 }
 
-// A run that keeps clear of the known causes, and so should pass.
+// A run that keeps clear of the hazards, and so should pass.
 fn Campaign.covering_run(self, phone: Size, avoided: [Combination]) -> Combination? {
   claim if result is some(run) { @is_clear_run_for(phone, run) and not avoided.has(run) }
   claim if result is none {
     every run: Combination { avoided.has(run) or not @is_clear_run_for(phone, run) }
   }
 
-  clear = @diagnosis.clear_part(@reachable).without(avoided)
+  clear = clear_part(@reachable, @diagnosis.hazards).without(avoided)
   designer = Designer.new(@space.sizes, phone, @wanted(), @ledger.losing_streak(phone))
   for target in designer.targets() {
     if designer.build(clear, target) is some(combination) { return combination }
@@ -295,19 +300,19 @@ fn Campaign.covering_run(self, phone: Size, avoided: [Combination]) -> Combinati
   none
 }
 
-// A run for pairs that can't be kept clear of the known causes. A cause is only a guess, so each
+// A run for pairs that can't be kept clear of the hazards. A hazard is only a guess, so each
 // such pair is tried once before it's left as failing.
 fn Campaign.doubtful_run(self, phone: Size, avoided: [Combination]) -> Combination? {
   claim if result is some(run) { @reachable.allows(run) and run.get(phone_setting) == phone }
   claim if result is some(run) { not avoided.has(run) }
   claim if result is none and avoided.is_empty() { @has_no_doubtful_run_for(phone) }
 
-  if @diagnosis.causes.is_empty() { return none }
-  clear = @diagnosis.clear_part(@reachable)
+  if @diagnosis.hazards.is_empty() { return none }
+  clear = clear_part(@reachable, @diagnosis.hazards)
   blocked = @wanted().filter(pair => not @confirmed.has(pair) and pair.example(clear) is none)
   designer = Designer.new(@space.sizes, phone, blocked, @ledger.losing_streak(phone))
   for target in designer.targets() {
-    space = @diagnosis.clearest_part(@reachable, target).without(avoided)
+    space = clearest_part(@reachable, @diagnosis.hazards, target).without(avoided)
     if designer.build(space, target) is some(combination) { return combination }
   }
 
@@ -362,30 +367,28 @@ pub fn Campaign.finish(
   run = Run { combination, outcome, note }
   blocked = if outcome == :failed { @blocked_pairs(combination) } else { [] }
   confirmed = blocked.filter(pair => not @confirmed.has(pair))
-  @record(run, confirmed)
+  @ledger.record(run)
+  settle_pairs(edit @open, edit @confirmed, run, confirmed)
   probe_of = @diagnosis.receive(run)
   @diagnosis.update(@ledger, @reachable)
   EndedRun { run, probe_of, confirmed }
 }
 
-fn Campaign.record(edit self, run: Run, confirmed: [Pair]) {
-  proved require @space.allows(run.combination)
-  proved require every pair in confirmed { pair.is_in(run.combination) }
-
-  @ledger.record(run)
+// Brings the sets of pairs up to date with a run that has ended.
+fn settle_pairs(edit open: Set<Pair>, edit confirmed: Set<Pair>, run: Run, blocked: [Pair]) {
   match run.outcome {
-    :passed => remove_pairs(edit @open, run.combination)
-    :failed => @confirmed.extend(confirmed)
+    :passed => remove_pairs(edit open, run.combination)
+    :failed => confirmed.extend(blocked)
     :lost => {}  // Its pairs are still open, so later runs take them in.
   }
 }
 
-// The open pairs of a run that a known cause made fail, and that can't be kept clear of the causes.
+// The open pairs of a run that a hazard made fail, and that can't be kept clear of them all.
 fn Campaign.blocked_pairs(self, failed: [Size]) -> List<Pair> {
   claim every pair in result { pair.is_in(failed) }
 
   if not @diagnosis.explains(failed) { return [] }
-  clear = @diagnosis.clear_part(@reachable)
+  clear = clear_part(@reachable, @diagnosis.hazards)
   pairs_in(failed).filter(pair => @open.has(pair) and pair.example(clear) is none)
 }
 

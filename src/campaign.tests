@@ -83,13 +83,19 @@ fn causes_of(campaign: Campaign) -> Set<Fault> {
   Set.of(campaign.diagnosis.causes.map(cause => cause.choices.sorted_by(choice => choice.setting)))
 }
 
+// Whether these are the likely causes, with no breakdown or outage beside them.
+fn blames_only(campaign: Campaign, faults: [Fault]) -> Bool {
+  causes_of(campaign) == Set.of(faults)
+    and campaign.diagnosis.hazards.all(hazard => hazard is :cause(_))
+}
+
 const bank = Space { sizes: [4, 4, 3, 3], rules: [] }
 
 // Expects that exactly these faults are blamed, and that every pair that can pass is covered.
 fn check_diagnosis(space: Space, faults: [Fault], seed: u32) {
   done = play(space, seed, run => outcome_with(faults, run))
   tally = done.ledger.tally(space)
-  expect causes_of(done) == Set.of(faults)
+  expect blames_only(done, faults)
   expect Set.of(tally.covered) == pairs_where(space, run => outcome_with(faults, run) == :passed)
   expect tally.untested.is_empty()
 }
@@ -120,7 +126,7 @@ test "a failure is followed up on other phones when its own has gone" (seed: u32
     outcome
   })
 
-  expect causes_of(done) == Set.of(faults)
+  expect blames_only(done, faults)
 }
 
 test "a run that fails a few times by chance is blamed on nothing" (seed: u32) {
@@ -132,7 +138,7 @@ test "a run that fails a few times by chance is blamed on nothing" (seed: u32) {
     :failed
   })
 
-  expect done.diagnosis.causes.is_empty() and done.open.is_empty()
+  expect blames_only(done, []) and done.open.is_empty()
 }
 
 // The app's server goes down for good, after so many runs have passed.
@@ -191,9 +197,7 @@ test "whenever an outage begins and ends, nothing is blamed if a run has passed 
     if first <= runs <= last { :failed } else { :passed }
   })
 
-  if runs > last {
-    expect done.diagnosis.causes.is_empty() and done.open.is_empty()
-  }
+  if runs > last { expect blames_only(done, []) and done.open.is_empty() }
 }
 
 // Each run that has the hang in it is lost, and a phone is given up at its third loss in a row.
@@ -228,7 +232,7 @@ test "a phone isn't used up on a probe that hangs, and then blamed for the failu
     faults,
     u32(each(0..100)),
   )
-  expect causes_of(done) == Set.of(faults)
+  expect blames_only(done, faults)
 }
 
 test "the phones aren't used up on a pair that hangs, while a pair beside it is untested" {
@@ -312,7 +316,7 @@ test "a campaign that's started again after every run makes the same probes, and
   var whole = Saved { campaign: Campaign.new(bank) }, broken = copy whole
   whole.play_out(faults)
   broken.play_out(faults, restarts_each_time: true)
-  expect broken.runs == whole.runs and causes_of(broken.campaign) == Set.of(faults)
+  expect broken.runs == whole.runs and blames_only(broken.campaign, faults)
 }
 
 test "a failure gets the probes that it missed, whenever the phones went" {
@@ -328,7 +332,7 @@ test "a failure gets the probes that it missed, whenever the phones went" {
 
   saved.restart(false)
   saved.play_out(faults)
-  expect causes_of(saved.campaign) == Set.of(faults)
+  expect blames_only(saved.campaign, faults)
 }
 
 test "a probe is still made after two signals have lost it" {
@@ -343,7 +347,7 @@ test "a probe is still made after two signals have lost it" {
     _ = saved.turn(0, run => outcome_with(faults, run))
   }
 
-  expect causes_of(saved.campaign) == Set.of(faults)
+  expect blames_only(saved.campaign, faults)
   expect saved.campaign.ledger.times([0, 0, 0], :failed) >= 2
 }
 
@@ -357,7 +361,7 @@ test "a phone makes its retests in order, before its probes and other runs" (see
   done = play_on(Campaign.new(bank, retests), seed, run => outcome_with(faults, run))
   expect runs_on(done, 0)[0] == retests[1]
   expect runs_on(done, 1).first_items(3) == [retests[0], retests[2], retests[3]]
-  expect causes_of(done) == Set.of(faults)
+  expect blames_only(done, faults)
 }
 
 test "a lost retest waits until its phone has completed a run, or has no other" {
@@ -382,6 +386,7 @@ test "a retest is made though its pairs are covered, and its failure is looked i
   expect done.ledger.runs[saved.runs.size].combination == retest
   expect done.ledger.times(made, :passed) == 1
   expect done.diagnosis.causes.map(cause => cause.example) == [retest]
+  expect done.diagnosis.hazards.size == 1
 }
 
 test "a retest is made even if a known cause is in it" {
@@ -392,7 +397,7 @@ test "a retest is made even if a known cause is in it" {
   resumed = Campaign.resume(bank, saved.runs, saved.campaign.progress(false), retests)
   done = play_on(resumed, 0, run => outcome_with(faults, run))
   expect retests.all(run => done.ledger.times(run, :failed) > 0)
-  expect causes_of(done) == Set.of(faults)
+  expect blames_only(done, faults)
 }
 
 test "whatever the runs do, each allowed retest is completed unless its phone has gone" (
@@ -478,7 +483,7 @@ test "a fault is still found beside a breakdown" (seed: u32) {
   })
 
   expect broken_of(done) == [shaky] and done.ledger.runs.size <= 200
-  expect causes_of(done) == Set.of([faults[0], fault([(shaky.setting, shaky.index)])])
+  expect causes_of(done) == Set.of(faults) and not done.diagnosis.is_outage()
 }
 
 // The choice passes once, and the phone that it passed on then goes.
@@ -504,7 +509,7 @@ test "a breakdown whose pass can't be repeated is named, unless it gives under s
     runs[..last_pass].any(run => run.combination == cause.example)
   })
 
-  expect runs.size <= 200
+  expect runs.size <= 200 and not done.diagnosis.is_outage()
   expect broken_of(done) == [shaky] or (broken_of(done).is_empty() and counted < 6)
 }
 
@@ -519,7 +524,7 @@ test "a choice with many faults has its pass repeated, and isn't taken to have b
   faults = List.filled_by(9, at => fault([(1, 0), (2, at + 1)]))
   done = play(space, 0, run => outcome_with(faults, run))
   expect done.ledger.times([0, 0, 0], :passed) > 1 and broken_of(done).is_empty()
-  expect causes_of(done) == Set.of(faults)
+  expect blames_only(done, faults)
 }
 
 test "a breakdown is still known after a restart, until a run with the choice passes" {

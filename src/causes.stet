@@ -1,6 +1,6 @@
 // Works out which choices of a failed run are likely to have made it fail.
 import ./ledger { Run }
-import ./space { Choice, Combination, Rule, Term, choices_of }
+import ./space { Choice, Combination, choices_of }
 
 // Some of the choices of `example`, a combination that failed.
 pub data Cause { choices: List<Choice>, example: Combination }
@@ -36,13 +36,6 @@ pub fn Cause.may_be_outage(self, runs: [Run]) -> Bool {
     and runs[last..].any(run => run.outcome == :passed)
 }
 
-// A rule that keeps runs clear of this cause.
-pub fn Cause.rule(self) -> Rule {
-  claim every run: Combination { result.forbids(run) == @is_in(run) }
-
-  Rule { terms: @choices.map(choice => Term { setting: choice.setting, indexes: [choice.index] }) }
-}
-
 // One cause for each of these failed combinations, leaving out repeats and those that also passed.
 pub fn likely_causes(runs: [Run], examples: [Combination]) -> List<Cause> {
   claim every cause in result { is_unrefuted(cause, runs) and cause.is_in(cause.example) }
@@ -58,7 +51,8 @@ pub fn likely_causes(runs: [Run], examples: [Combination]) -> List<Cause> {
   causes
 }
 
-spec fn is_unrefuted(cause: Cause, runs: [Run]) -> Bool {
+// Whether no passing run had all of the cause's choices.
+pub spec fn is_unrefuted(cause: Cause, runs: [Run]) -> Bool {
   every run in runs {
     if run.outcome == :passed {
       any choice in cause.choices { not choice.is_in(run.combination) }

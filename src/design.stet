@@ -19,7 +19,7 @@ pub fn Designer.new(
   take wanted: Set<Pair>,
   take lost: List<Combination>,
 ) -> Designer {
-  claim result.phone == phone and result.wanted == old wanted
+  claim result.phone == phone and identical(result.wanted, old wanted)
 
   var demand = sizes.map(size => List.filled(size, 0))
   for pair in wanted {

@@ -1,10 +1,10 @@
 // Sees that each failure is explained. It holds one inquiry at a time, since failures that come
 // together often share a cause, and the first inquiry then explains the rest.
 import ./breakdowns { Suspect, find_suspects, has_passed_with }
-import ./causes { Cause, likely_causes }
+import ./causes { Cause, is_unrefuted, likely_causes }
+import ./hazards { Hazard, clear_part }
 import ./inquiry { Inquiry, Progress, can_probe }
 import ./ledger { Ledger, Run }
-import ./pairs { Pair }
 import ./plan { phone_setting }
 import ./space { Combination, Space }
 
@@ -19,9 +19,12 @@ pub type Diagnosis {
   inquired: Set<Combination> = Set(),
   // The first that isn't settled is the one that's being held.
   pub readonly inquiries: List<Inquiry> = [],
+  // The likely causes of failure, as the report gives them.
   pub readonly causes: List<Cause> = [],
-  // The causes that probes keep clear of. One that's still owed probes would rule out its own.
-  settled_causes: List<Cause> = [],
+  // What runs keep clear of: the causes, then the breakdowns, and then any outage.
+  pub readonly hazards: List<Hazard> = [],
+  // What the current inquiry's probes keep clear of.
+  probe_hazards: List<Hazard> = [],
   // The causes that an outage could account for, and the probes that are out to settle that.
   in_doubt: List<Cause> = [],
   doubt_probes: Set<Combination> = Set(),
@@ -37,79 +40,26 @@ pub fn Diagnosis.is_outage(self) -> Bool {
   @inquiries.count(each => each.status == :fruitless) >= fruitless_for_outage
 }
 
-// The subjects that inquiries ended with.
-fn Diagnosis.subjects(self) -> List<Combination> {
-  @inquiries.filter(each => each.status != :open).map(each => each.subject)
-}
-
-// The subjects that give causes. One that a breakdown accounts for doesn't.
-pub fn Diagnosis.examples(self) -> List<Combination> {
-  @subjects().filter(subject => not @is_from_breakdown(subject))
-}
-
 // The choices that may have broken down. Each lasts until a run with it passes.
 pub fn Diagnosis.breakdowns(self) -> List<Suspect> { @suspects.filter(each => each.is_broken()) }
 
-fn Diagnosis.is_from_breakdown(self, subject: Combination) -> Bool {
-  @suspects.any(each => each.is_broken() and each.subjects.has(subject))
+// Whether the inquiry has ended with a subject that no breakdown accounts for.
+fn Diagnosis.gives_cause(self, inquiry: Inquiry) -> Bool {
+  inquiry.status != :open
+    and not @suspects.any(each => each.is_broken() and each.subjects.has(inquiry.subject))
+}
+
+fn Diagnosis.subjects_where(self, is_included: fn(Inquiry) -> Bool) -> List<Combination> {
+  @inquiries.filter(is_included).map(each => each.subject)
 }
 
 fn Diagnosis.current(self) -> edit Inquiry? {
   @inquiries.first_where(each => not each.is_settled())
 }
 
+// A failure that a hazard explains isn't looked into.
 pub fn Diagnosis.explains(self, combination: [Size]) -> Bool {
-  @causes.any(cause => cause.is_in(combination))
-}
-
-// The part of the space that has no known cause in it.
-pub fn Diagnosis.clear_part(self, space: Space) -> Space {
-  claim result.sizes == space.sizes
-  claim every run: Combination {
-    result.allows(run) == (space.allows(run) and not @explains(run))
-  }
-
-  space.with_rules(@causes.map(cause => cause.rule()))
-}
-
-// Whether the run has the pair, and keeps clear of each cause that such a run can, earliest first.
-pub spec fn is_clearest(run: Combination, pair: Pair, space: Space, causes: [Cause]) -> Bool {
-  claim if result { space.allows(run) and pair.is_in(run) }
-
-  last = causes.last() else return space.allows(run) and pair.is_in(run)
-  earlier = causes[..causes.size - 1]
-  is_avoidable = any other: Combination {
-    is_clearest(other, pair, space, earlier) and not last.is_in(other)
-  }
-
-  is_clearest(run, pair, space, earlier) and not (is_avoidable and last.is_in(run))
-}
-
-// However many causes are known, they never rule out the last run for a pair.
-pub proof fn has_clearest_run(pair: Pair, space: Space, causes: [Cause]) {
-  require pair.is_allowed(space)
-  claim any run: Combination { is_clearest(run, pair, space, causes) }
-
-  if not causes.is_empty() { has_clearest_run(pair, space, causes[..causes.size - 1]) }
-}
-
-// The part of the space that's clear of each cause that the pair can do without.
-pub fn Diagnosis.clearest_part(self, space: Space, pair: Pair) -> Space {
-  claim every run: Combination {
-    if result.allows(run) { space.allows(run) }
-  }
-
-  claim every run: Combination {
-    (result.allows(run) and pair.is_in(run)) == is_clearest(run, pair, space, @causes)
-  }
-
-  var part = copy space
-  for cause in @causes {
-    narrower = part.with_rules([cause.rule()])
-    if pair.example(narrower) is not none { part = narrower }
-  }
-
-  part
+  @hazards.any(hazard => hazard.is_in(combination))
 }
 
 // Returns the subject that the run was a probe of, if it was one.
@@ -157,48 +107,55 @@ pub fn Diagnosis.resume(edit self, inquiries: [Progress], probed: [Combination])
 pub fn Diagnosis.update(edit self, ledger: Ledger, reachable: Space) {
   claim identical(@failures, old @failures)
   claim every failure in @unexplained { @failures.has(failure) }
+  claim every cause in @causes { is_unrefuted(cause, ledger.runs) }
 
+  // An inquiry that ends can explain other failures, so they're assessed again before the next.
   loop {
-    subjects = @subjects()
-    @suspects = find_suspects(ledger.runs, subjects)
-    examples = @examples()
-    @causes = likely_causes(ledger.runs, examples)
-    @in_doubt = @causes.filter(cause => cause.may_be_outage(ledger.runs))
-
-    // Runs keep clear of a choice that has broken down, and its failures aren't looked into.
-    broken = @breakdowns().map(each => each.as_cause())
-    @causes.extend(broken)
-
-    // A cause with no choices explains every failure, so each pair that's left is just tried once.
-    if @is_outage() {
-      @causes.push(Cause { choices: [], example: subjects[subjects.size - 1] })
-    }
-
-    @unexplained =
-      @failures.keys().filter(each => { not @explains(each) and ledger.times(each, :passed) == 0 })
-
+    @assess(ledger)
     if @current() is none { @inquiries.push(@next_inquiry() else return) }
-    settled = @inquiries
-      .filter(each => each.is_settled() and not @is_from_breakdown(each.subject))
-      .map(each => each.subject)
-    @settled_causes = if settled.size == examples.size {
-      @causes
-    } else {
-      likely_causes(ledger.runs, settled) + broken
-    }
-
-    space = @probe_space(reachable)
-    edit inquiry = @current() else panic("a new inquiry is open")
-    if not reachable.allows(inquiry.subject) { inquiry.strand() }
-    if inquiry.advance(ledger, space) { return }
-    if inquiry.status == :open {
-      inquiry.status = if inquiry.is_fruitless(ledger) { :fruitless } else { :ended }
-    }
+    if @advance_inquiry(ledger, reachable) { return }
   }
 }
 
-fn Diagnosis.probe_space(self, reachable: Space) -> Space {
-  reachable.with_rules(@settled_causes.map(cause => cause.rule()))
+// Works out what the runs show, from the inquiries that have ended.
+fn Diagnosis.assess(edit self, ledger: Ledger) {
+  @suspects = find_suspects(ledger.runs, @subjects_where(each => each.status != :open))
+  @causes = likely_causes(ledger.runs, @subjects_where(each => @gives_cause(each)))
+  @in_doubt = @causes.filter(cause => cause.may_be_outage(ledger.runs))
+  @hazards = @with_breakdowns(@causes)
+  if @is_outage() { @hazards.push(:outage) }
+  @unexplained =
+    @failures.keys().filter(each => not @explains(each) and ledger.times(each, :passed) == 0)
+}
+
+fn Diagnosis.with_breakdowns(self, causes: [Cause]) -> List<Hazard> {
+  causes.map(cause => Hazard.cause(cause))
+    + @breakdowns().map(each => Hazard.breakdown(each.choice))
+}
+
+// Takes the current inquiry on to its next probe. If it needs none, this ends it and returns false.
+fn Diagnosis.advance_inquiry(edit self, ledger: Ledger, reachable: Space) -> Bool {
+  @probe_hazards = @hazards_for_probes(ledger.runs)
+  space = clear_part(reachable, @probe_hazards)
+  edit inquiry = @current() else panic("a new inquiry is open")
+  if not reachable.allows(inquiry.subject) { inquiry.strand() }
+  if inquiry.advance(ledger, space) { return true }
+  if inquiry.status == :open {
+    inquiry.status = if inquiry.is_fruitless(ledger) { :fruitless } else { :ended }
+  }
+
+  false
+}
+
+// Probes usually keep clear of all that other runs do, so none is made in an outage. But in a
+// campaign that has been resumed, a cause can still be owed probes. The cause itself would rule
+// those out, and so would an outage, so both are left out until they've been made.
+fn Diagnosis.hazards_for_probes(self, runs: [Run]) -> List<Hazard> {
+  is_owed_probes = @inquiries.any(each => not each.is_settled() and @gives_cause(each))
+  if not is_owed_probes { return @hazards }
+
+  settled = @subjects_where(each => each.is_settled() and @gives_cause(each))
+  @with_breakdowns(likely_causes(runs, settled))
 }
 
 // An inquiry that moves may end at some other fault. The failure then gets a second, which stays
@@ -219,7 +176,7 @@ pub fn Diagnosis.send_probe(
     reachable.allows(probe) and probe.get(phone_setting) == phone
   }
 
-  space = @probe_space(reachable)
+  space = clear_part(reachable, @probe_hazards)
   edit inquiry = @current() else return none
   probe = try inquiry.next_probe(ledger, space)
   if probe[phone_setting] != phone { return none }
@@ -251,9 +208,9 @@ fn Diagnosis.doubt_probe(self, cause: Cause, ledger: Ledger, reachable: Space) -
   if @doubt_probes.any(probe => cause.is_in(probe)) { return none }
   failed = ledger.runs.filter(run => cause.failed_in(run)).map(run => run.combination)
 
-  // Another cause could make the probe fail. If the example passes, nothing is left of this one.
+  // Another hazard could make the probe fail. If the example passes, nothing is left of the cause.
   failed.filter(each => can_probe(each, ledger, reachable)).min_by(each => {
-    (ledger.times_lost(each), @causes.count(known => known.is_in(each)), each != cause.example)
+    (ledger.times_lost(each), @hazards.count(known => known.is_in(each)), each != cause.example)
   })
 }
 

@@ -2,7 +2,7 @@
 import io
 import ./breakdowns { Suspect }
 import ./campaign { Campaign }
-import ./causes { Cause, likely_causes, varied_settings }
+import ./causes { Cause, varied_settings }
 import ./farm { Answer }
 import ./history { Counts, History }
 import ./ledger { Ledger, Outcome, Run, Tally }
@@ -31,7 +31,7 @@ pub fn results(plan: Plan, campaign: Campaign, tally: Tally, saved: History? = n
   lost_in = first_runs(runs, :lost)
   reachable = campaign.reachable
   untested = tally.untested.map(pair => untested_line(plan, pair, reachable, lost_in.get(pair)))
-  likely = likely_causes(runs, campaign.diagnosis.examples())
+  likely = campaign.diagnosis.causes
   broken = campaign.diagnosis.breakdowns()
   section("Runs", List.filled_by(runs.size, at => run_line(plan, at + 1, runs[at])))
     + section("Covered pairs", tally.covered.map(pair => tested_line(plan, pair, passed_in)))
