@@ -5,15 +5,16 @@ import ./design { Designer }
 import ./diagnosis { Diagnosis }
 import ./hazards { clear_part, clearest_part, has_clearest_run, is_clearest }
 import ./inquiry { Progress }
-import ./ledger { Ledger, Outcome, Run, losses_of, was_completed, was_in }
+import ./ledger { Ledger, Outcome, Run, count_lost, was_completed, was_in }
 import ./pairs { Pair, all_pairs, pairs_in }
 import ./plan { phone_setting }
 import ./space { Combination, Rule, Space, Term }
 
 pub type Phone = free | running(Combination) | gone(reason: Text)
 
-// A run that has ended, with the subject that it was a probe of, and the pairs that it confirmed.
-pub data EndedRun { run: Run, probe_of: Combination? = none, confirmed: List<Pair> = [] }
+// A run that has ended, with the subject that it was a probe of, and the pairs that it has left as
+// failing.
+pub data EndedRun { run: Run, probe_of: Combination? = none, left_failing: List<Pair> = [] }
 
 pub type Campaign {
   pub readonly space: Space,
@@ -26,7 +27,7 @@ pub type Campaign {
   pub readonly retests: List<Combination>,
   open: Set<Pair>,
   // The pairs that couldn't be kept clear of a hazard, and failed when they were run anyway.
-  confirmed: Set<Pair> = Set(),
+  left_failing: Set<Pair> = Set(),
 }
   claim @space.sizes.get(phone_setting) == @phones.size and @reachable.sizes == @space.sizes
   claim every run: Combination {
@@ -42,7 +43,7 @@ pub type Campaign {
     @open.has(pair) == (pair.is_allowed(@space) and not was_in(@ledger.runs, pair, :passed))
   }
   // A pair is never given up or put off unless a run with it has failed.
-  claim every pair in @confirmed { was_in(@ledger.runs, pair, :failed) }
+  claim every pair in @left_failing { was_in(@ledger.runs, pair, :failed) }
   claim every failure in @diagnosis.failures { @ledger.has_failed(failure) }
   claim every failure in @diagnosis.unexplained { @diagnosis.failures.has(failure) }
   // The causes are never out of date, so the report can't blame choices that have passed together.
@@ -73,7 +74,7 @@ pub fn Campaign.resume(
 ) -> Campaign {
   proved require every ended in earlier { space.allows(ended.run.combination) }
   proved require every ended in earlier {
-    every pair in ended.confirmed { pair.is_in(ended.run.combination) }
+    every pair in ended.left_failing { pair.is_in(ended.run.combination) }
   }
 
   claim result.space == space and result.ledger.runs == earlier.map(ended => ended.run)
@@ -83,11 +84,11 @@ pub fn Campaign.resume(
   var campaign = Campaign.new(space, retests)
   for ended in earlier {
     campaign.ledger.record(ended.run)
-    settle_pairs(edit campaign.open, edit campaign.confirmed, ended.run, ended.confirmed)
+    settle_pairs(edit campaign.open, edit campaign.left_failing, ended.run, ended.left_failing)
     campaign.diagnosis.learn(ended.run, ended.probe_of)
   }
 
-  campaign.ledger.forget_losses()
+  campaign.ledger.mark_resumed()
   campaign.diagnosis.resume(inquiries, earlier.filter_map(ended => ended.probe_of))
   campaign.diagnosis.update(campaign.ledger, space)
   campaign
@@ -144,8 +145,8 @@ pub fn Campaign.start(edit self, phone: Size) -> Combination? {
     if result is some(run) and @owes(phone, retest) and not @ledger.has_just_lost(retest) {
       not @ledger.has_just_lost(run)
         and if @is_retest(phone, run) {
-          losses_of(@ledger.runs, run) < losses_of(@ledger.runs, retest)
-            or (losses_of(@ledger.runs, run) == losses_of(@ledger.runs, retest)
+          count_lost(@ledger.runs, run) < count_lost(@ledger.runs, retest)
+            or (count_lost(@ledger.runs, run) == count_lost(@ledger.runs, retest)
               and @retests[..=at].has(run))
         }
     }
@@ -180,13 +181,13 @@ fn Campaign.other_run(edit self, phone: Size, avoided: [Combination]) -> Combina
     every run: Combination { avoided.has(run) or not @is_clear_run_for(phone, run) }
   }
 
-  claim if result is none and avoided.is_empty() { @has_no_doubtful_run_for(phone) }
+  claim if result is none and avoided.is_empty() { @has_no_blocked_pair_for(phone) }
 
   usable = @reachable.without(avoided)
   @diagnosis.suspect_repeat(@ledger, usable, phone)
     else @diagnosis.send_probe(@ledger, usable, phone)
     else @covering_run(phone, avoided)
-    else @doubtful_run(phone, avoided)
+    else @blocked_pair_run(phone, avoided)
     else @diagnosis.send_doubt_probe(@ledger, usable, phone)
 }
 
@@ -194,7 +195,7 @@ fn Campaign.other_run(edit self, phone: Size, avoided: [Combination]) -> Combina
 // one that no phone can, and owes no retest.
 pub spec fn Campaign.has_nothing_for(self, phone: Size) -> Bool {
   @has_no_clear_run_for(phone)
-    and @has_no_doubtful_run_for(phone)
+    and @has_no_blocked_pair_for(phone)
     and every retest in @retests { not @owes(phone, retest) }
 }
 
@@ -262,9 +263,9 @@ spec fn Campaign.is_blocked(self, pair: Pair) -> Bool {
   }
 }
 
-spec fn Campaign.has_no_doubtful_run_for(self, phone: Size) -> Bool {
+spec fn Campaign.has_no_blocked_pair_for(self, phone: Size) -> Bool {
   every pair: Pair {
-    if @wants(pair) and @is_blocked(pair) and not @confirmed.has(pair) {
+    if @wants(pair) and @is_blocked(pair) and not @left_failing.has(pair) {
       every run: Combination {
         not (run.get(phone_setting) == phone
           and is_clearest(run, pair, @reachable, @diagnosis.hazards))
@@ -300,16 +301,16 @@ fn Campaign.covering_run(self, phone: Size, avoided: [Combination]) -> Combinati
   none
 }
 
-// A run for pairs that can't be kept clear of the hazards. A hazard is only a guess, so each
-// such pair is tried once before it's left as failing.
-fn Campaign.doubtful_run(self, phone: Size, avoided: [Combination]) -> Combination? {
+// A run for blocked pairs, which can't be kept clear of the hazards. A hazard is only a guess, so
+// each such pair is tried once before it's left as failing.
+fn Campaign.blocked_pair_run(self, phone: Size, avoided: [Combination]) -> Combination? {
   claim if result is some(run) { @reachable.allows(run) and run.get(phone_setting) == phone }
   claim if result is some(run) { not avoided.has(run) }
-  claim if result is none and avoided.is_empty() { @has_no_doubtful_run_for(phone) }
+  claim if result is none and avoided.is_empty() { @has_no_blocked_pair_for(phone) }
 
   if @diagnosis.hazards.is_empty() { return none }
   clear = clear_part(@reachable, @diagnosis.hazards)
-  blocked = @wanted().filter(pair => not @confirmed.has(pair) and pair.example(clear) is none)
+  blocked = @wanted().filter(pair => not @left_failing.has(pair) and pair.example(clear) is none)
   designer = Designer.new(@space.sizes, phone, blocked, @ledger.losing_streak(phone))
   for target in designer.targets() {
     space = clearest_part(@reachable, @diagnosis.hazards, target).without(avoided)
@@ -366,19 +367,19 @@ pub fn Campaign.finish(
   :running(combination) = replace(edit @phones[phone], :free) else panic("the phone has no run")
   run = Run { combination, outcome, note }
   blocked = if outcome == :failed { @blocked_pairs(combination) } else { [] }
-  confirmed = blocked.filter(pair => not @confirmed.has(pair))
+  left_failing = blocked.filter(pair => not @left_failing.has(pair))
   @ledger.record(run)
-  settle_pairs(edit @open, edit @confirmed, run, confirmed)
+  settle_pairs(edit @open, edit @left_failing, run, left_failing)
   probe_of = @diagnosis.receive(run)
   @diagnosis.update(@ledger, @reachable)
-  EndedRun { run, probe_of, confirmed }
+  EndedRun { run, probe_of, left_failing }
 }
 
 // Brings the sets of pairs up to date with a run that has ended.
-fn settle_pairs(edit open: Set<Pair>, edit confirmed: Set<Pair>, run: Run, blocked: [Pair]) {
+fn settle_pairs(edit open: Set<Pair>, edit left_failing: Set<Pair>, run: Run, blocked: [Pair]) {
   match run.outcome {
     :passed => remove_pairs(edit open, run.combination)
-    :failed => confirmed.extend(blocked)
+    :failed => left_failing.extend(blocked)
     :lost => {}  // Its pairs are still open, so later runs take them in.
   }
 }

@@ -348,7 +348,7 @@ test "a probe is still made after two signals have lost it" {
   }
 
   expect blames_only(saved.campaign, faults)
-  expect saved.campaign.ledger.times([0, 0, 0], :failed) >= 2
+  expect saved.campaign.ledger.times_failed([0, 0, 0]) >= 2
 }
 
 fn runs_on(campaign: Campaign, phone: Size) -> List<Combination> {
@@ -378,13 +378,13 @@ test "a lost retest waits until its phone has completed a run, or has no other" 
 test "a retest is made though its pairs are covered, and its failure is looked into" (seed: u32) {
   var saved = Saved { campaign: Campaign.new(bank) }
   saved.play_out([])
-  unseen = all_combinations(bank).filter(run => saved.campaign.ledger.times(run, :passed) == 0)
+  unseen = all_combinations(bank).filter(run => saved.campaign.ledger.times_passed(run) == 0)
   retest = unseen[seed % unseen.size]
   made = saved.runs[0].run.combination
   resumed = Campaign.resume(bank, saved.runs, [], [made, retest])
   done = play_on(resumed, seed, run => if run == retest { :failed } else { :passed })
   expect done.ledger.runs[saved.runs.size].combination == retest
-  expect done.ledger.times(made, :passed) == 1
+  expect done.ledger.times_passed(made) == 1
   expect done.diagnosis.causes.map(cause => cause.example) == [retest]
   expect done.diagnosis.hazards.size == 1
 }
@@ -396,7 +396,7 @@ test "a retest is made even if a known cause is in it" {
   retests = all_combinations(bank).filter(run => run[1] == 0)
   resumed = Campaign.resume(bank, saved.runs, saved.campaign.progress(false), retests)
   done = play_on(resumed, 0, run => outcome_with(faults, run))
-  expect retests.all(run => done.ledger.times(run, :failed) > 0)
+  expect retests.all(run => done.ledger.times_failed(run) > 0)
   expect blames_only(done, faults)
 }
 
@@ -416,7 +416,7 @@ test "whatever the runs do, each allowed retest is completed unless its phone ha
   })
 
   for run in retests.filter(run => space.allows(run) and done.phones[run[0]] is :free) {
-    expect done.ledger.times(run, :passed) + done.ledger.times(run, :failed) > 0
+    expect done.ledger.times_passed(run) + done.ledger.times_failed(run) > 0
   }
 
   expect done.diagnosis.unexplained.is_empty()
@@ -453,8 +453,8 @@ test "one phone at a time probes a cause in doubt, and another takes over if it 
     ([1, 1], :passed),
   ]
   earlier = runs.map(((combination, outcome)) => {
-    confirmed = if outcome == :failed { pairs_in(combination) } else { [] }
-    EndedRun { run: Run { combination, outcome }, confirmed }
+    left_failing = if outcome == :failed { pairs_in(combination) } else { [] }
+    EndedRun { run: Run { combination, outcome }, left_failing }
   })
 
   inquiry = Progress { subject: [0, 0], status: :ended, may_move: true, steps: [] }
@@ -523,7 +523,7 @@ test "a choice with many faults has its pass repeated, and isn't taken to have b
   space = Space { sizes: [1, 2, 10], rules: [] }
   faults = List.filled_by(9, at => fault([(1, 0), (2, at + 1)]))
   done = play(space, 0, run => outcome_with(faults, run))
-  expect done.ledger.times([0, 0, 0], :passed) > 1 and broken_of(done).is_empty()
+  expect done.ledger.times_passed([0, 0, 0]) > 1 and broken_of(done).is_empty()
   expect blames_only(done, faults)
 }
 

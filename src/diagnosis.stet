@@ -125,7 +125,7 @@ fn Diagnosis.assess(edit self, ledger: Ledger) {
   @hazards = @with_breakdowns(@causes)
   if @is_outage() { @hazards.push(:outage) }
   @unexplained =
-    @failures.keys().filter(each => not @explains(each) and ledger.times(each, :passed) == 0)
+    @failures.keys().filter(each => not @explains(each) and ledger.times_passed(each) == 0)
 }
 
 fn Diagnosis.with_breakdowns(self, causes: [Cause]) -> List<Hazard> {

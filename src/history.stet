@@ -137,11 +137,11 @@ fn ended_run(plan: Plan, entry: Entry, failed: Map<Int, Combination>) -> EndedRu
   }
 
   combination = try plan.allowed_named(entry.choices)
-  left_failing = entry.left_failing else []
-  confirmed = pairs_in(combination).filter(pair => {
+  names = entry.left_failing else []
+  left_failing = pairs_in(combination).filter(pair => {
     first = plan.settings[pair.first.setting].name
     second = plan.settings[pair.second.setting].name
-    left_failing.any(((one, other)) => {
+    names.any(((one, other)) => {
       (one == first and other == second) or (one == second and other == first)
     })
   })
@@ -149,7 +149,7 @@ fn ended_run(plan: Plan, entry: Entry, failed: Map<Int, Combination>) -> EndedRu
   EndedRun {
     run: Run { combination, outcome: entry.outcome, note: entry.note else "" },
     probe_of: if entry.probe_of is some(number) { failed.get(number) } else { none },
-    confirmed,
+    left_failing,
   }
 }
 
@@ -203,7 +203,7 @@ pub fn History.next_entry(edit self, ended: EndedRun, inquiries: [Progress]) -> 
   saved = inquiries.map(progress => @saved_inquiry(progress)) + @aside
   has_changed = replace(edit @inquiries, saved) != saved
   left_failing =
-    ended.confirmed.map(pair => (@name_of(pair.first.setting), @name_of(pair.second.setting)))
+    ended.left_failing.map(pair => (@name_of(pair.first.setting), @name_of(pair.second.setting)))
 
   Entry {
     build: @counts.build,

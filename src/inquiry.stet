@@ -107,36 +107,36 @@ pub fn Inquiry.next_probe(self, ledger: Ledger, space: Space) -> Combination? {
   // The more of a probe's pairs are covered, the less likely it is to bring in a fault of its own.
   usable.min_by(each => {
     covered = pairs_in(each).count(pair => ledger.covers(pair))
-    (ledger.times(each, :failed), ledger.times(each, :lost), -covered)
+    (ledger.times_failed(each), ledger.times_lost(each), -covered)
   })
 }
 
 pub fn can_probe(combination: Combination, ledger: Ledger, space: Space) -> Bool {
-  space.allows(combination) and ledger.losses(combination) < max_probe_losses
+  space.allows(combination) and ledger.times_lost_since_resume(combination) < max_probe_losses
 }
 
 // The runs that would serve for the step, whether or not they can be made.
 fn Inquiry.candidates(self, step: Step, ledger: Ledger, space: Space) -> List<Combination> {
-  if ledger.times(@subject, :passed) > 0 { return [] }
+  if ledger.times_passed(@subject) > 0 { return [] }
   match step {
-    :repeat => if ledger.times(@subject, :failed) < 2 { [@subject] } else { [] }
+    :repeat => if ledger.times_failed(@subject) < 2 { [@subject] } else { [] }
     :recheck => if @looks_flaky(ledger) { [@subject] } else { [] }
     :move(setting) => @variations(ledger, space, setting)
     :vary(setting) =>
-      @variations(ledger, space, setting).filter(each => ledger.times(each, :failed) == 0)
+      @variations(ledger, space, setting).filter(each => ledger.times_failed(each) == 0)
   }
 }
 
 fn Inquiry.looks_flaky(self, ledger: Ledger) -> Bool {
   passes = ledger.runs.filter(run => run.outcome == :passed)
   varied_settings(passes, @subject).size > 2
-    and ledger.times(@subject, :failed) < failures_for_wide_cause
+    and ledger.times_failed(@subject) < failures_for_wide_cause
 }
 
 // Whether the subject has been varied, and neither it nor any variation has passed.
 pub fn Inquiry.is_fruitless(self, ledger: Ledger) -> Bool {
   passes = ledger.runs.filter(run => run.outcome == :passed)
-  ledger.times(@subject, :passed) == 0
+  ledger.times_passed(@subject) == 0
     and varied_settings(passes, @subject).is_empty()
     and not varied_settings(ledger.runs, @subject).is_empty()
 }
@@ -149,7 +149,7 @@ fn Inquiry.variations(self, ledger: Ledger, space: Space, setting: Size) -> List
     if index == @subject[setting] { continue }
     var variation = copy @subject
     variation[setting] = index
-    if ledger.times(variation, :passed) > 0 { return [] }
+    if ledger.times_passed(variation) > 0 { return [] }
     variations.push(variation)
   }
 

@@ -16,12 +16,12 @@ pub type Ledger {
   completed: Set<Combination> = Set(),
   lost: Map<Combination, Int> = Map(),
   // How many of the runs were made before this `pairs run` began.
-  earlier: Size = 0,
+  resumed_at: Size = 0,
 }
   claim every pair: Pair { @passed.has(pair) == was_in(@runs, pair, :passed) }
   claim every pair: Pair { @failed.has(pair) == was_in(@runs, pair, :failed) }
   claim every run: Combination { @completed.has(run) == was_completed(@runs, run) }
-  claim every run: Combination { (@lost.get(run) else 0) == losses_of(@runs, run) }
+  claim every run: Combination { (@lost.get(run) else 0) == count_lost(@runs, run) }
 
 pub spec fn was_in(runs: [Run], pair: Pair, outcome: Outcome) -> Bool {
   any run in runs { run.outcome == outcome and pair.is_in(run.combination) }
@@ -32,7 +32,8 @@ pub spec fn was_completed(runs: [Run], combination: Combination) -> Bool {
   any run in runs { run.outcome != :lost and run.combination == combination }
 }
 
-pub spec fn losses_of(runs: [Run], combination: Combination) -> Int {
+// What `Ledger.times_lost` gives, for claims.
+pub spec fn count_lost(runs: [Run], combination: Combination) -> Int {
   runs.count(run => run.outcome == :lost and run.combination == combination)
 }
 
@@ -61,19 +62,23 @@ pub fn Ledger.has_completed(self, combination: Combination) -> Bool { @completed
 
 pub fn Ledger.count(self, outcome: Outcome) -> Int { @runs.count(run => run.outcome == outcome) }
 
-// How many runs of this very combination have had this outcome.
-pub fn Ledger.times(self, combination: [Size], outcome: Outcome) -> Int {
-  @runs.count(run => run.outcome == outcome and run.combination == combination)
+pub fn Ledger.times_passed(self, combination: [Size]) -> Int {
+  @runs.count(run => run.outcome == :passed and run.combination == combination)
+}
+
+pub fn Ledger.times_failed(self, combination: [Size]) -> Int {
+  @runs.count(run => run.outcome == :failed and run.combination == combination)
 }
 
 // This counts the saved losses too.
 pub fn Ledger.times_lost(self, combination: Combination) -> Int { @lost.get(combination) else 0 }
 
-pub fn Ledger.forget_losses(edit self) { @earlier = @runs.size }
+// Notes that the runs so far are saved ones.
+pub fn Ledger.mark_resumed(edit self) { @resumed_at = @runs.size }
 
-// How often this very combination has been lost, since the losses were last forgotten.
-pub fn Ledger.losses(self, combination: [Size]) -> Int {
-  @runs[@earlier..].count(run => run.outcome == :lost and run.combination == combination)
+// This leaves out the saved losses.
+pub fn Ledger.times_lost_since_resume(self, combination: [Size]) -> Int {
+  @runs[@resumed_at..].count(run => run.outcome == :lost and run.combination == combination)
 }
 
 // Whether the combination's phone has lost it, and has completed no run since.

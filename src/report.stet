@@ -123,7 +123,7 @@ fn cause_line(plan: Plan, runs: [Run], cause: Cause) -> Text {
 
   evidence = "failed in {if numbers.size == 1 { "run" } else { "runs" }} {numbers.join(", ")}"
   caveats = caveat("couldn't vary alone", unvaried_names(plan, runs, cause))
-    + caveat("still failed without", doubted_labels(plan, runs, cause))
+    + caveat("still failed without", ineffective_labels(plan, runs, cause))
     + if cause.may_be_outage(runs) { "; may have been an outage" } else { "" }
   "{choices.join(", ")} ({evidence}{caveats})"
 }
@@ -145,19 +145,19 @@ fn unvaried_names(plan: Plan, runs: [Run], cause: Cause) -> List<Text> {
 
 // The choices that are only in the cause to keep it clear of the passing runs, since changing them
 // made no difference. That's a sign that the app or the farm changed during the campaign.
-fn doubted_labels(plan: Plan, runs: [Run], cause: Cause) -> List<Text> {
+fn ineffective_labels(plan: Plan, runs: [Run], cause: Cause) -> List<Text> {
   varied = varied_settings(runs, cause.example)
   blamed = varied_settings(runs.filter(run => run.outcome == :passed), cause.example)
-  doubted =
+  ineffective =
     cause.choices.filter(choice => varied.has(choice.setting) and not blamed.has(choice.setting))
-  doubted.sorted_by(choice => choice.setting).map(choice => plan.label(choice))
+  ineffective.sorted_by(choice => choice.setting).map(choice => plan.label(choice))
 }
 
 fn unexplained_lines(plan: Plan, ledger: Ledger, likely: [Cause], broken: [Suspect]) -> List<Text> {
   var lines = List<Text>()
   for at, run in ledger.runs {
     if run.outcome != :failed or likely.any(cause => cause.is_in(run.combination)) { continue }
-    is_flaky = ledger.times(run.combination, :passed) > 0
+    is_flaky = ledger.times_passed(run.combination) > 0
     reason = if broken.any(each => at > each.last_pass and each.choice.is_in(run.combination)) {
       "possible breakdown"
     } else if is_flaky {
