@@ -20,12 +20,47 @@ pub type History {
   plan: Plan,
   fingerprint: Text,
   last_number: Int,
-  // The number of each combination's first failed run.
-  failures: Map<Combination, Int>,
+  failures: NumberedFailures,
   // The inquiries as they were last saved.
   inquiries: List<SavedInquiry>,
   // Those whose subject is set aside. They're saved again, for a plan that allows it.
   aside: List<SavedInquiry>,
+}
+
+// The campaign that a build's saved runs have begun, and what it takes to save more of them.
+pub data Recalled { campaign: Campaign, history: History }
+
+// The failed runs that count. An entry refers to one by its number, and a campaign by its
+// combination.
+type NumberedFailures {
+  combination_by_number: Map<Int, Combination> = Map(),
+  first_number_by_combination: Map<Combination, Int> = Map(),
+}
+
+fn NumberedFailures.of(plan: Plan, entries: [Entry]) -> NumberedFailures {
+  var failures = NumberedFailures {}
+  for entry in entries {
+    if entry.outcome == :failed and plan.allowed_named(entry.choices) is some(combination) {
+      failures.add(entry.number, combination)
+    }
+  }
+
+  failures
+}
+
+fn NumberedFailures.add(edit self, number: Int, take combination: Combination) {
+  _ = @first_number_by_combination.get_or_insert(combination, number)
+  @combination_by_number[number] = combination
+}
+
+// Returns none if the run is set aside.
+fn NumberedFailures.combination_of(self, number: Int) -> Combination? {
+  @combination_by_number.get(number)
+}
+
+fn NumberedFailures.number_of(self, subject: Combination) -> Int {
+  @first_number_by_combination.get(subject)
+    else panic("an inquiry's subject has failed, and runs are saved in order")
 }
 
 // Whether each run was saved under this build and is allowed, and no such saved run is left out.
@@ -66,66 +101,70 @@ pub spec fn are_retested(
     and retests.are_allowed(campaign.retests, plan)
 }
 
-// The campaign that the build's saved runs have begun, and what it takes to save more of them.
 // `retested` is the earlier build whose failures are to be run again.
-pub fn recall(
-  plan: Plan,
-  build: Str,
-  entries: [Entry],
-  retested: Text? = none,
-) -> (Campaign, History) {
-  claim result.0.space == plan.space and every phone in result.0.phones { phone is :free }
-  claim are_counted(result.0.ledger.runs, plan, build, entries)
-  claim are_retested(result.0, result.1, plan, retested, entries)
+pub fn recall(plan: Plan, build: Str, entries: [Entry], retested: Text? = none) -> Recalled {
+  claim result.campaign.space == plan.space
+  claim every phone in result.campaign.phones { phone is :free }
+  claim are_counted(result.campaign.ledger.runs, plan, build, entries)
+  claim are_retested(result.campaign, result.history, plan, retested, entries)
 
   own = entries.filter(entry => entry.build == build)
-  var failed = Map<Int, Combination>(), failures = Map<Combination, Int>()
-  for entry in own {
-    if entry.outcome == :failed and plan.allowed_named(entry.choices) is some(combination) {
-      failed[entry.number] = combination
-      _ = failures.get_or_insert(combination, entry.number)
-    }
-  }
+  failures = NumberedFailures.of(plan, own)
+  earlier = own.filter_map(entry => ended_run(plan, entry, failures))
+  retests = retested.map(name => Retests.of(name, entries))
+  history = History.new(plan, own, Counts.of(build, own, earlier), failures, retests)
+  inquiries = history.resumed_inquiries(earlier.map(ended => ended.run))
+  campaign = Campaign.resume(plan.space, earlier, inquiries, retests?.allowed(plan) else [])
+  Recalled { campaign, history }
+}
 
-  earlier = own.filter_map(entry => ended_run(plan, entry, failed))
-  runs = earlier.map(ended => ended.run)
-  fingerprint = fingerprint_of(plan)
-  inquiries = own.last_where(entry => entry.inquiries is not none)?.inquiries else []
-  var resumed = List<Progress>(), aside = List<SavedInquiry>()
-  for saved in inquiries {
-    if progress_of(plan, saved, failed) is some(progress) {
-      resumed.push(if saved.plan == fingerprint { progress } else { reopened(progress, runs) })
-    } else {
-      // A run may pass while it's set aside, so it's no longer a sign of an outage.
-      status = if saved.status == :fruitless { :ended } else { saved.status }
-      aside.push(SavedInquiry { ..saved, status })
-    }
-  }
-
-  counts = Counts {
+// `own` has the build's entries, and `earlier` the runs among them that count.
+fn Counts.of(build: Str, own: [Entry], earlier: [EndedRun]) -> Counts {
+  failed = own.count(entry => entry.outcome == :failed)
+  Counts {
     build,
     counted: earlier.size,
     set_aside: own.size - earlier.size,
-    failed_aside: own.count(entry => entry.outcome == :failed) - failed.size,
+    failed_aside: failed - earlier.count(ended => ended.run.outcome == :failed),
   }
+}
 
-  retests = retested.map(name => Retests.of(name, entries))
-  history = History {
+fn History.new(
+  plan: Plan,
+  own: [Entry],
+  take counts: Counts,
+  take failures: NumberedFailures,
+  take retests: Retests?,
+) -> History {
+  inquiries = own.last_where(entry => entry.inquiries is not none)?.inquiries else []
+  aside = inquiries.filter(saved => progress_of(plan, saved, failures) is none)
+  History {
     counts,
     retests,
     plan,
-    fingerprint,
+    fingerprint: fingerprint_of(plan),
     last_number: own.size,
     failures,
     inquiries,
-    aside,
+    aside: aside.map(saved => set_aside(saved)),
   }
-
-  (Campaign.resume(plan.space, earlier, resumed, retests?.allowed(plan) else []), history)
 }
 
-// Returns none if the run is set aside. `failed` has the failed runs that count, by number.
-fn ended_run(plan: Plan, entry: Entry, failed: Map<Int, Combination>) -> EndedRun? {
+// A run may pass while an inquiry is set aside, so it's no longer a sign of an outage.
+fn set_aside(saved: SavedInquiry) -> SavedInquiry {
+  SavedInquiry { ..saved, status: if saved.status == :fruitless { :ended } else { saved.status } }
+}
+
+// The saved inquiries that aren't set aside. `runs` has the saved runs that count.
+fn History.resumed_inquiries(self, runs: [Run]) -> List<Progress> {
+  @inquiries.filter_map(saved => {
+    progress = try progress_of(@plan, saved, @failures)
+    if saved.plan == @fingerprint { progress } else { reopened(progress, runs) }
+  })
+}
+
+// Returns none if the run is set aside.
+fn ended_run(plan: Plan, entry: Entry, failures: NumberedFailures) -> EndedRun? {
   claim if result is some(ended) {
     plan.space.allows(ended.run.combination) and is_saved_as(ended.run, entry, plan)
   }
@@ -148,13 +187,14 @@ fn ended_run(plan: Plan, entry: Entry, failed: Map<Int, Combination>) -> EndedRu
 
   EndedRun {
     run: Run { combination, outcome: entry.outcome, note: entry.note else "" },
-    probe_of: if entry.probe_of is some(number) { failed.get(number) } else { none },
+    probe_of: if entry.probe_of is some(number) { failures.combination_of(number) } else { none },
     left_failing,
   }
 }
 
-fn progress_of(plan: Plan, saved: SavedInquiry, failed: Map<Int, Combination>) -> Progress? {
-  subject = try failed.get(saved.subject)
+// Returns none if the inquiry is set aside.
+fn progress_of(plan: Plan, saved: SavedInquiry, failures: NumberedFailures) -> Progress? {
+  subject = try failures.combination_of(saved.subject)
   var steps = List<Step>()
   for step in saved.steps {
     steps.push(match step {
@@ -198,7 +238,7 @@ pub fn History.next_entry(edit self, ended: EndedRun, inquiries: [Progress]) -> 
 
   run = ended.run
   @last_number += 1
-  if run.outcome == :failed { _ = @failures.get_or_insert(run.combination, @last_number) }
+  if run.outcome == :failed { @failures.add(@last_number, run.combination) }
 
   saved = inquiries.map(progress => @saved_inquiry(progress)) + @aside
   has_changed = replace(edit @inquiries, saved) != saved
@@ -211,7 +251,7 @@ pub fn History.next_entry(edit self, ended: EndedRun, inquiries: [Progress]) -> 
     outcome: run.outcome,
     choices: @plan.names_of(run.combination),
     note: if run.note.is_empty() { none } else { run.note },
-    probe_of: ended.probe_of.map(subject => @number_of(subject)),
+    probe_of: ended.probe_of.map(subject => @failures.number_of(subject)),
     left_failing: if left_failing.is_empty() { none } else { left_failing },
     inquiries: if has_changed { saved } else { none },
   }
@@ -226,7 +266,7 @@ fn History.saved_inquiry(self, progress: Progress) -> SavedInquiry {
   })
 
   SavedInquiry {
-    subject: @number_of(progress.subject),
+    subject: @failures.number_of(progress.subject),
     plan: @fingerprint,
     status: progress.status,
     may_move: progress.may_move,
@@ -235,7 +275,3 @@ fn History.saved_inquiry(self, progress: Progress) -> SavedInquiry {
 }
 
 fn History.name_of(self, setting: Size) -> Text { @plan.settings[setting].name }
-
-fn History.number_of(self, subject: Combination) -> Int {
-  @failures.get(subject) else panic("an inquiry's subject has failed, and runs are saved in order")
-}

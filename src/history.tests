@@ -8,7 +8,7 @@ type Session { plan: Plan, campaign: Campaign, history: History, entries: List<E
 
 fn Session.new(source: Str, take entries: List<Entry>, build: Str = "1") -> Session {
   plan = Plan.parse(source)
-  (campaign, history) = recall(plan, build, entries)
+  Recalled { campaign, history } = recall(plan, build, entries)
   Session { plan, campaign, history, entries }
 }
 
@@ -168,7 +168,7 @@ test "a run is set aside unless it's an allowed combination, with exactly the pl
     }
   }
 
-  (campaign, history) = recall(plan, "1", entries)
+  Recalled { campaign, history } = recall(plan, "1", entries)
   expect history.counts == Counts { build: "1", counted: 1, set_aside: 5, failed_aside: 2 }
   expect campaign.ledger.runs == [Run { combination: [0, 0], outcome: :passed }]
 }

@@ -5,7 +5,7 @@ import system
 import ./campaign { Campaign }
 import ./exits { Exit, exit_for, is_exit_for }
 import ./farm { Farm, ProgramFarm }
-import ./history { History }
+import ./history { History, Recalled }
 import ./plan { Plan }
 import ./record { Keeper, Shelf }
 import ./report
@@ -82,25 +82,28 @@ fn check_retest(build: Str, retest: Text?) {
   }
 }
 
-// The campaign that the record has begun, if there is one.
-fn begin(plan: Plan, options: RunOptions) -> (Campaign, Shelf, History?) {
+// What `pairs run` starts from. Without a record, the campaign is new and there's no history.
+data Start { campaign: Campaign, shelf: Shelf = :no_record, history: History? = none }
+
+fn begin(plan: Plan, options: RunOptions) -> Start {
   if options.retest is not none and (options.record is none or options.build is none) {
     fail Trouble { message: "--retest needs --record and --build" }
   }
 
   if options.record is none and options.build is none {
-    return (Campaign.new(plan.space), :no_record, none)
+    return Start { campaign: Campaign.new(plan.space) }
   }
 
   (some(file), some(build)) = (options.record, options.build)
     else fail Trouble { message: "--record and --build only go together" }
   check_retest(build, options.retest)
-  (begun, opened) = record.open(file.path(), plan, build, options.retest) catch e {
+  opened = record.open(file.path(), plan, build, options.retest) catch e {
     fail Trouble { message: "{file.text()}: {e.reason}" }
   }
 
-  history = copy opened.history
-  (begun, :holding(opened, history.counts.counted + 1), history)
+  history = copy opened.record.history
+  shelf = Shelf.holding(take opened.record, history.counts.counted + 1)
+  Start { campaign: take opened.campaign, shelf, history }
 }
 
 // A signal stops the runs, but what they've shown so far is still reported.
@@ -124,7 +127,7 @@ fn run(plan: Plan, options: RunOptions) -> Exit {
     max_losses: options.max_losses,
   }
 
-  (begun, shelf, saved) = begin(plan, options)
+  Start { campaign: begun, shelf, history } = begin(plan, options)
   provider = ProgramFarm { program: options.farm.setting(), plan }
   ((done, received), has_failed) = with Farm = provider, Keeper = take shelf {
     ending = sockets.until_signal(
@@ -136,7 +139,7 @@ fn run(plan: Plan, options: RunOptions) -> Exit {
   }
 
   tally = done.ledger.tally(plan.space)
-  print(report.results(plan, done, tally, saved))
+  print(report.results(plan, done, tally, history))
   if has_failed and options.record is some(file) {
     fail Trouble { message: "{file.text()}: saving failed, so the runs were stopped" }
   }
@@ -152,14 +155,14 @@ fn report_saved(plan: Plan, options: ReportOptions) -> Exit {
     any record.look_up(_, _, build, retested) returned found {
       build == options.build
         and retested == options.retest
-        and is_exit_for(result, found.0.ledger.runs, plan.space, found.0.retests)
+        and is_exit_for(result, found.campaign.ledger.runs, plan.space, found.campaign.retests)
     }
   }
 
   claim if succeeds { io.write_stdout returned _ and io.write_stdout never failed }
 
   check_retest(options.build, options.retest)
-  (saved, history) = record.look_up(
+  Recalled { campaign: saved, history } = record.look_up(
     options.record.path(),
     plan,
     options.build,

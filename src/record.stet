@@ -3,7 +3,7 @@ import io
 import tasks
 import ./campaign { Campaign, EndedRun }
 import ./entries { Contents, heading }
-import ./history { History, are_counted, are_retested, recall }
+import ./history { History, Recalled, are_counted, are_retested, recall }
 import ./inquiry { Progress }
 import ./plan { Plan }
 
@@ -11,6 +11,9 @@ pub data Refusal { reason: Text }
 
 // No other `pairs run` can open the file until this is dropped.
 pub unique type Record { pub readonly history: History, log: io.Appender }
+
+// A record that's ready for more runs, and the campaign that its saved runs have begun.
+pub data Opened { campaign: Campaign, record: Record }
 
 // Whether the campaign has just the runs that count and the retests, of the entries that were read.
 pub spec fn is_recalled(
@@ -26,23 +29,25 @@ pub spec fn is_recalled(
   }
 }
 
-// Opens the file to add to it, and returns the campaign that the build's saved runs have begun.
-pub fn open(path: Path, plan: Plan, build: Str, retested: Text?) -> (Campaign, Record) {
+// Opens the file to add to it.
+pub fn open(path: Path, plan: Plan, build: Str, retested: Text?) -> Opened {
   claim if succeeds {
-    is_recalled(result.0, result.1.history, plan, build, retested)
+    is_recalled(result.campaign, result.record.history, plan, build, retested)
   }
 
   (log, contents) = open_log(path, retested) catch io.Error(e) {
     fail Refusal { reason: if e.reason is :busy { "another run is using it" } else { why(e) } }
   }
 
-  (campaign, history) = recall(plan, build, contents.entries, retested)
-  (campaign, Record { history, log })
+  Recalled { campaign, history } = recall(plan, build, contents.entries, retested)
+  Opened { campaign, record: Record { history, log } }
 }
 
 // Takes no lock, so it works while runs are being saved.
-pub fn look_up(path: Path, plan: Plan, build: Str, retested: Text?) -> (Campaign, History) {
-  claim if succeeds { is_recalled(result.0, result.1, plan, build, retested) }
+pub fn look_up(path: Path, plan: Plan, build: Str, retested: Text?) -> Recalled {
+  claim if succeeds {
+    is_recalled(result.campaign, result.history, plan, build, retested)
+  }
 
   contents = parse(io.read(path) catch e { fail Refusal { reason: why(e) } })
   check_saved(contents, build)
@@ -52,14 +57,16 @@ pub fn look_up(path: Path, plan: Plan, build: Str, retested: Text?) -> (Campaign
 
 fn check_saved(contents: Contents, build: Text?) {
   if build is some(name) and not contents.entries.any(entry => entry.build == name) {
-    fail Refusal { reason: "it has no run of build {name}" }
+    fail no_run_of(name)
   }
 }
+
+fn no_run_of(build: Str) -> Refusal { Refusal { reason: "it has no run of build {build}" } }
 
 // If the build to retest has no run, the file is neither created nor changed.
 fn open_log(path: Path, retested: Text?) -> (io.Appender, Contents) {
   existed = io.exists(path)
-  if not existed { check_saved(Contents {}, retested) }
+  if not existed and retested is some(build) { fail no_run_of(build) }
   var log = io.open_appender(path, wait: 0s)
   source = log.file.read_all()
   contents = parse(source)

@@ -1,7 +1,7 @@
 import json
 import random
 import ./entries { Entry }
-import ./history { recall }
+import ./history { Recalled, recall }
 import ./model { listed }
 import ./space { Choice, Combination }
 
@@ -138,7 +138,7 @@ test "each failure of the earlier build has a line, even if the plan no longer a
     Entry { build, number: at + 1, outcome, choices: Map.of_pairs(names) }
   })
 
-  (campaign, history) = recall(plan, "2", entries, "1")
+  Recalled { campaign, history } = recall(plan, "2", entries, "1")
   expect campaign.retests == [[1, 1, 1], [0, 1, 0]]
   expect results(plan, campaign, campaign.ledger.tally(plan.space), history).contains("""
     Retests of build 1
