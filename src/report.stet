@@ -87,7 +87,15 @@ fn gone_lines(plan: Plan, campaign: Campaign) -> List<Text> {
   lines
 }
 
-// Why a phone was given up after losing these runs. What they shared may be what hangs the app.
+// Why a phone was given up after the run with this number and answer. `lost` has the runs that it
+// has lost in a row.
+pub fn gone_reason(plan: Plan, number: Int, answer: Answer, lost: [Combination]) -> Text {
+  if answer.verdict != :gone { return losses_reason(plan, lost) }
+  reason = if answer.note.is_empty() { "the farm says so" } else { answer.note }
+  "{reason} (run {number})"
+}
+
+// What the lost runs shared may be what hangs the app.
 pub fn losses_reason(plan: Plan, lost: [Combination]) -> Text {
   shared = shared_choices(plan.space, lost).map(choice => plan.label(choice))
   hint = if shared.is_empty() { "" } else { ", all with {shared.join(", ")}" }

@@ -203,14 +203,7 @@ fn work(plan: Plan, patience: Patience, phone: Size) {
     is_stopping = tasks.is_canceled()
     has_gone = answer.verdict == :gone or lost.size >= patience.max_losses
     if has_gone and not is_stopping {
-      Desk.retire(
-        phone,
-        if answer.verdict == :gone {
-          "{if answer.note.is_empty() { "the farm says so" } else { answer.note }} (run {number})"
-        } else {
-          report.losses_reason(plan, lost)
-        },
-      )
+      Desk.retire(phone, report.gone_reason(plan, number, answer, lost))
     }
 
     if not record.save(number, ended, Desk.progress(is_stopping)) { return tasks.cancel_siblings() }
