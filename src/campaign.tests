@@ -1,4 +1,5 @@
 import random
+import ./games { Game }
 import ./samples { Sample, all_combinations, rule }
 import ./space { Choice }
 
@@ -50,22 +51,9 @@ fn play_on(
   seed: u32,
   outcome_of: fn(Combination) -> Outcome?,
 ) -> Campaign {
-  space = copy campaign.space
-  var rng = random.new(seed)
-  var phones = List<Size>.filled_by(campaign.phones.size, phone => phone)
-  loop {
-    rng.shuffle(edit phones)
-    for phone in phones {
-      if campaign.start(phone) is some(run) { expect space.allows(run) and run[0] == phone }
-    }
-
-    phone = phones.first_where(each => campaign.phones[each] is :running(_)) else return campaign
-    :running(combination) = campaign.phones[phone] else panic("it was just found running")
-    outcome = outcome_of(combination)
-    campaign.finish(phone, outcome else :lost)
-    if outcome is none { campaign.retire(phone, "gone") }
-    expect campaign.ledger.runs.size < 2000
-  }
+  var game = Game { campaign }
+  expect game.play_at_random(seed, outcome_of) and game.campaign.ledger.runs.size < 2000
+  game.campaign
 }
 
 // A fault makes each run fail that has all of its choices.
@@ -276,32 +264,6 @@ test "whatever the runs do, it ends, and each pair that a phone can still run ha
   expect done.diagnosis.unexplained.is_empty()
 }
 
-// A campaign that keeps what a record would, so that it can be started again.
-type Saved { campaign: Campaign, runs: List<EndedRun> = [] }
-
-fn Saved.restart(edit self, is_stopping: Bool) {
-  @campaign = Campaign.resume(@campaign.space, @runs, @campaign.progress(is_stopping))
-}
-
-// Returns the run that the phone made, if it had one.
-fn Saved.turn(edit self, phone: Size, outcome_of: fn(Combination) -> Outcome) -> Combination? {
-  run = try @campaign.start(phone)
-  @runs.push(@campaign.finish(phone, outcome_of(run)))
-  run
-}
-
-fn Saved.play_out(edit self, faults: [Fault], restarts_each_time: Bool = false) {
-  loop {
-    before = @runs.size
-    for phone in 0..@campaign.phones.size {
-      _ = @turn(phone, run => outcome_with(faults, run))
-      if restarts_each_time { @restart(false) }
-    }
-
-    if @runs.size == before { return }
-  }
-}
-
 fn some_faults() -> List<Fault> {
   each(
     [fault([(1, 0), (2, 0)])],
@@ -313,42 +275,41 @@ fn some_faults() -> List<Fault> {
 
 test "a campaign that's started again after every run makes the same probes, and no more" {
   faults = some_faults()
-  var whole = Saved { campaign: Campaign.new(bank) }, broken = copy whole
-  whole.play_out(faults)
-  broken.play_out(faults, restarts_each_time: true)
-  expect broken.runs == whole.runs and blames_only(broken.campaign, faults)
+  var whole = Game { campaign: Campaign.new(bank) }, broken = copy whole
+  whole.take_turns(run => outcome_with(faults, run))
+  broken.take_turns(run => outcome_with(faults, run), restarts_each_time: true)
+  expect broken.runs() == whole.runs() and blames_only(broken.campaign, faults)
 }
 
 test "a failure gets the probes that it missed, whenever the phones went" {
   faults = some_faults()
   sound_turns = each(0..40)
   going: List<Size> = each([0, 1, 2, 3], [0], [1, 2, 3])
-  var saved = Saved { campaign: Campaign.new(bank) }
+  var game = Game { campaign: Campaign.new(bank) }
   for turn in 0..200 {
     goes = turn >= sound_turns and going.has(turn % 4)
-    run = saved.turn(turn % 4, run => if goes { :lost } else { outcome_with(faults, run) })
-    if goes and run is not none { saved.campaign.retire(turn % 4, "gone") }
+    game.turn(turn % 4, run => if goes { none } else { outcome_with(faults, run) })
   }
 
-  saved.restart(false)
-  saved.play_out(faults)
-  expect blames_only(saved.campaign, faults)
+  game.restart()
+  game.take_turns(run => outcome_with(faults, run))
+  expect blames_only(game.campaign, faults)
 }
 
 test "a probe is still made after two signals have lost it" {
   faults = [fault([(1, 0), (2, 0)])]
-  var saved = Saved { campaign: Campaign.new(Space { sizes: [1, 2, 2], rules: [] }) }
+  var game = Game { campaign: Campaign.new(Space { sizes: [1, 2, 2], rules: [] }) }
   for _ in 0..10 {
     for _ in 0..2 {
-      _ = saved.turn(0, _ => :lost)
-      saved.restart(true)
+      game.turn(0, _ => :lost)
+      game.restart(is_stopping: true)
     }
 
-    _ = saved.turn(0, run => outcome_with(faults, run))
+    game.turn(0, run => outcome_with(faults, run))
   }
 
-  expect blames_only(saved.campaign, faults)
-  expect saved.campaign.ledger.times_failed([0, 0, 0]) >= 2
+  expect blames_only(game.campaign, faults)
+  expect game.campaign.ledger.times_failed([0, 0, 0]) >= 2
 }
 
 fn runs_on(campaign: Campaign, phone: Size) -> List<Combination> {
@@ -376,14 +337,14 @@ test "a lost retest waits until its phone has completed a run, or has no other" 
 }
 
 test "a retest is made though its pairs are covered, and its failure is looked into" (seed: u32) {
-  var saved = Saved { campaign: Campaign.new(bank) }
-  saved.play_out([])
-  unseen = all_combinations(bank).filter(run => saved.campaign.ledger.times_passed(run) == 0)
+  var game = Game { campaign: Campaign.new(bank) }
+  game.take_turns(_ => :passed)
+  unseen = all_combinations(bank).filter(run => game.campaign.ledger.times_passed(run) == 0)
   retest = unseen[seed % unseen.size]
-  made = saved.runs[0].run.combination
-  resumed = Campaign.resume(bank, saved.runs, [], [made, retest])
+  made = game.runs()[0].run.combination
+  resumed = Campaign.resume(bank, game.runs(), [], [made, retest])
   done = play_on(resumed, seed, run => if run == retest { :failed } else { :passed })
-  expect done.ledger.runs[saved.runs.size].combination == retest
+  expect done.ledger.runs[game.runs().size].combination == retest
   expect done.ledger.times_passed(made) == 1
   expect done.diagnosis.causes.map(cause => cause.example) == [retest]
   expect done.diagnosis.hazards.size == 1
@@ -391,10 +352,10 @@ test "a retest is made though its pairs are covered, and its failure is looked i
 
 test "a retest is made even if a known cause is in it" {
   faults = [fault([(1, 0)])]
-  var saved = Saved { campaign: Campaign.new(bank) }
-  saved.play_out(faults)
+  var game = Game { campaign: Campaign.new(bank) }
+  game.take_turns(run => outcome_with(faults, run))
   retests = all_combinations(bank).filter(run => run[1] == 0)
-  resumed = Campaign.resume(bank, saved.runs, saved.campaign.progress(false), retests)
+  resumed = Campaign.resume(bank, game.runs(), game.campaign.progress(false), retests)
   done = play_on(resumed, 0, run => outcome_with(faults, run))
   expect retests.all(run => done.ledger.times_failed(run) > 0)
   expect blames_only(done, faults)
@@ -528,17 +489,17 @@ test "a choice with many faults has its pass repeated, and isn't taken to have b
 }
 
 test "a breakdown is still known after a restart, until a run with the choice passes" {
-  var saved = Saved { campaign: Campaign.new(roomy) }, has_passed = false
+  var game = Game { campaign: Campaign.new(roomy) }, has_passed = false
   for turn in 0..1000 {
-    _ = saved.turn(turn % 4, run => {
+    game.turn(turn % 4, run => {
       if shaky.is_in(run) and replace(edit has_passed, true) { :failed } else { :passed }
     })
 
-    if not broken_of(saved.campaign).is_empty() { break }
+    if not broken_of(game.campaign).is_empty() { break }
   }
 
-  saved.restart(false)
-  expect broken_of(saved.campaign) == [shaky]
-  saved.play_out([])
-  expect broken_of(saved.campaign).is_empty()
+  game.restart()
+  expect broken_of(game.campaign) == [shaky]
+  game.take_turns(_ => :passed)
+  expect broken_of(game.campaign).is_empty()
 }

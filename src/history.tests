@@ -1,4 +1,5 @@
 import random
+import ./games { Game }
 import ./ledger { Outcome }
 import ./model { TeamPlan, check_doubts }
 import ./report
@@ -12,34 +13,21 @@ fn Session.new(source: Str, take entries: List<Entry>, build: Str = "1") -> Sess
   Session { plan, campaign, history, entries }
 }
 
-// None is a phone that goes.
-fn Session.finish(edit self, phone: Size, outcome: Outcome?, is_stopping: Bool = false) {
-  ended = @campaign.finish(phone, outcome else :lost)
-  if outcome is none { @campaign.retire(phone, "gone") }
-  @entries.push(@history.next_entry(ended, @campaign.progress(is_stopping)))
-}
-
-// The phones finish in a random order. Returns false if a signal came, after so many runs.
+// Plays as `Game.play_at_random` does, and adds the runs to the record.
 fn Session.play(
   edit self,
   seed: u32,
   most_runs: Int = 2000,
   outcome_of: fn([Text]) -> Outcome?,
 ) -> Bool {
-  var rng = random.new(seed), phones = List<Size>.filled_by(@campaign.phones.size, phone => phone)
-  for _ in 0..most_runs {
-    rng.shuffle(edit phones)
-    for phone in phones { _ = @campaign.start(phone) }
-    phone = phones.first_where(each => @campaign.phones[each] is :running(_)) else return true
-    :running(run) = @campaign.phones[phone] else panic("it was just found running")
-    @finish(phone, outcome_of(@plan.labels(run)))
+  var game = Game { campaign: @campaign }
+  has_ended = game.play_at_random(seed, run => outcome_of(@plan.labels(run)), most_runs)
+  for saved in game.saved {
+    @entries.push(@history.next_entry(saved.run, saved.inquiries))
   }
 
-  for phone in phones {
-    if @campaign.phones[phone] is :running(_) { @finish(phone, :lost, is_stopping: true) }
-  }
-
-  false
+  @campaign = game.campaign
+  has_ended
 }
 
 fn Session.has_work(self) -> Bool {

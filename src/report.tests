@@ -1,6 +1,7 @@
 import json
 import random
 import ./entries { Entry }
+import ./games { Game }
 import ./history { Recalled, recall }
 import ./model { listed }
 import ./space { Choice, Combination }
@@ -18,14 +19,9 @@ const wider_source = `
 
 // The campaign after the phones have taken this many turns each.
 fn play(plan: Plan, turns: Int, outcome_of: fn(Combination) -> Outcome) -> Campaign {
-  var campaign = Campaign.new(plan.space)
-  for _ in 0..turns {
-    for phone in 0..plan.phones().size {
-      if campaign.start(phone) is some(run) { campaign.finish(phone, outcome_of(run)) }
-    }
-  }
-
-  campaign
+  var game = Game { campaign: Campaign.new(plan.space) }
+  game.take_turns(run => outcome_of(run), most_turns: turns)
+  game.campaign
 }
 
 fn report_after(turns: Int, outcome_of: fn(Combination) -> Outcome) -> Text {
