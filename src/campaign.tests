@@ -1,13 +1,7 @@
 import random
 import ./games { Game }
-import ./samples { Sample, all_combinations, rule }
+import ./samples { Sample, all_combinations, pairs_where, rule }
 import ./space { Choice }
-
-// The pairs of the allowed combinations that pass the test, found by trying every one.
-fn pairs_where(space: Space, is_included: fn(Combination) -> Bool) -> Set<Pair> {
-  included = all_combinations(space).filter(each => space.allows(each) and is_included(each))
-  Set.of(included.flat_map(each => pairs_in(each)))
-}
 
 test "allowed runs cover every allowed pair" (sample: Sample) {
   space = sample.space()

@@ -1,7 +1,7 @@
 import random
 import ./games { Game }
 import ./ledger { Outcome }
-import ./model { TeamPlan, check_doubts }
+import ./model { TeamPlan, check_doubts, lasting_part }
 import ./report
 
 // One `pairs run`, and the record that it adds to.
@@ -39,11 +39,8 @@ fn Session.has_work(self) -> Bool {
   false
 }
 
-// The report, apart from what it says of phones that have gone.
 fn Session.findings(self) -> List<Text> {
-  text = report.results(@plan, @campaign, @campaign.ledger.tally(@plan.space))
-  sections = text.replace("unreachable: no phone that can run it is left", "stopped early")
-  sections.split_text("\n\n").map(each => "{each}").filter(each => not each.starts_with("Phones"))
+  lasting_part(report.results(@plan, @campaign, @campaign.ledger.tally(@plan.space)))
 }
 
 fn Session.causes(self) -> Text? {

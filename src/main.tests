@@ -9,8 +9,8 @@ import server/scenarios {
 import ./entries { Entry, heading }
 import ./ledger { Outcome }
 import ./model {
-  Conduct, TeamPlan, Words, check_doubts, check_retests, draw_farm, listed, pairs_of,
-  phones_given_up, retest_line,
+  Conduct, TeamPlan, Words, check_doubts, check_retests, draw_farm, lasting_part, listed, pairs_of,
+  phones_given_up, retest_line, run_lines,
 }
 
 const small_plan = `
@@ -732,10 +732,6 @@ test "report works while a run is using the file, and after it's stopped or kill
   })
 }
 
-fn run_lines(report: Str) -> List<Text> {
-  report.cut_text("\n\n").0.lines().filter(line => line != "Runs").map(line => "{line.trim()}")
-}
-
 test "report leaves a partly saved run in the file, and run makes it again" with scenarios {
   with_tool(() => {
     Exec.register("farm", saying("passed"))
@@ -791,14 +787,6 @@ test "a record gives the report of a generated campaign, and carries it on by th
       earlier = sent.size
     }
   })
-}
-
-// What a report says of runs, pairs and causes.
-fn lasting_part(report: Str) -> List<Text> {
-  text = report.replace("unreachable: no phone that can run it is left", "stopped early")
-  parts = text.split_text("\n\n")
-    .map(part => "{if part.starts_with("Build") { part.cut('\n').1 else "" } else { part }}")
-  parts.filter(part => not part.starts_with("Phones that have gone"))
 }
 
 // Each run has its build, its outcome and its choices as the report writes them.

@@ -143,6 +143,20 @@ pub fn listed(report: Str, title: Str) -> List<Text> {
   rest.cut_text("\n\n").0.lines().map(line => "{line.trim().cut_text(" (").0}")
 }
 
+// The lines under "Runs".
+pub fn run_lines(report: Str) -> List<Text> {
+  report.cut_text("\n\n").0.lines().filter(line => line != "Runs").map(line => "{line.trim()}")
+}
+
+// The sections of a report, without what only holds for one `pairs run`: the phones that have gone,
+// and the line for the build.
+pub fn lasting_part(report: Str) -> List<Text> {
+  text = report.replace("unreachable: no phone that can run it is left", "stopped early")
+  parts = text.split_text("\n\n")
+    .map(part => "{if part.starts_with("Build") { part.cut('\n').1 else "" } else { part }}")
+  parts.filter(part => not part.starts_with("Phones that have gone"))
+}
+
 // A phone that owes retests makes one, unless it has just lost one. That's the first of those lost
 // least, among those that it hasn't just lost. None is left undone unless its phone was given up.
 pub fn check_retests(

@@ -1,6 +1,6 @@
 import sim
 import ./pairs { Pair, pairs_in }
-import ./samples { all_combinations }
+import ./samples { all_combinations, pairs_where }
 import ./space { Choice }
 
 const plan_source = `
@@ -72,10 +72,10 @@ fn run_on(farm: FakeFarm) -> Campaign {
   }
 }
 
-// The allowed pairs that can be run without this choice.
-fn pairs_without(space: Space, setting: Size, index: Size) -> Set<Pair> {
-  usable = all_combinations(space).filter(each => space.allows(each) and each[setting] != index)
-  Set.of(usable.flat_map(each => pairs_in(each)))
+// Whether the covered pairs are just those that can be run without this choice.
+fn covers_all_without(done: Campaign, setting: Size, index: Size) -> Bool {
+  Set.of(done.ledger.tally(done.space).covered)
+    == pairs_where(done.space, run => run[setting] != index)
 }
 
 test "the phones work at the same time" {
@@ -88,14 +88,14 @@ test "the phones work at the same time" {
 test "when a phone goes, the others take over all that they can" {
   phone: Size = each(0..3)
   done = run_on(:loses_phone(phone))
-  expect Set.of(done.ledger.tally(done.space).covered) == pairs_without(done.space, 0, phone)
+  expect covers_all_without(done, 0, phone)
   expect done.ledger.runs.count(run => run.outcome == :lost) == 1
 }
 
 test "a phone that never answers is given up, after its rests" {
   started = Clock.now()
   done = run_on(:hangs_on([Choice { setting: 0, index: 1 }]))
-  expect Set.of(done.ledger.tally(done.space).covered) == pairs_without(done.space, 0, 1)
+  expect covers_all_without(done, 0, 1)
 
   // The plan allows this phone no other way to sign in.
   expect done.phones[1] == :gone("it lost 3 runs in a row, all with sign_in=pin")
@@ -106,7 +106,7 @@ test "a phone that never answers is given up, after its rests" {
 test "a choice that hangs the app doesn't use up the phones before the other pairs are covered" {
   (setting, index): (Size, Size) = each((1, 0), (1, 1), (1, 2), (2, 0), (2, 1), (3, 1))
   done = run_on(:hangs_on([Choice { setting, index }]))
-  expect Set.of(done.ledger.tally(done.space).covered) == pairs_without(done.space, setting, index)
+  expect covers_all_without(done, setting, index)
 }
 
 test "whatever the farm does, only real passes count, and no testable pair is left untested" {

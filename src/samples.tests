@@ -1,5 +1,6 @@
 // Small generated spaces, and slow, obvious answers about them.
 import random
+import ./pairs { Pair, pairs_in }
 import ./space { Combination, Rule, Space, Term }
 
 pub fn rule(terms: [(Size, List<Size>)]) -> Rule {
@@ -34,4 +35,10 @@ pub fn all_combinations(space: Space) -> List<Combination> {
   }
 
   combinations
+}
+
+// The pairs of the allowed combinations that pass the test, found by trying every one.
+pub fn pairs_where(space: Space, is_included: fn(Combination) -> Bool) -> Set<Pair> {
+  included = all_combinations(space).filter(each => space.allows(each) and is_included(each))
+  Set.of(included.flat_map(each => pairs_in(each)))
 }
