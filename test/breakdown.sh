@@ -2,8 +2,7 @@
 # Runs the built program, $PROGRAM, on five phones and 14 more settings of four choices. One choice
 # passes its first run and fails every later one, and nothing else fails.
 set -eu
-
-choices() { seq -f '"c%g"' -s , "$1"; }
+. "$(dirname "$0")/common.sh"
 
 {
   printf '{"settings": {"phone": [%s]' "$(choices 5)"

@@ -1,6 +1,7 @@
 #!/bin/sh
 # Runs the built program, $PROGRAM, against real farm programs. It starts in an empty folder.
 set -eu
+. "$(dirname "$0")/common.sh"
 
 cat > plan.json <<'END'
 {
@@ -13,14 +14,6 @@ END
 write_farm() {
   { echo '#!/bin/sh'; cat; } > farm
   chmod +x farm
-}
-
-expect_exit() {
-  expected=$1
-  shift
-  code=0
-  "$PROGRAM" run plan.json --rest 0s "$@" > out 2> err || code=$?
-  [ "$code" = "$expected" ] || { echo "expected exit code $expected, not $code"; cat err; exit 1; }
 }
 
 expect_line() { grep -q -- "$1" out || { echo "expected '$1' in:"; cat out; exit 1; }; }
@@ -43,7 +36,7 @@ while [ "$(ls -d begun* | wc -l)" != 3 ]; do sleep 0.05; done
 rmdir "busy $1"
 if [ "$2 $3" = 'language=ar size=xl' ]; then echo failed; else echo passed; fi
 END
-expect_exit 1 --farm ./farm --timeout 30s
+expect_exit 1 run plan.json --rest 0s --farm ./farm --timeout 30s
 expect_line '^  language=ar, size=xl (failed in runs'
 expect_line '^21 pairs: 19 covered, 1 failing, 0 untested, 1 forbidden$'
 [ ! -e clash ]
@@ -54,7 +47,7 @@ write_farm <<'END'
 if [ "$1" = phone=c ]; then sleep 100 & echo $! >> sleepers; wait; fi
 echo passed
 END
-expect_exit 3 --farm ./farm --timeout 3s --max-losses 1
+expect_exit 3 run plan.json --rest 0s --farm ./farm --timeout 3s --max-losses 1
 expect_line '^21 pairs: 15 covered, 0 failing, 5 untested, 1 forbidden$'
 expect_no_sleeper
 
@@ -84,7 +77,7 @@ for script in \
   'sleep 4 2> /dev/null & echo passed'
 do
   echo "$script" | write_farm
-  expect_exit 3 --farm ./farm --timeout 2s --max-losses 1
+  expect_exit 3 run plan.json --rest 0s --farm ./farm --timeout 2s --max-losses 1
   expect_line '^3 runs: 0 passed, 0 failed, 3 lost$'
 done
 
@@ -92,12 +85,12 @@ done
 # It only spoils a pass if it has the output open.
 rm sleepers
 echo 'sleep 20 & echo $! >> sleepers; echo passed' | write_farm
-expect_exit 3 --farm ./farm --max-losses 1
+expect_exit 3 run plan.json --rest 0s --farm ./farm --max-losses 1
 expect_no_sleeper
 echo 'sleep 20 > /dev/null & echo $! >> sleepers; echo passed' | write_farm
-expect_exit 0 --farm ./farm
+expect_exit 0 run plan.json --rest 0s --farm ./farm
 expect_no_sleeper
 
-expect_exit 3 --farm ./missing
+expect_exit 3 run plan.json --rest 0s --farm ./missing
 expect_line '^3 runs: 0 passed, 0 failed, 3 lost$'
 expect_line "^  b: can't start .*missing"

@@ -2,8 +2,7 @@
 # Runs the built program, $PROGRAM, on a plan far larger than a team is likely to write: 30 phones,
 # 30 languages and 18 more settings of 4 choices, with a restriction between each neighboring two.
 set -eu
-
-choices() { seq -f '"c%g"' -s , "$1"; }
+. "$(dirname "$0")/common.sh"
 
 {
   printf '{"settings": {"phone": [%s], "language": [%s]' "$(choices 30)" "$(choices 30)"
@@ -31,9 +30,7 @@ chmod +x farm
 expect_report() {
   summary=$1
   shift
-  code=0
-  "$PROGRAM" "$@" plan.json > out 2> err || code=$?
-  [ "$code" = 1 ]
+  expect_exit 1 "$@" plan.json
   grep '^  language=c3, s9=c4 (failed in runs' out
   tail -n 1 out | grep -x "7668 pairs: $summary, 18 forbidden"
 }

@@ -1,6 +1,7 @@
 #!/bin/sh
 # Runs the built program, $PROGRAM, with a record on a real disk. It starts in an empty folder.
 set -eu
+. "$(dirname "$0")/common.sh"
 
 cat > plan.json <<'END'
 {"settings": {"phone": ["a", "b", "c", "d"], "lang": ["en", "de", "ar", "ja"], "size": ["s", "m", "xl"]}}
@@ -16,13 +17,7 @@ END
 chmod +x farm
 trap 'rm -f hold' EXIT
 
-expect_exit() {
-  expected=$1
-  shift
-  code=0
-  "$PROGRAM" "$@" plan.json --record runs.txt --build 'beta 7' > out 2> err || code=$?
-  [ "$code" = "$expected" ] || { echo "expected exit code $expected, not $code"; cat err; exit 1; }
-}
+expect_run() { expect_exit "$1" run plan.json --farm ./farm --record runs.txt --build 'beta 7'; }
 
 expect_printed_runs_in_report() {
   grep '^[0-9]*\. ' printed | while read -r line; do
@@ -31,7 +26,7 @@ expect_printed_runs_in_report() {
 }
 
 expect_finish() {
-  expect_exit 1 run --farm ./farm
+  expect_run 1
   expect_printed_runs_in_report
   grep -q '^  lang=ar, size=xl (failed in runs [0-9, ]*)$' out
   grep -qx '40 pairs: 39 covered, 1 failing, 0 untested, 0 forbidden' out
@@ -45,7 +40,7 @@ for _ in $(seq 300); do
   if [ -s printed ]; then break; fi
   sleep 0.1
 done
-expect_exit 2 run --farm ./farm
+expect_run 2
 grep -qx 'pairs: runs.txt: another run is using it' err
 "$PROGRAM" report plan.json --record runs.txt --build 'beta 7' | grep -q '^  1\. '
 kill -KILL "$tool"

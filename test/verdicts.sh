@@ -2,15 +2,14 @@
 # Checks what the built program, $PROGRAM, makes of a farm's last line, when the farm's program
 # leaves its output open or is stopped. A fake program can't leave a process behind.
 set -eu
+. "$(dirname "$0")/common.sh"
 
 echo '{"settings": {"phone": ["a"], "lang": ["en"]}}' > plan.json
 
 # Takes the exit code, and the report on standard input. The file "phone=a" is the farm's script.
 expect_report() {
-  code=0
-  "$PROGRAM" run plan.json --farm sh --rest 0s > out 2> err < /dev/null || code=$?
+  expect_exit "$1" run plan.json --farm sh --rest 0s < /dev/null
   diff - out
-  [ "$code" = "$1" ] || { echo "expected exit code $1, not $code"; exit 1; }
 }
 
 echo "sleep 5 & echo 'failed: crash'" > phone=a
