@@ -1,16 +1,14 @@
 // These tests run the real main on a simulated machine.
 import exec { Script }
-import json
-import random
 import unix { SignalKind }
 import server/scenarios {
   CommandResult, main_host, read_file, run_command, start_command, write_file,
 }
-import ./entries { Entry, heading }
-import ./ledger { Outcome }
-import ./model {
-  Conduct, TeamPlan, Words, check_doubts, check_retests, draw_farm, lasting_part, listed, pairs_of,
-  phones_given_up, retest_line, run_lines,
+import ./entries { heading }
+import ./model { listed, run_lines }
+import ./scenes/helpers {
+  expect_report, one_phone_plan, recorded_run, refusal, saved_report, saying,
+  write_failure_in_arabic, write_record,
 }
 
 const small_plan = `
@@ -20,7 +18,7 @@ const small_plan = `
   }
   `
 
-fn with_tool(scene: fn()) {
+pub fn with_tool(scene: fn()) {
   files = [("plan.json", small_plan.bytes), ("bad.json", `{"settings": {}}`.bytes)]
   scenarios.run(main, autostart: false, files: files, scene)
 }
@@ -63,11 +61,6 @@ test "a report that can't be written isn't taken for success" with scenarios {
     process.close_output()
     expect process.wait_for_exit(1m) == 2
   })
-}
-
-// A farm program that prints this line after so many seconds.
-fn saying(line: Str, seconds: Int = 60) -> Script {
-  Script { steps: [:sleep(Duration.from_seconds(seconds)), :stdout("{line}\n")] }
 }
 
 test "a farm on which all passes covers every allowed pair" with scenarios {
@@ -133,8 +126,6 @@ test "runs that take too long are lost, even if they would have passed" with sce
     )
   })
 }
-
-const one_phone_plan = `{"settings": {"phone": ["a"], "lang": ["en", "ar"], "size": ["s", "l"]}}`
 
 test "a phone's line has the choices that its lost runs shared, if they could have differed"
     with scenarios {
@@ -358,90 +349,6 @@ test "options that make no sense are refused" with scenarios {
   with_tool(() => { expect run_command("run plan.json {options}").exit_code == 2 })
 }
 
-test "the report and the exit code follow from what the farm's program was given and said" (
-  seed: u32,
-) with scenarios {
-  var rng = random.new(seed)
-  plan = TeamPlan.draw(edit rng)
-  farm = draw_farm(edit rng, plan.combinations())
-  max_losses = 1 + rng.below(4)
-  with_tool(() => {
-    write_file("plan.json", json.encode(plan))
-    for words, conduct in farm { Exec.register("farm", conduct.script(), words) }
-    result = run_command("run plan.json --farm farm --max-losses {max_losses}")
-    sent: List<Words> = Exec.calls.map(call => copy call[1..])
-    expect sent.all(words => plan.allowed().has(words))
-    if plan.allowed().is_empty() {
-      expect result.exit_code == 2
-    } else {
-      check_report(plan, farm, sent, max_losses, result)
-    }
-  })
-}
-
-fn check_report(
-  plan: TeamPlan,
-  farm: Map<Words, Conduct>,
-  sent: [Words],
-  max_losses: Int,
-  result: CommandResult,
-  earlier: Size = 0,
-  retests: [Words] = [],
-) {
-  passes = sent.filter(words => farm[words] == :passes)
-  failures = sent.filter(words => farm[words] == :breaks)
-  all = pairs_of(plan.combinations())
-  covered = pairs_of(passes)
-  failing = pairs_of(failures).difference(covered)
-  untested = pairs_of(plan.allowed()).difference(covered).difference(failing)
-  forbidden = all.difference(pairs_of(plan.allowed()))
-
-  report = result.stdout
-  expect listed(report, "Covered pairs").sorted() == covered.keys().sorted()
-  expect listed(report, "Failing pairs").sorted() == failing.keys().sorted()
-  expect listed(report, "Untested pairs").sorted() == untested.keys().sorted()
-  expect listed(report, "Forbidden pairs").sorted() == forbidden.keys().sorted()
-  lost = sent.size - passes.size - failures.size
-  expect report.contains(": {passes.size} passed, {failures.size} failed, {lost} lost\n")
-  expect report.ends_with(
-    ": {covered.size} covered, {failing.size} failing, "
-      + "{untested.size} untested, {forbidden.size} forbidden\n"
-  )
-  expect report.lines().last()?.cut(' ').0 == "{all.size}"
-  is_done = untested.is_empty() and retests.all(words => passes.has(words))
-  expect result.exit_code == if not failures.is_empty() { 1 } else if is_done { 0 } else { 3 }
-
-  // A pair is left untested only if every phone that could run it has been given up.
-  given_up = phones_given_up(plan, farm, sent[earlier..], max_losses)
-  expect listed(report, "Phones that have gone").sorted() == given_up.values().sorted()
-  expect not untested.has_any(pairs_of(plan.allowed().filter(words => not given_up.has(words[0]))))
-
-  // These faults last, however many there are.
-  expect not report.contains("Possible breakdowns")
-
-  // A cause is only left in doubt if a phone has been given up, since no probe here is lost.
-  expect check_doubts(report, run_lines(report)) == 0 or not given_up.is_empty()
-
-  // Each cause was in a run that failed and in none that passed.
-  causes = listed(report, "Likely causes of failure")
-  if passes.is_empty() { return }
-  expect causes.all(cause => failures.any(words => has_cause(words, cause)))
-  expect not causes.any(cause => passes.any(words => has_cause(words, cause)))
-
-  // A failure with no cause is still listed, and can only be a probe.
-  unexplained = failures.filter(words => not causes.any(cause => has_cause(words, cause)))
-  expect listed(report, "Failed runs with no likely cause").size == unexplained.size
-  expect unexplained.all(
-    probe => failures.any(words => words.count(word => not probe.has(word)) == 1)
-  )
-}
-
-fn has_cause(words: Words, cause: Str) -> Bool {
-  cause.split_text(", ").all(word => words.has(word))
-}
-
-const recorded_run = "run plan.json --farm farm --record runs.txt --build 4.2"
-
 test "a record changes only the report's line for the build, and a second run makes no run"
     with scenarios {
   with_tool(() => {
@@ -469,10 +376,6 @@ test "--record and --build only go together, and the build has to be printable" 
     expect run_command("run plan.json --farm farm {options}").exit_code == 2
     expect read_file("runs.txt") is none
   })
-}
-
-fn refusal(reason: Str) -> CommandResult {
-  CommandResult { exit_code: 2, stderr: "pairs: runs.txt: {reason}\n" }
 }
 
 test "a file that's damaged, or isn't a record, is refused and left as it was" with scenarios {
@@ -540,11 +443,6 @@ test "if saving fails, the runs stop, and the next run carries on from those tha
     expect result.exit_code == 0
     expect result.stdout.contains("Build 4.2: 1 earlier run counted, 0 set aside\n6 runs: 6 passed")
   })
-}
-
-fn expect_report(command: Str, exit_code: Int, stdout: Str) {
-  result = run_command("{command} --record runs.txt")
-  expect result.stdout == stdout and result.exit_code == exit_code
 }
 
 test "two builds are carried on, reported and matched to changed plans" with scenarios {
@@ -698,8 +596,6 @@ test "two builds are carried on, reported and matched to changed plans" with sce
   })
 }
 
-const saved_report = "report plan.json --record runs.txt --build 4.2"
-
 test "report refuses a missing file, a build with no run, and a file that isn't a record"
     with scenarios {
   with_tool(() => {
@@ -759,47 +655,6 @@ test "whatever fails, a run whose line was printed is saved, and the record stil
     expect listed(second.stdout, "Likely causes of failure") == ["phone=b, lang=ar"]
     expect run_lines(run_command(saved_report).stdout) == run_lines(second.stdout)
   })
-}
-
-test "a record gives the report of a generated campaign, and carries it on by the same rules" (
-  seed: u32,
-) with scenarios {
-  var rng = random.new(seed)
-  plan = TeamPlan.draw(edit rng)
-  farm = draw_farm(edit rng, plan.combinations())
-  if plan.allowed().is_empty() { return }
-  with_tool(() => {
-    write_file("plan.json", json.encode(plan))
-    for words, conduct in farm { Exec.register("farm", conduct.script(), words) }
-    var earlier = 0, has_finished = false
-    for _ in 0..2 {
-      result = run_command(recorded_run)
-      sent: List<Words> = Exec.calls.map(call => copy call[1..])
-      expect sent.all(words => plan.allowed().has(words))
-      expect not has_finished or sent.size == earlier
-      check_report(plan, farm, sent, 3, result, earlier)
-
-      saved = run_command(saved_report)
-      expect saved.exit_code == result.exit_code
-      expect lasting_part(saved.stdout) == lasting_part(result.stdout)
-      expect not saved.stdout.contains("unreachable") and not saved.stdout.contains("have gone")
-      has_finished = not result.stdout.contains("Phones that have gone")
-      earlier = sent.size
-    }
-  })
-}
-
-// Each run has its build, its outcome and its choices as the report writes them.
-fn write_record(runs: [(Text, Outcome, Text)]) {
-  var text: Text = heading, numbers = Map<Text, Int>()
-  for (build, outcome, words) in runs {
-    numbers.increment(build)
-    choices =
-      Map.of(words.split_text(", "), word => ("{word.cut('=').0}", "{word.cut('=').1 else ""}"))
-    text.add(Entry { build, number: numbers[build], outcome, choices }.line())
-  }
-
-  write_file("runs.txt", text)
 }
 
 test "an earlier build's failures are run first, once for each build, and reported" with scenarios {
@@ -916,11 +771,6 @@ test "an earlier build's failures are run first, once for each build, and report
 
     expect Exec.calls.size == 5
   })
-}
-
-fn write_failure_in_arabic() {
-  write_file("plan.json", `{"settings": {"phone": ["a"], "lang": ["en", "ar"]}}`)
-  write_record([("4.2", :passed, "phone=a, lang=en"), ("4.2", :failed, "phone=a, lang=ar")])
 }
 
 test "a retest that fails is looked into" with scenarios {
@@ -1080,46 +930,6 @@ test "a build to retest that has no run is refused, and even a torn file is left
     }
 
     expect Exec.calls.is_empty()
-  })
-}
-
-test "on a generated farm, each failure of a generated build is retested in turn, and has its line" (
-  seed: u32,
-) with scenarios {
-  var rng = random.new(seed)
-  plan = TeamPlan.draw(edit rng)
-  farm = draw_farm(edit rng, plan.combinations())
-  if plan.allowed().is_empty() { return }
-
-  // The earlier build had no restrictions, and was flaky.
-  all = plan.combinations()
-  old_runs =
-    List.filled_by(1 + rng.below(12), _ => (all[rng.below(all.size)], Outcome.all[rng.below(3)]))
-  failures = Set.of(old_runs.filter(run => run.1 == :failed).map(run => run.0)).keys()
-  retests = failures.filter(words => plan.allowed().has(words))
-  with_tool(() => {
-    write_file("plan.json", json.encode(plan))
-    write_record(old_runs.map(((words, outcome)) => ("4.1", outcome, words.join(", "))))
-    for words, conduct in farm { Exec.register("farm", conduct.script(), words) }
-    var earlier = 0, has_finished = false
-    for _ in 0..2 {
-      result = run_command("{recorded_run} --retest 4.1")
-      sent: List<Words> = Exec.calls.map(call => copy call[1..])
-      expect sent.all(words => plan.allowed().has(words))
-      expect not has_finished or sent.size == earlier
-      check_report(plan, farm, sent, 3, result, earlier, retests)
-      check_retests(retests, farm, sent, phones_given_up(plan, farm, sent[earlier..], 3))
-
-      lines = failures.map(words => retest_line(words, run_lines(result.stdout)))
-      section = result.stdout.cut_text("Retests of build 4.1\n").1?.cut_text("\n\nBuild 4.2: ").0
-      expect section == if lines.is_empty() { none } else { lines.join("\n") }
-
-      saved = run_command("{saved_report} --retest 4.1")
-      expect saved.exit_code == result.exit_code
-      expect lasting_part(saved.stdout) == lasting_part(result.stdout)
-      has_finished = not result.stdout.contains("Phones that have gone")
-      earlier = sent.size
-    }
   })
 }
 
