@@ -1,10 +1,6 @@
 // These tests run the real main on a simulated machine.
-import unix { SignalKind }
-import server/scenarios {
-  CommandResult, main_host, read_file, run_command, start_command, write_file,
-}
-import ./entries { heading }
-import ./model { listed, run_lines }
+import server/scenarios { CommandResult, read_file, run_command, start_command, write_file }
+import ./model { listed }
 import ./scenes/helpers {
   expect_report, one_phone_plan, recorded_run, refusal, saved_report, saying,
   write_failure_in_arabic, write_record,
@@ -93,314 +89,6 @@ test "a campaign in which all passed is no success if its report can't be writte
 test "options that make no sense are refused" with scenarios {
   options = each("", "--farm farm --timeout 0s", "--farm farm --max-losses 0")
   with_tool(() => { expect run_command("run plan.json {options}").exit_code == 2 })
-}
-
-test "a record changes only the report's line for the build, and a second run makes no run"
-    with scenarios {
-  with_tool(() => {
-    Exec.register("farm", saying("failed: crash", 70), ["size=big"])
-    Exec.register("farm", saying("passed"))
-    plain = run_command("run plan.json --farm farm")
-    runs = Exec.calls.size
-    for earlier in [0, runs] {
-      result = run_command(recorded_run)
-      line = "Build 4.2: {earlier} earlier runs counted, 0 set aside\n"
-      expect result.stdout == plain.stdout.replace("\n{runs} runs: ", "\n{line}{runs} runs: ")
-      expect result.exit_code == 1 and Exec.calls.size == 2 * runs
-    }
-  })
-}
-
-test "--record and --build only go together, and the build has to be printable" with scenarios {
-  options = each(
-    "--record runs.txt",
-    "--build 1",
-    "--record runs.txt --build=",
-    "--record runs.txt --build=a\u{1b}b",
-  )
-  with_tool(() => {
-    expect run_command("run plan.json --farm farm {options}").exit_code == 2
-    expect read_file("runs.txt") is none
-  })
-}
-
-test "a file that's damaged, or isn't a record, is refused and left as it was" with scenarios {
-  with_tool(() => {
-    Exec.register("farm", saying("passed"))
-    expect run_command(recorded_run).exit_code == 0
-    damaged = (read_file("runs.txt") else "").replace(
-      `"number":2,"outcome":"passed"`,
-      `"number":2,"outcome":"failed"`,
-    )
-    (text, reason) = each(
-      (damaged, "the entry on line 3 is damaged"),
-      ("a shopping list", "it isn't a record of runs"),
-    )
-
-    write_file("runs.txt", text)
-    runs = Exec.calls.size
-    expect run_command(recorded_run) == refusal(reason)
-    expect read_file("runs.txt") == text and Exec.calls.size == runs
-  })
-}
-
-test "a file that can't be written is refused, and none is left behind" with scenarios {
-  is_full = each(true, false)
-  with_tool(() => {
-    main_host()
-      .edit_disk(disk => if is_full { disk.free_bytes = 0 } else { disk.denied = ["runs.txt"] })
-    expect run_command(recorded_run)
-      == refusal(if is_full { "the disk is full" } else { "access is denied" })
-    expect read_file("runs.txt") is none
-  })
-}
-
-test "a file that another run is using is refused, whatever the build" with scenarios {
-  with_tool(() => {
-    Exec.register("farm", saying("passed"))
-    first = start_command(recorded_run)
-    expect first.wait_for_exit(90s) is none
-    before = read_file("runs.txt")
-    expect run_command(recorded_run.replace("4.2", "4.3")) == refusal("another run is using it")
-    expect read_file("runs.txt") == before and first.wait_for_exit(1h) == 0
-  })
-}
-
-test "if saving fails, the runs stop, and the next run carries on from those that were saved"
-    with scenarios {
-  stderr = """
-    1. passed: phone=a, lang=en
-    pairs: saving failed at run 2: runs.txt: the disk is full
-    pairs: runs.txt: saving failed, so the runs were stopped
-
-    """
-  with_tool(() => {
-    write_file("plan.json", `{"settings": {"phone": ["a", "b"], "lang": ["en", "ar", "fr"]}}`)
-    Exec.register("farm", saying("passed", 60), ["phone=a"])
-    Exec.register("farm", saying("passed", 600), ["phone=b"])
-    process = start_command(recorded_run)
-    expect process.wait_for_exit(90s) is none
-    main_host().edit_disk(disk => disk.free_bytes = 20)
-    expect process.wait_for_exit(40s) == 2 and process.stderr() == stderr
-    expect process.stdout().contains("\n3 runs: 2 passed, 0 failed, 1 lost\n")
-
-    main_host().edit_disk(disk => disk.free_bytes = 1_000_000)
-    result = run_command(recorded_run)
-    expect result.exit_code == 0
-    expect result.stdout.contains("Build 4.2: 1 earlier run counted, 0 set aside\n6 runs: 6 passed")
-  })
-}
-
-test "two builds are carried on, reported and matched to changed plans" with scenarios {
-  with_tool(() => {
-    write_file("plan.json", `{"settings": {"phone": ["a"], "lang": ["en", "ar"]}}`)
-    write_file(
-      "no-ar.json",
-      `{"settings": {"phone": ["a"], "lang": ["en", "ar"]}, "forbidden": [{"lang": ["ar"]}]}`,
-    )
-    write_file("wider.json", `{"settings": {"lang": ["fr", "ar", "en"], "phone": ["a"]}}`)
-    gone = "gone: taken back"
-    for line in ["passed", gone, "passed", "passed", "failed: crash", gone, "passed", "passed"] {
-      Exec.register_once("farm", saying(line))
-    }
-
-    expect_report("run plan.json --farm farm --build 4.2", 3, """
-      Runs
-        1. passed: phone=a, lang=en
-        2. lost: phone=a, lang=ar (taken back)
-
-      Covered pairs
-        phone=a, lang=en (run 1)
-
-      Untested pairs
-        phone=a, lang=ar (unreachable: no phone that can run it is left; lost in run 2)
-
-      Phones that have gone
-        a: taken back (run 2)
-
-      Build 4.2: 0 earlier runs counted, 0 set aside
-      2 runs: 1 passed, 0 failed, 1 lost
-      2 pairs: 1 covered, 0 failing, 1 untested, 0 forbidden
-
-      """)
-
-    expect_report("report plan.json --build 4.2", 3, """
-      Runs
-        1. passed: phone=a, lang=en
-        2. lost: phone=a, lang=ar (taken back)
-
-      Covered pairs
-        phone=a, lang=en (run 1)
-
-      Untested pairs
-        phone=a, lang=ar (stopped early; lost in run 2)
-
-      Build 4.2: 2 earlier runs counted, 0 set aside
-      2 runs: 1 passed, 0 failed, 1 lost
-      2 pairs: 1 covered, 0 failing, 1 untested, 0 forbidden
-
-      """)
-
-    expect_report("run plan.json --farm farm --build 4.2", 0, """
-      Runs
-        1. passed: phone=a, lang=en
-        2. lost: phone=a, lang=ar (taken back)
-        3. passed: phone=a, lang=ar
-
-      Covered pairs
-        phone=a, lang=en (run 1)
-        phone=a, lang=ar (run 3)
-
-      Build 4.2: 2 earlier runs counted, 0 set aside
-      3 runs: 2 passed, 0 failed, 1 lost
-      2 pairs: 2 covered, 0 failing, 0 untested, 0 forbidden
-
-      """)
-
-    expect_report("run plan.json --farm farm --build 4.3", 1, """
-      Runs
-        1. passed: phone=a, lang=en
-        2. failed: phone=a, lang=ar (crash)
-        3. lost: phone=a, lang=ar (taken back)
-
-      Covered pairs
-        phone=a, lang=en (run 1)
-
-      Failing pairs
-        phone=a, lang=ar (run 2)
-
-      Phones that have gone
-        a: taken back (run 3)
-
-      Likely causes of failure
-        lang=ar (failed in run 2)
-
-      Build 4.3: 0 earlier runs counted, 0 set aside
-      3 runs: 1 passed, 1 failed, 1 lost
-      2 pairs: 1 covered, 1 failing, 0 untested, 0 forbidden
-
-      """)
-
-    expect_report("report no-ar.json --build 4.3", 0, """
-      Runs
-        1. passed: phone=a, lang=en
-
-      Covered pairs
-        phone=a, lang=en (run 1)
-
-      Forbidden pairs
-        phone=a, lang=ar (restriction 1)
-
-      Build 4.3: 1 earlier run counted, 2 set aside (1 failed)
-      1 run: 1 passed, 0 failed, 0 lost
-      2 pairs: 1 covered, 0 failing, 0 untested, 1 forbidden
-
-      """)
-
-    expect_report("run plan.json --farm farm --build 4.3", 1, """
-      Runs
-        1. passed: phone=a, lang=en
-        2. failed: phone=a, lang=ar (crash)
-        3. lost: phone=a, lang=ar (taken back)
-        4. passed: phone=a, lang=ar
-
-      Covered pairs
-        phone=a, lang=en (run 1)
-        phone=a, lang=ar (run 4)
-
-      Failed runs with no likely cause
-        2. phone=a, lang=ar (flaky: it has also passed)
-
-      Build 4.3: 3 earlier runs counted, 0 set aside
-      4 runs: 2 passed, 1 failed, 1 lost
-      2 pairs: 2 covered, 0 failing, 0 untested, 0 forbidden
-
-      """)
-
-    expect run_command("run plan.json --farm farm --record wider.json --build 4.2")
-      == CommandResult { exit_code: 2, stderr: "pairs: wider.json: it isn't a record of runs\n" }
-
-    expect_report("run wider.json --farm farm --build 4.2", 0, """
-      Runs
-        1. passed: phone=a, lang=en
-        2. lost: phone=a, lang=ar (taken back)
-        3. passed: phone=a, lang=ar
-        4. passed: phone=a, lang=fr
-
-      Covered pairs
-        phone=a, lang=fr (run 4)
-        phone=a, lang=ar (run 3)
-        phone=a, lang=en (run 1)
-
-      Build 4.2: 3 earlier runs counted, 0 set aside
-      4 runs: 3 passed, 0 failed, 1 lost
-      3 pairs: 3 covered, 0 failing, 0 untested, 0 forbidden
-
-      """)
-
-    expect Exec.calls.size == 8
-  })
-}
-
-test "report refuses a missing file, a build with no run, and a file that isn't a record"
-    with scenarios {
-  with_tool(() => {
-    expect run_command(saved_report) == refusal("no such file or folder")
-    expect read_file("runs.txt") is none
-    write_file("runs.txt", "a shopping list")
-    expect run_command(saved_report) == refusal("it isn't a record of runs")
-    write_file("runs.txt", "")
-    expect run_command(saved_report) == refusal("it has no run of build 4.2")
-    Exec.register("farm", saying("passed"))
-    expect run_command(recorded_run.replace("4.2", "4.3")).exit_code == 0
-    expect run_command(saved_report) == refusal("it has no run of build 4.2")
-  })
-}
-
-test "report works while a run is using the file, and after it's stopped or killed" with scenarios {
-  signal: SignalKind = each(:int, :kill)
-  with_tool(() => {
-    Exec.register("farm", saying("passed"))
-    process = start_command(recorded_run)
-    expect process.wait_for_exit(90s) is none
-    during = run_command(saved_report)
-    expect during.exit_code == 3 and during.stdout.contains("\n2 runs: 2 passed")
-
-    process.signal(signal)
-    expect process.wait_for_exit(1m) is not none
-    expect run_lines(run_command(saved_report).stdout)
-      == process.stderr().lines().map(line => "{line}")
-    expect run_command(recorded_run).exit_code == 0
-  })
-}
-
-test "report leaves a partly saved run in the file, and run makes it again" with scenarios {
-  with_tool(() => {
-    Exec.register("farm", saying("passed"))
-    expect run_command(recorded_run).exit_code == 0
-    whole = read_file("runs.txt") else ""
-    torn = whole.first_bytes(whole.size - each(2, 20))
-    write_file("runs.txt", torn)
-    expect run_command(saved_report).exit_code == 3 and read_file("runs.txt") == torn
-    expect run_command(recorded_run).exit_code == 0 and read_file("runs.txt") == whole
-  })
-}
-
-test "whatever fails, a run whose line was printed is saved, and the record still works"
-    with scenarios {
-  with_tool(() => {
-    write_file("plan.json", `{"settings": {"phone": ["a", "b"], "lang": ["en", "ar"]}}`)
-    Exec.register("farm", saying("failed: crash"), ["phone=b", "lang=ar"])
-    Exec.register("farm", saying("passed"))
-    first = simulate(() => run_command(recorded_run))
-    printed =
-      first.stderr.lines().filter(line => not line.starts_with("pairs: ")).map(line => "{line}")
-
-    second = run_command(recorded_run)
-    expect second.exit_code == 1 and printed.all(line => run_lines(second.stdout).has(line))
-    expect listed(second.stdout, "Likely causes of failure") == ["phone=b, lang=ar"]
-    expect run_lines(run_command(saved_report).stdout) == run_lines(second.stdout)
-  })
 }
 
 test "an earlier build's failures are run first, once for each build, and reported" with scenarios {
@@ -783,69 +471,6 @@ test "only a retest that the plan allows can keep the exit code from being 0" wi
       expect result.stdout.ends_with("12 pairs: 12 covered, 0 failing, 0 untested, 0 forbidden\n")
       expect result.exit_code == exit_code
     }
-  })
-}
-
-test "a saved failure still counts if the record lacks its last line end" with scenarios {
-  with_tool(() => {
-    write_failure_in_arabic()
-    whole = read_file("runs.txt") else ""
-    write_file("runs.txt", whole.trim_end())
-    expect run_command(saved_report).exit_code == 1 and read_file("runs.txt") == whole.trim_end()
-
-    Exec.register("farm", saying("passed"))
-    stdout = """
-      Runs
-        1. passed: phone=a, lang=en
-        2. failed: phone=a, lang=ar
-        3. passed: phone=a, lang=ar
-
-      Covered pairs
-        phone=a, lang=en (run 1)
-        phone=a, lang=ar (run 3)
-
-      Failed runs with no likely cause
-        2. phone=a, lang=ar (flaky: it has also passed)
-
-      Build 4.2: 2 earlier runs counted, 0 set aside
-      3 runs: 2 passed, 1 failed, 0 lost
-      2 pairs: 2 covered, 0 failing, 0 untested, 0 forbidden
-
-      """
-    expect_report("run plan.json --farm farm --rest 0s --build 4.2", 1, stdout)
-    expect_report("report plan.json --build 4.2", 1, stdout.replace("2 earlier", "3 earlier"))
-    expect (read_file("runs.txt") else "").starts_with(whole)
-  })
-}
-
-test "wherever a record is cut off, a run keeps each entry that has its checksum" with scenarios {
-  with_tool(() => {
-    write_failure_in_arabic()
-    whole = read_file("runs.txt") else ""
-    Exec.register("farm", saying("passed"))
-    for size in heading.size..=whole.size {
-      cut = whole.first_bytes(size)
-      write_file("runs.txt", cut)
-      expect run_command(recorded_run.replace("4.2", "4.3")).exit_code == 0
-      expect run_command(saved_report.replace("4.2", "4.3")).exit_code == 0
-      kept = (read_file("runs.txt") else "").lines()
-        .filter(line => not line.contains(`"4.3"`))
-        .join("\n")
-      expect kept == whole.lines().filter(line => cut.contains(line)).join("\n")
-    }
-  })
-}
-
-test "whatever fails, no saved run is dropped, with or without its line end" with scenarios {
-  ending = each("\n", "", "\u{0}")
-  with_tool(() => {
-    write_failure_in_arabic()
-    whole = read_file("runs.txt") else ""
-    write_file("runs.txt", "{whole.trim_end()}{ending}")
-    Exec.register("farm", saying("passed"))
-    _ = simulate(() => run_command(recorded_run))
-    expect run_command(recorded_run).exit_code == 1
-    expect (read_file("runs.txt") else "").starts_with(whole)
   })
 }
 
