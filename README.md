@@ -1,17 +1,78 @@
 # Every Pair of Settings
 
-`pairs` tests an app on a farm of borrowed phones until every pair of choices has been covered. All
-the phones work at once, and each run is designed when its phone is free, so the pairs of a lost run
-are folded into later ones. A failure prompts runs that vary one choice at a time. The report lists
-every pair as covered, failing, untested or forbidden, and gives the likely causes of failure.
+A team can't test its app with every mix of phone, language, text size and sign-in method. But many
+faults need only one or two choices, such as Arabic with huge text, and a few runs can cover every
+*pair* of choices. `pairs` designs those runs, and makes them on a farm of borrowed phones.
 
-Build it with `stet release -o out/pairs`, and try it on a make-believe farm:
+You give it a *plan*, which lists the settings and their choices, and a *farm*, which is your own
+program that makes one run on one phone. All the phones work at once. If a run is lost or a phone is
+taken back, its pairs are folded into later runs. If a run fails, `pairs` looks for the cause. It
+ends with a report that lists every pair as covered, failing, untested or forbidden.
 
-    out/pairs plan demo/plan.json
+## An example
+
+Build the program with `stet release -o out/pairs`. The plan in demo/one-phone.json has one phone and
+three more settings, and forbids signing in by face in Arabic. The make-believe app in demo/farm.sh
+fails when it shows Arabic in huge text. Run this from the project's top:
+
+```console
+$ out/pairs run demo/one-phone.json --farm demo/farm.sh 2> /dev/null
+Runs
+  1. passed: phone=pixel-8, language=en, text_size=small, sign_in=password
+  2. failed: phone=pixel-8, language=ar, text_size=huge, sign_in=password (the Pay button is off the screen)
+  3. failed: phone=pixel-8, language=ar, text_size=huge, sign_in=password (the Pay button is off the screen)
+  4. passed: phone=pixel-8, language=en, text_size=huge, sign_in=password
+  5. passed: phone=pixel-8, language=ar, text_size=small, sign_in=password
+  6. passed: phone=pixel-8, language=en, text_size=huge, sign_in=face
+  7. passed: phone=pixel-8, language=en, text_size=small, sign_in=face
+  8. failed: phone=pixel-8, language=ar, text_size=huge, sign_in=password (the Pay button is off the screen)
+
+Covered pairs
+  phone=pixel-8, language=en (run 1)
+  phone=pixel-8, language=ar (run 5)
+  phone=pixel-8, text_size=small (run 1)
+  phone=pixel-8, text_size=huge (run 4)
+  language=en, text_size=small (run 1)
+  language=en, text_size=huge (run 4)
+  language=ar, text_size=small (run 5)
+  phone=pixel-8, sign_in=password (run 1)
+  phone=pixel-8, sign_in=face (run 6)
+  language=en, sign_in=password (run 1)
+  language=en, sign_in=face (run 6)
+  language=ar, sign_in=password (run 5)
+  text_size=small, sign_in=password (run 1)
+  text_size=small, sign_in=face (run 7)
+  text_size=huge, sign_in=password (run 4)
+  text_size=huge, sign_in=face (run 6)
+
+Forbidden pairs
+  language=ar, sign_in=face (restriction 1)
+
+Failing pairs
+  language=ar, text_size=huge (run 2)
+
+Likely causes of failure
+  language=ar, text_size=huge (failed in runs 2, 3, 8; couldn't vary alone: sign_in)
+
+8 runs: 5 passed, 3 failed, 0 lost
+18 pairs: 16 covered, 1 failing, 0 untested, 1 forbidden
+```
+
+Run 2 failed, so `pairs` repeated it, and then changed one of its choices at a time. Runs 4 and 5
+showed that it passes in English, or with small text. The plan doesn't allow changing just its way to
+sign in, and the cause's line says so. The exit code is 1, since a run failed.
+
+To see five phones at work, one of which is taken back, try the larger plan. Its report varies with
+the order in which the runs end.
+
     out/pairs run demo/plan.json --farm demo/farm.sh --rest 1s
 
-`plan` shows the runs that would be made if all went well. `run` makes them, with progress on
-standard error and the report on standard output. Ctrl-C stops the runs, and still gives the report.
+## The commands
+
+- `pairs plan PLAN` shows the runs that would be made if all went well.
+- `pairs run PLAN --farm PROGRAM` makes the runs. It prints a progress line for each on standard
+  error, and then the report on standard output. Ctrl-C stops the runs, and still gives the report.
+- `pairs report PLAN --record FILE --build NAME` reports on runs that were saved earlier.
 
 | Option of `run` | Default | Meaning |
 |-|-|-|

@@ -1,6 +1,5 @@
 #!/bin/sh
-# A make-believe farm for demo/plan.json. It loses one run in eight, the borrowed iphone-se is soon
-# taken back, and the app has two faults.
+# A make-believe farm for the plans in this folder. Its verdict depends only on the run's choices.
 set -eu
 
 for choice in "$@"; do
@@ -12,16 +11,14 @@ for choice in "$@"; do
   esac
 done
 
-one_in() { [ $(($(od -An -N1 -tu1 /dev/urandom) % $1)) = 0 ]; }
-
 sleep 0.1
-if [ "$phone" = iphone-se ] && one_in 3; then
+if [ "$phone $language" = 'iphone-se ja' ]; then
   echo 'gone: its owner took it back'
-elif one_in 8; then
+elif [ "$phone $language $sign_in" = 'moto-g de password' ]; then
   echo 'lost: the connection dropped'
-elif [ "$language" = ar ] && [ "$text_size" = huge ]; then
+elif [ "$language $text_size" = 'ar huge' ]; then
   echo 'failed: the Pay button is off the screen'
-elif [ "$phone" = galaxy-s23 ] && [ "$sign_in" = passkey ]; then
+elif [ "$phone $sign_in" = 'galaxy-s23 passkey' ]; then
   echo 'failed: the app crashed at sign-in'
 else
   echo passed
