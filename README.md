@@ -138,9 +138,62 @@ phone's line in the report, which gives the choices that all of those runs share
 It leaves out the phone and any setting with only one choice, and gives none if `--max-losses` is 1 or
 the farm said `gone`. Runs can also share a choice by chance, or because a restriction allows no other.
 
-## Outages that end
+## The report
 
-If the app's server is down for a while, sound choices can look guilty. So a cause is *in doubt* if a
+When a run fails, `pairs` opens an *inquiry*, whose runs are called *probes*. The first repeats the
+failed run, and the others change one of its choices at a time. The choices that made the difference
+are its *likely cause*. Causes are inferred, so restrictions, several faults at once, a flaky app or
+a breakdown can leave one too wide or too narrow.
+
+The report has these sections, and leaves out any that's empty. It ends with the counts of runs and
+of pairs.
+
+| Section | What it lists |
+|-|-|
+| Runs | Each run with its outcome and any note, numbered in the order in which they ended |
+| Covered pairs | Each pair that was in a passing run, with the first such run. It stays covered if it was also in a failed run |
+| Forbidden pairs | Each pair that no allowed combination has, with the restriction if one alone rules it out |
+| Untested pairs | Each allowed pair that was in no run that passed or failed |
+| Failing pairs | Each pair that was in a failed run and in no passing one, with the first such run. It needn't be the cause |
+| Phones that have gone | Each phone that was given up, and why |
+| Likely causes of failure | Each cause, with the failed runs that had all of its choices |
+| Failed runs with no likely cause | Each other failed run. These give exit code 1 too |
+| Possible breakdowns | Each choice that worked at first, and then stopped (see [Breakdowns](#breakdowns)) |
+| Possible outage | The last run that passed, if every run now seems to fail (see [Outages](#outages)) |
+| Retests of build OLD | What became of an earlier build's failures (see [Retests](#retests)) |
+
+An untested pair has one of the first two remarks below, and the third if it applies.
+- **unreachable** means that every phone that could run the pair has gone.
+- **stopped early** means that the runs ended while a phone could still have run it, as after Ctrl-C.
+- **lost in run 2** names the first lost run that had the pair.
+
+A likely cause can have remarks that make it less certain.
+- **couldn't vary alone** names the settings for which no completed run changed that setting and no
+  other, so they may or may not matter. A probe isn't made if it's forbidden, has a known cause in
+  it, needs a phone that has gone, or has been lost twice.
+- **still failed without** names the cause's choices that made no difference when they were changed.
+  They're only there because a run with the rest of its choices has passed. That's a sign that the app
+  or the farm changed during the runs.
+- **may have been an outage** means that the cause is in doubt (see [Outages](#outages)).
+- **no choice in particular** takes the place of a cause while no run has passed.
+
+A failed run with no likely cause says why it has none.
+- **flaky** means that the very same combination has also passed.
+- **possible breakdown** means that it has a choice that had stopped working by then.
+- **not looked into** means that no inquiry has explained it. The runs may have been stopped first, or
+  it may have come in an outage. It may also be a probe, whose failure gets no inquiry of its own.
+
+## Outages
+
+If the app's server goes down, every run fails, whatever its choices. So if three inquiries find no
+variation that passes, and no run passes meanwhile, `pairs` takes that for an outage. Until a run
+passes, failures aren't looked into, and each pair that's left is tried once. If none passes, the
+report gives the last run that did:
+
+    Possible outage
+      No run has passed since run 4, so later failures may not be due to their choices.
+
+An outage that ends can also leave sound choices looking guilty. So a cause is *in doubt* if a
 run has passed since its last failed run, and none passed between its failed runs. Before the campaign
 ends, one of those failed runs is repeated as a probe, even if the campaign was saved and had finished.
 Until such a run passes or fails, the cause's line ends with a warning:
@@ -247,6 +300,21 @@ code.** That's so of them all once the plan has gained or lost a setting.
 
 The option isn't remembered, so give it each time. It's refused without `--record` and `--build`, or
 if OLD is this build or has no saved run. The file is then neither created nor changed.
+
+## Limits
+
+- **Only the farm's last line counts.** `failed` with color codes, or with a stack trace after it, is
+  a lost run. Other runs can then cover its pairs, so the exit code can be 0.
+- **A note isn't read.** A test runner's `passed: 0, failed: 3` is a pass, if the program exits with 0.
+- **An option that's given twice keeps its last value.** So `--retest 1 --retest 2` leaves out build 1.
+- **A farm's program that's stopped has one second to clean up,** and is then killed. After `kill -9`
+  of `pairs`, what that program started lives on, and can still be using the phone in the next `run`.
+- **A change to the plan can set a build's failures aside, and give exit code 0.** Only the report's
+  `Build` line then mentions them.
+- **A pair can stay failing although it would pass,** if the probe that would clear it is lost twice.
+- **A pair that hangs can use up every phone,** since it's tried again and again. Pairs that still
+  needed those phones are then left untested or failing.
+- **Retests pile up while a bug stays,** if each build retests the last. Failed probes are retested too.
 
 ## What's proved
 
