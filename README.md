@@ -9,6 +9,11 @@ program that makes one run on one phone. All the phones work at once. If a run i
 taken back, its pairs are folded into later runs. If a run fails, `pairs` looks for the cause. It
 ends with a report that lists every pair as covered, failing, untested or forbidden.
 
+`pairs` is written in Stet, whose compiler proves claims about code. It's proved that only a passing
+run covers a pair, that no forbidden combination is sent to a phone, and that the counts add up. That
+the likely causes are the real ones is only tested.
+[The last section](#whats-proved-and-whats-only-tested) says more.
+
 ## An example
 
 Build the program with `stet release -o out/pairs`. The plan in demo/one-phone.json has one phone and
@@ -152,7 +157,7 @@ of pairs.
 |-|-|
 | Runs | Each run with its outcome and any note, numbered in the order in which they ended |
 | Covered pairs | Each pair that was in a passing run, with the first such run. It stays covered if it was also in a failed run |
-| Forbidden pairs | Each pair that no allowed combination has, with the restriction if one alone rules it out |
+| Forbidden pairs | Each pair that no allowed combination has, with the number of any restriction that forbids it outright |
 | Untested pairs | Each allowed pair that was in no run that passed or failed |
 | Failing pairs | Each pair that was in a failed run and in no passing one, with the first such run. It needn't be the cause |
 | Phones that have gone | Each phone that was given up, and why |
@@ -172,8 +177,8 @@ A likely cause can have remarks that make it less certain.
   other, so they may or may not matter. A probe isn't made if it's forbidden, has a known cause in
   it, needs a phone that has gone, or has been lost twice.
 - **still failed without** names the cause's choices that made no difference when they were changed.
-  They're only there because a run with the rest of its choices has passed. That's a sign that the app
-  or the farm changed during the runs.
+  They're only there to keep the cause clear of the runs that passed. That's a sign that the app or
+  the farm changed during the runs.
 - **may have been an outage** means that the cause is in doubt (see [Outages](#outages)).
 - **no choice in particular** takes the place of a cause while no run has passed.
 
@@ -316,7 +321,23 @@ if OLD is this build or has no saved run. The file is then neither created nor c
   needed those phones are then left untested or failing.
 - **Retests pile up while a bug stays,** if each build retests the last. Failed probes are retested too.
 
-## What's proved
+## What's proved, and what's only tested
+
+These are proved, for every plan and whatever the farm does:
+- A pair is covered only by a run that had both choices, and that the farm said had passed.
+- No forbidden combination is sent to a phone. This rests on a check that's made on every run.
+- The covered, failing, untested and forbidden counts add up exactly to the number of pairs.
+- The exit code is 0 only if no run that counts has failed, and every allowed pair is covered.
+- No likely cause is made of choices that have all passed together.
+
+It's only tested that the likely causes are the real ones, that a campaign ends, that the report
+prints what was found, and that a record survives a crash. The same goes for reading the farm's last
+line, and for timeouts and signals. `stet prove --thorough` checks the proofs, and
+`stet test --thorough --scripts` runs the tests.
+
+The rest of this page is for a reader who needs to know just where the proofs stop.
+
+### Proved
 
 With a record, "a run" here means one that counts, whether it's new or saved. One that's set aside
 doesn't, even if it failed. It's proved which saved runs count and which retests are owed, but **it's
@@ -345,7 +366,7 @@ only tested that `pairs run` then starts from them,** and saves its runs in that
 - A free phone that owes a retest is given one, unless it has lost one since it last completed a run.
   Then it gets none while it has another run with a wanted pair and no known cause, which it hasn't
   also lost since. Of the retests that it hasn't lost since, it gets the first of those lost least.
-- Unless a signal comes or saving fails, the phones aren't stopped until each retest has passed or
+- Unless a signal comes or saving fails, no phone is told to stop until each retest has passed or
   failed, or its phone has gone.
 - A retest is "passed" only if a run of that very combination passed, and none failed. Its line names
   the first run that failed, or else the first that passed. One that the plan allows is "not retested"
@@ -373,10 +394,10 @@ only tested that `pairs run` then starts from them,** and saves its runs in that
 - A free phone is refused a run only if it can test no wanted pair without a known cause of failure.
   A pair that no phone can keep clear of the causes is still offered to one, until it has failed.
   During an outage, when every run seems to fail, no run counts as clear. Nor does one with a choice
-  that may have broken down.
+  that may have broken down. That runs keep clear of just those three things is only tested.
 - Until a phone completes a run, it isn't given one that it has just lost, if it has an untried one
   with a wanted pair and no known cause. That the new run avoids the lost one's choices is only tested.
-- Unless a signal comes or saving fails, the phones aren't stopped until no run is out, and each pair
+- Unless a signal comes or saving fails, no phone is told to stop until no run is out, and each pair
   that the remaining phones can run has passed or failed. That they get that far is only tested.
 
 **Phones**
@@ -392,24 +413,25 @@ only tested that `pairs run` then starts from them,** and saves its runs in that
   combination has were together in a run that passed, each retest that the plan allows has passed,
   and the report was written. They exit with 1 only if a run failed, and with 3 only if none did and
   some such pair or retest hasn't passed. (`--help` and `pairs plan` exit with 0 too.)
-- Each likely cause is clear of every passing run: none of them had all of its choices.
+- Each likely cause is clear of every passing run: none of them had all of its choices. That a failure
+  gets a cause at all is only tested.
 - The line for a cause that's in doubt ends with its warning, unless it names no choice, which is only
   so if nothing has passed. That no other line has the warning, and printing the lines, are only tested.
 
 The proofs take Stet's libraries as given, such as those that read JSON and run programs. They don't
 say that the program never panics, or that it ends.
 
-## What's checked as it runs
+### Checked as it runs
 
 A bug that broke one of these would stop the program, with exit code 101 and no report.
 - A run is allowed when it's sent, when its arguments are written and when it's saved.
 - A phone that asks for a run is free, and a run that ends is the one that its phone was given.
 
-## What's only tested
+### Only tested
 
 The whole command is compared with a model that shares none of its code, on generated plans and
-farms. Other tests use fake farms, simulated faults and real programs. Only these cover:
-- The printed report, the refusal of a bad plan, and that a good plan is accepted.
+farms. Other tests use fake farms, simulated faults and real programs. They're all that shows:
+- That the report is printed as described, that a bad plan is refused, and that a good one is accepted.
 - That `main` hands the plan that it read, and the options, to the runner and to the farm.
 - That a campaign ends, and that each phone has one task, which works until it's told to stop, its
   phone is given up or a signal comes.
@@ -417,21 +439,20 @@ farms. Other tests use fake farms, simulated faults and real programs. Only thes
   helper that's started by the line above lives on.
 - That SIGINT, SIGTERM and SIGHUP stop the runs, and still give the report.
 - That a phone rests for `--rest` after a lost run, and is given up after `--max-losses`.
-- That failures prompt probes, and that the likely causes are the real ones. They're inferred, and
-  restrictions, several faults at once, a flaky app or a breakdown can leave one too wide or too
-  narrow. A cause's line says which of its choices the probes didn't bear out.
+- That failures prompt probes, and that the likely causes are the real ones. A cause's line says which
+  of its choices the probes didn't bear out.
 - That an outage is noticed, so that probes stop, and that one hanging choice or pair leaves no other
   pair untested. Restrictions or failures beside the hang still can. So can `--retest`, if a pair's
   only runs are retests that come after those that hang.
 - That a cause in doubt is probed, so that one total outage that has ended leaves nothing blamed.
 - That a `run` that carries on makes just what's missing, probes included, that a finished campaign
-  makes no more unless a cause is in doubt, and that `report` gives what the last `run` printed. The
-  `Build` line.
+  makes no more unless a cause is in doubt, that `report` gives what the last `run` printed, and that the
+  `Build` line's counts are right.
 - That a record survives a kill, a power cut or a failing disk, that one `run` uses it at a time, that
   damage is refused, that no whole entry is dropped, and that the runs stop with exit code 2 if saving
   fails. One case is known not to hold: see the failed sync under "The record".
 - That a retest isn't made again once it has passed or failed, that a lost one waits for the
-  phone's probes too, that its failure is looked into, and the refusals of `--retest`.
+  phone's probes too, that its failure is looked into, and that a wrong `--retest` is refused.
 - That few runs are needed. The design is greedy, and doesn't always find the fewest.
 - That a choice that breaks down is named, at the cost of a few hundred runs, and that lasting faults
   are still found.
