@@ -327,12 +327,12 @@ These are proved, for every plan and whatever the farm does:
 - A pair is covered only by a run that had both choices, and that the farm said had passed.
 - No forbidden combination is sent to a phone. This rests on a check that's made on every run.
 - The covered, failing, untested and forbidden counts add up exactly to the number of pairs.
-- The exit code is 0 only if no run that counts has failed, and every allowed pair is covered.
+- `run` and `report` exit with 0 only if no run that counts has failed, and every allowed pair is covered.
 - No likely cause is made of choices that have all passed together.
 
 It's only tested that the likely causes are the real ones, that a campaign ends, that the report
-prints what was found, and that a record survives a crash. The same goes for reading the farm's last
-line, and for timeouts and signals. `stet prove --thorough` checks the proofs, and
+prints what was found, and that saved runs read back, even after a crash. The same goes for keeping
+the farm's last line, and for timeouts and signals. `stet prove --thorough` checks the proofs, and
 `stet test --thorough --scripts` runs the tests.
 
 The rest of this page is for a reader who needs to know just where the proofs stop.
