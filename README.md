@@ -327,7 +327,8 @@ These are proved, for every plan and whatever the farm does:
 - A pair is covered only by a run that had both choices, and that the farm said had passed.
 - No forbidden combination is sent to a phone. This rests on a check that's made on every run.
 - The covered, failing, untested and forbidden counts add up exactly to the number of pairs.
-- `run` and `report` exit with 0 only if no run that counts has failed, and every allowed pair is covered.
+- `run` and `report` exit with 0 only if no run that counts has failed, and every allowed
+  pair is covered.
 - No likely cause is made of choices that have all passed together.
 
 It's only tested that the likely causes are the real ones, that a campaign ends, that the report
